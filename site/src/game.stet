@@ -1,0 +1,149 @@
+// The rules of the hunt: where the player is, what she has noted, and what she's asked to find.
+import json { Json }
+import ./maze { Finger, Passage, Pose }
+import ./routes { can_reach, leads_to }
+import ./treasures { Hiding, Treasure }
+
+pub type Game {
+  // The fingers that were taken from the first hand to the current one.
+  pub readonly trail: List<Finger> = [],
+  // Each passage that has ever been taken, in the order of discovery.
+  pub readonly notebook: List<Passage> = [],
+  pub readonly hiding: Hiding,
+  pub readonly found: List<Treasure> = [],
+  // The dives of this hunt, up to the one that won it.
+  pub readonly dives: Size = 0,
+}
+  claim has_no_repeats(@notebook)
+  claim has_no_repeats(@found)
+
+pub Game is Json
+
+fn has_no_repeats<T: Equal>(items: [T]) -> Bool {
+  every later in 0..items.size {
+    every earlier in 0..later { items[earlier] != items[later] }
+  }
+}
+
+pub fn Game.new(hiding: Hiding = treasures.first_hiding) -> Game { Game { hiding } }
+
+pub fn Game.pose(self) -> Pose { maze.pose_after(@trail) }
+
+pub fn Game.is_won(self) -> Bool { Treasure.all.all(treasure => @found.has(treasure)) }
+
+// Zooms into the hand on a fingertip. Returns its treasure, if that hadn't been found yet.
+pub fn Game.dive(edit self, finger: Finger) -> ignorable Treasure? {
+  spec taken = Passage { from: old @pose(), finger }
+  claim @trail == old @trail + [finger] and @hiding == old @hiding
+  claim @pose() == (old @pose()).next(finger)
+  claim every noted: Passage {
+    @notebook.has(noted) == (old @notebook.has(noted) or noted == taken)
+  }
+
+  claim every treasure: Treasure {
+    (result == treasure) == (@hiding.place(treasure) == taken and not old @found.has(treasure))
+      and @found.has(treasure) == (old @found.has(treasure) or result == treasure)
+  }
+
+  passage = Passage { from: @pose(), finger }
+  if not @is_won() { @dives += 1 }
+  @trail.push(finger)
+  if not @notebook.has(passage) { @notebook.push(passage) }
+
+  worn = try @hiding.treasure_at(passage)
+  if @found.has(worn) { return none }
+  @found.push(worn)
+  worn
+}
+
+// Zooms out to the hand that is `depth` dives below the first. It can't go deeper, or past the top.
+pub fn Game.zoom_out_to(edit self, depth: Int) {
+  claim @trail == old @trail[..depth.clamp(0, old @trail.size)]
+  claim @notebook == old @notebook and @found == old @found
+  claim @hiding == old @hiding and @dives == old @dives
+
+  @trail.truncate(depth.clamp(0, @trail.size))
+}
+
+pub fn Game.zoom_out(edit self) { @zoom_out_to(@trail.size - 1) }
+
+// Starts another hunt from the first hand. The maze is the same, so the notebook is kept.
+pub fn Game.hunt_again(edit self, hiding: Hiding) { self = Game { hiding, notebook: @notebook } }
+
+// A treasure to find, and a shortest way to it from the current hand.
+pub data Request { treasure: Treasure, route: List<Finger> }
+
+// A request is worked out from the current hand and never stored, so it can't go stale.
+pub fn Game.request(self) -> Request? {
+  claim if result is some(request) {
+    leads_to(@pose(), request.route, @hiding.place(request.treasure))
+      and not @found.has(request.treasure)
+  }
+
+  // Nobody is ever stranded: at the top, there's a request until the hunt is won.
+  claim if @trail.is_empty() and not @is_won() { result is not none }
+
+  pose = @pose()
+  treasure = try @treasure_in_reach(pose)
+  Request { treasure, route: routes.route(pose, @hiding.place(treasure)) }
+}
+
+fn Game.treasure_in_reach(self, from: Pose) -> Treasure? {
+  Treasure.all.first_where(it => not @found.has(it) and can_reach(from, @hiding.place(it)))
+}
+
+// The depth of the deepest hand on the trail from which a missing treasure can be reached.
+pub fn Game.way_back(self) -> Int {
+  var pose = maze.first_pose
+  for depth, finger in @trail {
+    pose = pose.next(finger)
+    if @treasure_in_reach(pose) is none { return depth }
+  }
+
+  @trail.size
+}
+
+// The dives that it takes to follow each request by a shortest route, and to zoom out only when
+// nothing is requested. A player who knows the maze can sometimes do better.
+pub fn par(hiding: Hiding) -> Int {
+  var game = Game(hiding: hiding)
+  while not game.is_won() {
+    match game.request() {
+      some(request) => game.dive(request.route[0])
+      none => game.zoom_out()
+    }
+  }
+
+  game.dives
+}
+
+// However deep the game is and however long the dive, zooming out undoes it a finger at a time.
+// The page never calls this, which is here to state that rule.
+pub fn round_trip(start: Game, fingers: [Finger], steps_out: Size) -> Game {
+  require steps_out <= fingers.size
+  claim result.trail == start.trail + fingers[..fingers.size - steps_out]
+
+  var game = start
+  for at, finger in fingers {
+    invariant game.trail == start.trail + fingers[..at]
+
+    game.dive(finger)
+  }
+
+  for step in 0..steps_out {
+    invariant game.trail == start.trail + fingers[..fingers.size - step]
+
+    game.zoom_out()
+  }
+
+  game
+}
+
+// The game never falls silent while some dive would still find a treasure.
+pub proof fn requests_what_can_be_found(game: Game, fingers: [Finger], treasure: Treasure) {
+  require leads_to(game.pose(), fingers, game.hiding.place(treasure))
+  require not game.found.has(treasure)
+  claim game.request() is not none
+
+  routes.no_better_route(game.pose(), fingers, game.hiding.place(treasure))
+}

@@ -1,0 +1,70 @@
+fn played(fingers: [Finger]) -> Game {
+  var game = Game()
+  for finger in fingers { game.dive(finger) }
+  game
+}
+
+const to_tea_party: List<Finger> = [:little, :index, :little]
+
+expect Game().request() == Request { treasure: :thimble, route: [:index, :middle, :little] }
+
+// It's 3 dives to the thimble, 5 more to the puppet and 6 more to the ring.
+expect par(treasures.first_hiding) == 14
+
+test "a treasure is found once, and the next one is then requested" {
+  var game = played([:index, :middle])
+  expect game.dive(:little) == :thimble
+  game.zoom_out()
+  expect game.dive(:little) is none
+  expect game.found == [:thimble] and game.dives == 4 and game.notebook.size == 3
+  expect game.request()?.treasure == :puppet
+}
+
+test "a one-way passage changes the request, and zooming out brings it back" {
+  var game = played(to_tea_party)
+  expect game.request()?.treasure == :ring
+  game.zoom_out()
+  expect game.request()?.treasure == :thimble
+}
+
+test "with nothing in reach, the way back is to just above the one-way passage" {
+  game = played(to_tea_party + [:index, :index, :ring])
+  expect game.found == [:ring] and game.request() is none
+  expect game.way_back() == 2
+}
+
+test "zooming out of the first hand changes nothing" {
+  var game = Game()
+  game.zoom_out()
+  expect game == Game()
+}
+
+test "following the requests wins from anywhere" (seed: Int, wandering: List<Finger>) {
+  var game = Game(hiding: treasures.hide(seed))
+  for finger in wandering { game.dive(finger) }
+  for _ in Treasure.all {
+    if game.request() is none { game.zoom_out_to(game.way_back()) }
+    for finger in game.request()?.route else [] { game.dive(finger) }
+  }
+
+  expect game.is_won()
+  score = game.dives
+  game.dive(:thumb)
+  expect game.dives == score
+}
+
+test "another hunt keeps only the notebook" {
+  var game = played([:index, :middle, :little])
+  game.hunt_again(treasures.hide(7))
+  expect game.trail.is_empty() and game.found.is_empty() and game.dives == 0
+  expect game.notebook.size == 3 and game.hiding == treasures.hide(7)
+}
+
+test "a game reads back as it was saved" (fingers: List<Finger>) {
+  expect json.try_decode<Game>(json.encode(played(fingers))) == played(fingers)
+}
+
+test "a dive of two thousand hands is retraced" {
+  fingers = List.filled_by(2000, n => Finger.all[n * n % 7 % 5])
+  expect round_trip(played([:ring]), fingers, 1997).trail == [:ring, :thumb, :index, :little]
+}
