@@ -1,0 +1,40 @@
+/* Each pose has its own skin, and a cuff has the color of the finger that it grows from. */
+.pose-high_five { --skin: #ffc59e }
+.pose-thumbs_up { --skin: #ffd95e }
+.pose-peace { --skin: #9fe0b4 }
+.pose-good_luck { --skin: #62bf72 }
+.pose-point { --skin: #92cbf7 }
+.pose-promise { --skin: #ffa3c4 }
+.pose-okay { --skin: #c7adf7 }
+.pose-horns { --skin: #f9776a }
+.pose-fist { --skin: #c98f62 }
+.pose-love_you { --skin: #f092e4 }
+.pose-shaka { --skin: #58d5d0 }
+.pose-vulcan { --skin: #8c9ff9 }
+.pose-teacup { --skin: #fff1dc }
+.pose-three { --skin: #ffa74f }
+.pose-four { --skin: #cfe272 }
+.pose-waiter { --skin: #c3d9e6 }
+.pose-pinch { --skin: #e3a49a }
+.pose-beckon { --skin: #b984e0 }
+
+.by-thumb { --finger: #d83f35 }
+.by-index { --finger: #b86a00 }
+.by-middle { --finger: #1c8551 }
+.by-ring { --finger: #2673d4 }
+.by-little { --finger: #a245c4 }
+
+.definitions { position: absolute; width: 0; height: 0 }
+use { stroke-linecap: round; stroke-linejoin: round }
+
+.palm { fill: var(--skin) }
+.palm-edge { fill: none; stroke: var(--ink); stroke-width: 7 }
+.palm-shade { fill: #5a1e3c1a }
+.finger { fill: none; stroke: var(--skin); stroke-width: 24 }
+.finger-edge { fill: none; stroke: var(--ink); stroke-width: 31 }
+.crease { fill: none; stroke: #46192d4d; stroke-width: 2 }
+.nail { fill: #ffffff8c }
+.cuff { fill: var(--finger, #fbf3e1); stroke: var(--ink); stroke-width: 3.5 }
+.ribbing { fill: none; stroke: #241a2e4d; stroke-width: 2.5 }
+
+.portrait { width: 3rem; height: 3rem; flex: none; overflow: visible }
