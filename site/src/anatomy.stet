@@ -100,6 +100,18 @@ fn sprouting(curve: Curve, lean: F64, scale: F64) -> Digit {
   Digit { curve, socket: Placement { origin: curve.end + toward(angle, 10.0), angle, scale } }
 }
 
+// Where a square from -1 to 1 has to go, to take in a pose and the hands that grow from it.
+pub fn frame(pose: Pose) -> Placement {
+  var low = Point(-70.0, -175.0), high = Point(70.0, 25.0)
+  for finger in Finger.all {
+    tip = digit(pose, finger).socket.apply(Point(0.0, -330.0))
+    low = Point(min(low.x, tip.x), min(low.y, tip.y))
+    high = Point(max(high.x, tip.x), max(high.y, tip.y))
+  }
+
+  Placement { origin: (low + high) / 2.0, scale: max(high.x - low.x, high.y - low.y) / 2.0 + 12.0 }
+}
+
 test "every fingertip carries a smaller hand" {
   for pose in Pose.all {
     for finger in Finger.all {
