@@ -1,20 +1,25 @@
-import ./anatomy
+// Hands All the Way: zoom into a hand whose fingertips grow more hands, and hunt for a ring.
+import widgets/tooltips
 import ./artwork
-import ./maze { Finger, Pose }
+import ./controls
+import ./play
+import ./stage
 
 view Page() {
-  <main>
+  <main class="game light">
     <artwork.Definitions/>
-    for pose in Pose.all {
-      <svg viewBox="-200 -330 370 360" width="310" role="img" aria-label={pose.label}>
-        <use href="#pose-{pose.name}"/>
-        for finger in Finger.all {
-          <use
-            href="#pose-{pose.next(finger).name}"
-            transform={anatomy.digit(pose, finger).socket.svg()}
-          />
-        }
-      </svg>
-    }
+    <section class="world in-{play.pose.region.name}">
+      <stage.Stage/>
+      <header>
+        <h1>"Hands All the Way"</h1>
+      </header>
+      <p class="whereabouts" role="status">
+        <strong>{play.pose.label}</strong>
+        <span>" {play.pose.region.label} · depth {play.depth.with_commas()}"</span>
+      </p>
+      <controls.Fingers/>
+      <controls.Trail/>
+    </section>
+    <tooltips.Tooltips/>
   </main>
 }

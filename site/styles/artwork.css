@@ -18,11 +18,11 @@
 .pose-pinch { --skin: #e3a49a }
 .pose-beckon { --skin: #b984e0 }
 
-.by-thumb { --finger: #d83f35 }
-.by-index { --finger: #b86a00 }
-.by-middle { --finger: #1c8551 }
-.by-ring { --finger: #2673d4 }
-.by-little { --finger: #a245c4 }
+[data-finger="thumb"] { --finger: #d83f35 }
+[data-finger="index"] { --finger: #b86a00 }
+[data-finger="middle"] { --finger: #1c8551 }
+[data-finger="ring"] { --finger: #2673d4 }
+[data-finger="little"] { --finger: #a245c4 }
 
 .definitions { position: absolute; width: 0; height: 0 }
 use { stroke-linecap: round; stroke-linejoin: round }
@@ -38,3 +38,6 @@ use { stroke-linecap: round; stroke-linejoin: round }
 .ribbing { fill: none; stroke: #241a2e4d; stroke-width: 2.5 }
 
 .portrait { width: 3rem; height: 3rem; flex: none; overflow: visible }
+
+.sleeve { fill: #d8503f; stroke: var(--ink); stroke-width: 3.5 }
+.stripes { fill: none; stroke: #a8342e; stroke-width: 13 }

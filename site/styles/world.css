@@ -1,0 +1,83 @@
+/* The stage and the controls that lie over it. */
+@property --sky { syntax: "<color>"; inherits: true; initial-value: #1b535c }
+
+.in-schoolyard { --sky: #1b535c }
+.in-rock_show { --sky: #3a2b78 }
+.in-tea_party { --sky: #702a48 }
+
+.world {
+  grid-area: world;
+  position: relative;
+  display: grid;
+  grid-template: "header" auto "stage" minmax(0, 1fr) "fingers" auto / minmax(0, 1fr);
+  overflow: clip;
+  min-height: 0;
+  background: radial-gradient(circle at 50% 42%, #ffffff1f, transparent 60%) var(--sky);
+  color: var(--paper);
+  transition: --sky 0.9s;
+  user-select: none;
+}
+
+.stage { grid-area: stage; width: 100%; height: 100%; overflow: visible }
+.stage * { pointer-events: none }
+.mist { fill: var(--sky) }
+
+.world > header {
+  grid-area: header;
+  z-index: 1;
+  display: flex;
+  align-items: center;
+  gap: 0.25rem;
+  padding: 0.75rem 1.25rem 0;
+}
+h1 { margin: 0 auto 0 0; font: italic 700 1.6rem / 1.3 var(--font-heading) }
+
+.whereabouts { grid-area: stage; place-self: end; z-index: 1; margin: 0 1.5rem 0.5rem; text-align: end; pointer-events: none }
+.whereabouts strong { display: block; font: italic 700 2rem / 1.15 var(--font-heading) }
+.whereabouts span { font-size: 0.85rem; opacity: 0.85 }
+
+.fingers {
+  grid-area: fingers;
+  z-index: 1;
+  display: grid;
+  grid-template-columns: repeat(6, minmax(0, 6.2rem));
+  justify-content: center;
+  gap: 0.5rem;
+  padding: 0.5rem 1rem 1rem;
+}
+
+.tile {
+  position: relative;
+  display: grid;
+  justify-items: center;
+  align-content: end;
+  gap: 0.1rem;
+  padding: 0.45rem 0 0.35rem;
+  border: 2px solid var(--ink);
+  border-radius: 0.8rem;
+  background: var(--paper);
+  box-shadow: 0 3px 0 var(--ink);
+  color: var(--ink);
+  font-size: 0.8rem;
+  font-weight: 600;
+  white-space: nowrap;
+  cursor: pointer;
+  transition: translate 0.12s, background 0.12s;
+}
+.tile:enabled:hover { translate: 0 -3px; background: white }
+.tile:enabled:active { translate: 0 2px }
+.tile .bead { position: absolute; top: 0.3rem; left: 0.3rem }
+.tile.back { background: color-mix(in srgb, var(--sky), white 14%); color: var(--paper) }
+.tile.back svg { width: 1.7rem; height: 3rem }
+.tile.back:disabled { opacity: 1; color: #fbf3e155; cursor: default }
+.world button:focus-visible { outline: 3px solid var(--gold); outline-offset: 2px }
+
+.trail { grid-area: stage; place-self: start; z-index: 1; margin: 0.75rem 1.25rem; outline: none }
+.trail ol, .trail li { display: flex; flex-direction: column; align-items: center; gap: 2px; margin: 0; padding: 0 }
+.trail button { display: grid; place-items: center; width: 2.75rem; height: 2.75rem; padding: 0; border-radius: 50%; background: color-mix(in srgb, var(--sky), white 14%); cursor: pointer }
+.trail button:hover { background: color-mix(in srgb, var(--sky), white 30%) }
+.trail button[aria-current="true"] { background: var(--paper) }
+.trail .portrait { width: 80%; height: 80% }
+.trail .bead { width: 1rem; height: 1rem; font-size: 0.65rem }
+.trail .gap { padding: 0.15rem; font-size: 0.75rem }
+.trail li::before { content: none }
