@@ -73,3 +73,11 @@ pub view Portrait(pose: Pose) {
     <use href="#pose-{pose.name}"/>
   </svg>
 }
+
+// A finger's number in its color, for use inside a drawing.
+pub view Bead(finger: Finger, at: Point) {
+  <g class="drawn-bead" data-finger={finger.name} transform="translate({at.svg()})">
+    <circle r="6.5"/>
+    <text y="3.2">{finger.number()}</text>
+  </g>
+}

@@ -37,3 +37,14 @@ pub fn Camera.fly(edit self, trail: [Finger], seconds: F64) {
     @depth = min(@depth + step, F64(trail.size))
   }
 }
+
+// Slides in or out by hand, stopping at the next whole hand. Going in from one, it takes `aim`.
+pub fn Camera.slide(edit self, levels: F64, aim: Finger) {
+  if levels <= 0.0 {
+    @depth = max(@depth + levels, max(@depth.ceil() - 1.0, 0.0))
+    return
+  }
+
+  if @depth == @depth.floor() { @rail = @rail[..@level()] + [aim] }
+  @depth = min(@depth + levels, @depth.floor() + 1.0)
+}

@@ -33,3 +33,15 @@ test "it's back from ten thousand hands deep within six seconds" {
   for _ in 0..360 { camera.fly([], 1.0 / 60.0) }
   expect camera.depth == 0.0
 }
+
+test "a slide keeps its finger until it reaches a whole hand, and never passes the top" {
+  var camera = Camera([])
+  camera.slide(0.5, :ring)
+  camera.slide(9.0, :thumb)
+  expect camera.is_at([:ring])
+  camera.slide(-9.0, :thumb)
+  camera.slide(-9.0, :thumb)
+  expect camera.is_at([])
+  camera.slide(1.0, :thumb)
+  expect camera.is_at([:thumb])
+}

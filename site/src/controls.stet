@@ -3,6 +3,7 @@ import icons { Icon }
 import ./artwork { Portrait }
 import ./maze { Finger }
 import ./play
+import ./steering
 
 const trail_steps_shown = 6
 
@@ -18,6 +19,7 @@ pub view Fingers() {
         class="plain tile"
         data-finger={finger.name}
         aria-label="Take the {finger.label} to {child.label}"
+        class.aimed={steering.aim == finger}
         on.click={play.dive(finger)}
       >
         <span class="bead">{finger.number()}</span>

@@ -122,3 +122,22 @@ fn frame_between(pose: Pose, finger: Finger, share: F64) -> Placement {
     scale,
   }
 }
+
+// Where a pose is on the stage when the camera rests on it.
+pub fn at_rest(pose: Pose) -> Placement {
+  Placement { scale: stage_radius }.nest(frame(pose).inverse())
+}
+
+// How far a point of the stage is from a finger of the resting hand, or from the hand on its tip.
+pub fn distance_to_finger(pose: Pose, finger: Finger, point: Point) -> F64 {
+  shape = digit(pose, finger)
+  along = [
+    shape.curve.at(0.6), shape.socket.apply(Point(0.0, -60.0)),
+    shape.socket.apply(Point(0.0, -170.0)),
+  ]
+  along.map(it => at_rest(pose).apply(it).distance_to(point)).min() else F64.infinity()
+}
+
+pub fn nearest_finger(pose: Pose, point: Point) -> Finger {
+  Finger.all.min_by(finger => distance_to_finger(pose, finger, point)) else :thumb
+}

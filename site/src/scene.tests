@@ -52,3 +52,12 @@ test "the view a hundred thousand hands deep is just as it is ten deep" {
   deep = sprites(Camera(List.filled(100_000, Finger.middle)))
   expect deep.map(it => it.placement) == shallow.map(it => it.placement)
 }
+
+test "pointing at the palm of any small hand picks the finger that it grows from" {
+  for pose in Pose.all {
+    for finger in Finger.all {
+      palm = at_rest(pose).nest(digit(pose, finger).socket).apply(Point(0.0, -100.0))
+      expect nearest_finger(pose, palm) == finger
+    }
+  }
+}

@@ -1,7 +1,11 @@
 // The picture that the player zooms into.
-import ./maze { Passage }
+import ./anatomy { digit }
+import ./artwork { Bead }
+import ./geometry { Point }
+import ./maze { Finger }
 import ./play
 import ./scene { Sprite, stage_radius }
+import ./steering
 
 pub view Stage() {
   <svg
@@ -9,9 +13,43 @@ pub view Stage() {
     viewBox="{-stage_radius} {-stage_radius} {2.0 * stage_radius} {2.0 * stage_radius}"
     role="img"
     aria-label="{play.pose.label}, with a smaller hand on each fingertip"
+    class.aiming={steering.aim is not none}
+    on.pointerdown={steering.press(event)}
+    on.pointermove={steering.move(event)}
+    on.pointerup={steering.lift(event)}
+    on.pointercancel={steering.cancel(event)}
+    on.pointerleave={steering.leave()}
+    on.wheel.prevent={steering.turn_wheel(event)}
   >
     for sprite in scene.sprites(play.viewpoint) key sprite.hand.id() { <Hand sprite={sprite}/> }
+    if play.has_arrived {
+      for finger in Finger.all { <Signpost finger={finger}/> }
+    }
   </svg>
+}
+
+// A finger's number, and a halo round its hand while the pointer is there.
+view Signpost(finger: Finger) {
+  live shape = digit(play.pose, finger)
+  live place = scene.at_rest(play.pose)
+  live child = @place.nest(@shape.socket)
+
+  <g class="signpost">
+    <Bead
+      finger={finger}
+      at={@place.apply(@shape.curve.at(if @shape.is_over_palm { 0.2 } else { 0.58 }))}
+    />
+    if steering.aim == finger {
+      middle = @child.apply(Point(0.0, -125.0))
+      <circle
+        class="halo"
+        data-finger={finger.name}
+        cx={middle.x}
+        cy={middle.y}
+        r={165.0 * @child.scale}
+      />
+    }
+  </g>
 }
 
 view Hand(sprite: Sprite) {

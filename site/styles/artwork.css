@@ -41,3 +41,6 @@ use { stroke-linecap: round; stroke-linejoin: round }
 
 .sleeve { fill: #d8503f; stroke: var(--ink); stroke-width: 3.5 }
 .stripes { fill: none; stroke: #a8342e; stroke-width: 13 }
+
+.drawn-bead circle { fill: var(--finger) }
+.drawn-bead text { fill: white; font: 700 9px var(--font-sans); text-anchor: middle }

@@ -18,9 +18,14 @@
   user-select: none;
 }
 
-.stage { grid-area: stage; width: 100%; height: 100%; overflow: visible }
+.stage { grid-area: stage; width: 100%; height: 100%; overflow: visible; touch-action: none }
+.stage.aiming { cursor: zoom-in }
 .stage * { pointer-events: none }
 .mist { fill: var(--sky) }
+.signpost { animation: appear 0.25s }
+.halo { fill: #ffffff1a; stroke: white; stroke-width: 1.6; stroke-dasharray: 0.1 4.5; stroke-linecap: round }
+
+@keyframes appear { from { opacity: 0 } }
 
 .world > header {
   grid-area: header;
@@ -64,7 +69,7 @@ h1 { margin: 0 auto 0 0; font: italic 700 1.6rem / 1.3 var(--font-heading) }
   cursor: pointer;
   transition: translate 0.12s, background 0.12s;
 }
-.tile:enabled:hover { translate: 0 -3px; background: white }
+.tile.aimed, .tile:enabled:not(.back):hover { translate: 0 -3px; background: white }
 .tile:enabled:active { translate: 0 2px }
 .tile .bead { position: absolute; top: 0.3rem; left: 0.3rem }
 .tile.back { background: color-mix(in srgb, var(--sky), white 14%); color: var(--paper) }

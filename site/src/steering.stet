@@ -1,0 +1,72 @@
+// Turns taps, pinches and the wheel on the stage into moves.
+import extra/gestures { Motion }
+import ./geometry { Point }
+import ./maze { Finger }
+import ./play
+import ./scene
+
+// A tap farther than this from every finger is a miss.
+const tap_reach = 60.0
+
+// Taps wait until the camera has nearly landed, so that a double click is one dive.
+const most_lag_for_a_tap = 0.12
+
+// A pinch that magnifies this much goes from one hand to the next.
+const zoom_per_level = 3.0
+
+var pointers = gestures.Pointers.new()
+var hover: Point? = none
+
+// The finger that a click would take.
+pub live aim = finger_at(try @hover)
+
+fn finger_at(point: Point) -> Finger? {
+  finger = scene.nearest_finger(play.pose, point)
+  is_near = scene.distance_to_finger(play.pose, finger, point) <= tap_reach
+  if is_near and play.camera_lag <= most_lag_for_a_tap { finger } else { none }
+}
+
+// The stage's square is centered in its element, and is as large as fits.
+fn on_stage(x: F64, y: F64, event: PointerEvent) -> Point {
+  from_middle = Point(x - event.width / 2.0, y - event.height / 2.0)
+  from_middle * (2.0 * scene.stage_radius / max(min(event.width, event.height), 1.0))
+}
+
+pub fn press(event: PointerEvent) {
+  if event.button == 0 { @pointers.press(event) }
+}
+
+pub fn move(event: PointerEvent) {
+  if not event.touch { @hover = on_stage(event.x, event.y, event) }
+  motion = @pointers.move(event) else return
+  if motion.pointer_count > 1 { zoom(motion, event) }
+}
+
+pub fn lift(event: PointerEvent) {
+  is_tap = @pointers.lift(event)
+  play.release_camera()
+  if is_tap {
+    play.dive(finger_at(on_stage(event.x, event.y, event)) else return)
+  }
+}
+
+pub fn cancel(event: PointerEvent) {
+  @pointers.cancel(event)
+  play.drop_camera()
+}
+
+pub fn leave() { @hover = none }
+
+// A wheel never says that it has stopped, so a pause counts as letting go.
+pub action turn_wheel(event: PointerEvent) {
+  restart if running
+
+  zoom(gestures.wheel(event, always_zooms: true), event)
+  await sleep(160ms)
+  play.release_camera()
+}
+
+fn zoom(motion: Motion, event: PointerEvent) {
+  toward = scene.nearest_finger(play.pose, on_stage(motion.x, motion.y, event))
+  play.slide_camera(motion.scale.ln() / zoom_per_level.ln(), toward)
+}

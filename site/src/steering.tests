@@ -1,0 +1,92 @@
+import test_tabs { BrowserTab, css, wait }
+import ./helpers { let_camera_land, open_game, take_fingers, whereabouts }
+
+with test_tabs
+
+const stage = css(".stage")
+const at_the_top = "High Five Schoolyard · depth 0"
+
+// On the first hand, this is where the little finger's Promise is drawn.
+fn point_at_promise(tab: BrowserTab) { tab.point_at(stage, 115.0, -52.0) }
+
+fn spread_two_fingers_over_peace(tab: BrowserTab) {
+  tab.finger_down(stage, -100.0, -90.0, finger: 1)
+  tab.finger_down(stage, -70.0, -90.0, finger: 2)
+  tab.finger_move(stage, -125.0, -90.0, finger: 1)
+}
+
+test "a small hand lights up under the pointer, and a double click dives into it once" {
+  tab = open_game()
+  point_at_promise(tab)
+  expect tab.attribute(css(".halo"), "data-finger") == "little"
+  expect tab.texts(css(".aimed .name")) == ["Promise"]
+  tab.double_click(stage)
+  expect whereabouts(tab) == "Promise Schoolyard · depth 1"
+}
+
+test "a click on the sky, a right click and a drag all do nothing" {
+  tab = open_game()
+  tab.point_at(stage, 190.0, 150.0)
+  tab.pointer_down()
+  tab.pointer_up()
+  point_at_promise(tab)
+  tab.right_click(stage)
+  tab.pointer_down()
+  tab.point_at(stage, 50.0, -100.0)
+  tab.pointer_up()
+  expect whereabouts(tab) == at_the_top
+}
+
+test "one notch of the wheel dives toward the pointer, and one back zooms out" {
+  tab = open_game()
+  tab.scroll_by(css(".signpost .drawn-bead[data-finger=little]"), 0.0, -100.0)
+  let_camera_land()
+  expect whereabouts(tab) == "Promise Schoolyard · depth 1"
+  for _ in 0..2 {
+    tab.scroll_by(stage, 0.0, 100.0)
+    let_camera_land()
+    expect whereabouts(tab) == at_the_top
+  }
+}
+
+test "a long scroll out passes back through hand after hand" {
+  tab = open_game()
+  take_fingers(tab, [:index, :middle, :ring])
+  let_camera_land()
+  var passed = List<Text>()
+  for _ in 0..24 {
+    tab.scroll_by(stage, 0.0, 100.0)
+    name = tab.texts(css(".whereabouts strong"))[0]
+    if passed.last() != name { passed.push(name) }
+  }
+
+  expect passed == ["Horns", "Good Luck", "Peace", "High Five"]
+}
+
+test "a pinch dives when it's let go" {
+  tab = open_game()
+  spread_two_fingers_over_peace(tab)
+  wait(1s)
+  expect whereabouts(tab) == at_the_top and tab.count(css(".mist")) == 1
+  tab.finger_up(finger: 1)
+  tab.finger_up(finger: 2)
+  expect whereabouts(tab) == "Peace Schoolyard · depth 1"
+}
+
+test "a pinch that's interrupted leaves the game as it was" {
+  tab = open_game()
+  spread_two_fingers_over_peace(tab)
+  tab.cancel_touch()
+  let_camera_land()
+  expect whereabouts(tab) == at_the_top and tab.count(css(".mist")) == 0
+}
+
+test "a button that's pressed in the middle of a pinch wins" {
+  tab = open_game()
+  spread_two_fingers_over_peace(tab)
+  tab.press_in("Take the ring finger to Point", "enter")
+  tab.finger_up(finger: 1)
+  tab.finger_up(finger: 2)
+  let_camera_land()
+  expect whereabouts(tab) == "Point Schoolyard · depth 1" and tab.count(css(".signpost")) == 5
+}
