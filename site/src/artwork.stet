@@ -8,7 +8,10 @@ const palm = "M -31 -4 C -33 -22 -54 -34 -54 -70 L -54 -132 Q -14 -156 54 -126 L
 pub view Definitions() {
   <svg class="definitions" aria-hidden="true">
     <defs>
-      for pose in Pose.all { <Hand pose={pose}/> }
+      for pose in Pose.all {
+        <Hand pose={pose}/>
+        <TinyHand pose={pose}/>
+      }
     </defs>
   </svg>
 }
@@ -34,6 +37,17 @@ view Hand(pose: Pose) {
     }
     <rect class="cuff" x="-43" y="-14" width="86" height="28" rx="9"/>
     <path class="ribbing" d="M -28 -7 v 14 m 14 0 v -14 m 14 0 v 14 m 14 0 v -14 m 14 0 v 14"/>
+  </g>
+}
+
+// Most hands on the stage are a few pixels tall, and paint much faster as bare silhouettes.
+view TinyHand(pose: Pose) {
+  live fingers = Finger.all.map(finger => digit(pose, finger).curve.svg()).join(" ")
+
+  <g id="tiny-{pose.name}" class="pose-{pose.name}">
+    <path class="finger-edge" d={@fingers}/>
+    <path class="finger" d={@fingers}/>
+    <path class="palm" d={palm}/>
   </g>
 }
 

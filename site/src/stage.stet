@@ -7,6 +7,8 @@ import ./play
 import ./scene { Sprite, stage_radius }
 import ./steering
 
+const tiny_scale = 0.05
+
 pub view Stage() {
   <svg
     class="stage"
@@ -63,7 +65,11 @@ view Hand(sprite: Sprite) {
     data-depth={sprite.hand.depth}
   >
     if sprite.hand.depth == 0 { <Sleeve/> }
-    <use href="#pose-{sprite.hand.pose.name}"/>
+    if sprite.placement.scale < tiny_scale {
+      <use href="#tiny-{sprite.hand.pose.name}"/>
+    } else {
+      <use href="#pose-{sprite.hand.pose.name}"/>
+    }
   </g>
 }
 
