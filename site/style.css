@@ -1,6 +1,7 @@
 @import "stet/look";
 @import "./styles/artwork.css";
 @import "./styles/world.css";
+@import "./styles/quest.css";
 
 @palette { color: #b4432f; gray: warm }
 
@@ -9,12 +10,22 @@
   --paper: #fbf3e1;
   --pencil: #6f6254;
   --gold: #ffd24d;
+  --page-width: clamp(24rem, 37vw, 38rem);
   --font-heading: "Iowan Old Style", "Palatino Linotype", Palatino, Georgia, serif;
 }
 
-body { background: var(--paper) }
+h2 { margin: 0; font: italic 700 1.45rem / 1.2 var(--font-heading) }
 
-.game { display: grid; grid-template: "world" 1fr / 1fr; height: 100dvh; color: var(--ink) }
+.game {
+  display: grid;
+  grid-template: "world quest" auto "world notebook" minmax(0, 1fr) / minmax(0, 1fr) var(--page-width);
+  height: 100dvh;
+  background: radial-gradient(#d9cbae 1px, transparent 1.3px) 0 0 / 18px 18px var(--paper);
+  color: var(--ink);
+}
+
+.toasts { --toasts-inset: 3.75rem calc(var(--page-width) + 1rem) auto auto; width: 17rem }
+.toast { border: 2px solid var(--ink); background: var(--gold); color: var(--ink); font: italic 700 1.1rem var(--font-heading) }
 
 /* A finger's number, in its color. */
 .bead {

@@ -1,8 +1,10 @@
 // Hands All the Way: zoom into a hand whose fingertips grow more hands, and hunt for a ring.
+import widgets/toasts
 import widgets/tooltips
 import ./artwork
 import ./controls
 import ./play
+import ./quest
 import ./stage
 
 view Page() {
@@ -20,6 +22,8 @@ view Page() {
       <controls.Fingers/>
       <controls.Trail/>
     </section>
+    <quest.Quest/>
+    <toasts.ToastList/>
     <tooltips.Tooltips/>
   </main>
 }

@@ -2,6 +2,8 @@
 import ./anatomy { Digit, digit }
 import ./geometry { Curve, Point }
 import ./maze { Finger, Pose }
+import ./treasures { Treasure }
+import ./trinkets
 
 const palm = "M -31 -4 C -33 -22 -54 -34 -54 -70 L -54 -132 Q -14 -156 54 -126 L 55 -72 C 55 -36 33 -24 31 -4 Z"
 
@@ -12,6 +14,7 @@ pub view Definitions() {
         <Hand pose={pose}/>
         <TinyHand pose={pose}/>
       }
+      <trinkets.Definitions/>
     </defs>
   </svg>
 }
@@ -82,9 +85,10 @@ fn joint(shape: Digit, share: F64) -> Text {
 }
 
 // A small picture of a pose, to go beside its name.
-pub view Portrait(pose: Pose) {
+pub view Portrait(pose: Pose, wearing: Treasure? = none) {
   <svg class="portrait" viewBox="-150 -254 276 276" aria-hidden="true">
     <use href="#pose-{pose.name}"/>
+    if wearing is some(treasure) { <trinkets.Worn treasure={treasure} pose={pose}/> }
   </svg>
 }
 

@@ -31,6 +31,11 @@ pub fn Game.pose(self) -> Pose { maze.pose_after(@trail) }
 
 pub fn Game.is_won(self) -> Bool { Treasure.all.all(treasure => @found.has(treasure)) }
 
+// The treasure that the current hand wears, if any.
+pub fn Game.worn_here(self) -> Treasure? {
+  @hiding.treasure_at(try maze.passages_along(@trail).last())
+}
+
 // Zooms into the hand on a fingertip. Returns its treasure, if that hadn't been found yet.
 pub fn Game.dive(edit self, finger: Finger) -> ignorable Treasure? {
   spec taken = Passage { from: old @pose(), finger }

@@ -8,6 +8,9 @@ const to_tea_party: List<Finger> = [:little, :index, :little]
 
 expect Game().request() == Request { treasure: :thimble, route: [:index, :middle, :little] }
 
+expect played([:index, :middle, :little]).worn_here() == :thimble
+expect played([:index]).worn_here() is none
+
 // It's 3 dives to the thimble, 5 more to the puppet and 6 more to the ring.
 expect par(treasures.first_hiding) == 14
 

@@ -97,3 +97,14 @@ pub fn pose_after(fingers: [Finger]) -> Pose {
   for finger in fingers { pose = pose.next(finger) }
   pose
 }
+
+// The passages that these fingers go through from the first hand.
+pub fn passages_along(fingers: [Finger]) -> List<Passage> {
+  var passages = List<Passage>(), from = first_pose
+  for finger in fingers {
+    passages.push(Passage { from, finger })
+    from = from.next(finger)
+  }
+
+  passages
+}

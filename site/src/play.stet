@@ -1,24 +1,38 @@
 // The game in progress, which is saved after every move, and the camera that follows it.
 import storage
+import widgets/toasts
 import ./camera { Camera }
 import ./game { Game }
 import ./maze { Finger }
+import ./treasures
 
 live saved = storage.slot("game", Game())
 
 pub live current = @saved.value
 pub live pose = @current.pose()
 pub live depth = @current.trail.size
+pub live hiding = @current.hiding
+pub live request = @current.request()
 
 // A move takes effect at once and the camera catches up, so no move has to wait for another.
 pub var viewpoint = Camera(@saved.value.trail)
 pub live camera_lag = @viewpoint.distance_to(@current.trail)
 pub live has_arrived = @viewpoint.is_at(@current.trail)
 
-pub fn dive(finger: Finger) { _ = @saved.change(it => it.dive(finger)) }
+pub fn dive(finger: Finger) {
+  prize = @saved.change(it => it.dive(finger))
+  if prize is some(treasure) {
+    toasts.show("You found the {treasure.name}!", kind: :success)
+  }
+}
 
 pub fn zoom_out() { @saved.change(it => it.zoom_out()) }
 pub fn zoom_out_to(level: Int) { @saved.change(it => it.zoom_out_to(level)) }
+
+pub fn hunt_again() {
+  places = treasures.hide(Random.below(1 << 32))
+  @saved.change(it => it.hunt_again(places))
+}
 
 // While a wheel or a pinch has hold of the camera, it's the game that follows the camera.
 data Grip { is_inward: Bool, has_moved_game: Bool }

@@ -6,6 +6,7 @@ import ./maze { Finger }
 import ./play
 import ./scene { Sprite, stage_radius }
 import ./steering
+import ./trinkets
 
 const tiny_scale = 0.05
 
@@ -23,6 +24,10 @@ pub view Stage() {
     on.pointerleave={steering.leave()}
     on.wheel.prevent={steering.turn_wheel(event)}
   >
+    <radialGradient id="sunlight" r="1">
+      <stop offset="0.1" stop-color="#ffe28a" stop-opacity="0.95"/>
+      <stop offset="1" stop-color="#ffb62e" stop-opacity="0"/>
+    </radialGradient>
     for sprite in scene.sprites(play.viewpoint) key sprite.hand.id() { <Hand sprite={sprite}/> }
     if play.has_arrived {
       for finger in Finger.all { <Signpost finger={finger}/> }
@@ -35,12 +40,12 @@ view Signpost(finger: Finger) {
   live shape = digit(play.pose, finger)
   live place = scene.at_rest(play.pose)
   live child = @place.nest(@shape.socket)
+  live spot = @shape.curve.at(if @shape.is_over_palm { 0.2 } else { 0.58 })
+  live is_covered =
+    play.current.worn_here().map(it => trinkets.wearing_finger(play.pose, it)) == finger
 
   <g class="signpost">
-    <Bead
-      finger={finger}
-      at={@place.apply(@shape.curve.at(if @shape.is_over_palm { 0.2 } else { 0.58 }))}
-    />
+    if not @is_covered { <Bead finger={finger} at={@place.apply(@spot)}/> }
     if steering.aim == finger {
       middle = @child.apply(Point(0.0, -125.0))
       <circle
@@ -55,22 +60,51 @@ view Signpost(finger: Finger) {
 }
 
 view Hand(sprite: Sprite) {
+  live hand = sprite.hand
+  live treasure = play.hiding.treasure_at(try @hand.passage)
+
   if sprite.mist > 0.0 {
-    <circle class="mist" r="2000" fill-opacity={sprite.mist * 0.7}/>
+    <circle class="mist" r="2000" fill-opacity={sprite.mist * 0.72}/>
   }
   <g
     class="hand"
-    data-finger={sprite.hand.passage?.finger.name}
+    data-finger={@hand.passage?.finger.name}
+    data-depth={@hand.depth}
     transform={sprite.placement.svg()}
-    data-depth={sprite.hand.depth}
   >
-    if sprite.hand.depth == 0 { <Sleeve/> }
+    if @hand.depth == 0 { <Sleeve/> }
+    if @treasure is not none and sprite.mist > 0.0 { <Sunburst depth={@hand.depth}/> }
     if sprite.placement.scale < tiny_scale {
-      <use href="#tiny-{sprite.hand.pose.name}"/>
+      <use href="#tiny-{@hand.pose.name}"/>
     } else {
-      <use href="#pose-{sprite.hand.pose.name}"/>
+      <use href="#pose-{@hand.pose.name}"/>
+    }
+    if @treasure is some(treasure) {
+      <trinkets.Worn treasure={treasure} pose={@hand.pose}/>
+      if not play.current.found.has(treasure) { <Glint hand_scale={sprite.placement.scale}/> }
     }
   </g>
+}
+
+// A glint shrinks more slowly than its hand does, so it gives away a treasure that's still tiny.
+view Glint(hand_scale: F64) {
+  <g transform="translate(70 -190) scale({0.9 / hand_scale.pow(0.8)})">
+    <path class="glint" d="M 0 -16 Q 2 -2 16 0 Q 2 2 0 16 Q -2 2 -16 0 Q -2 -2 0 -16 Z"/>
+  </g>
+}
+
+// Rays behind a hand that has a treasure, which are brightest when the camera is on it.
+view Sunburst(depth: Int) {
+  live brightness = max(1.0 - (play.viewpoint.depth - F64(depth)).abs(), 0.0)
+
+  <circle
+    class="sunburst"
+    stroke="url(#sunlight)"
+    cy="-130"
+    r="160"
+    pathLength="36"
+    stroke-opacity={@brightness}
+  />
 }
 
 view Sleeve() {

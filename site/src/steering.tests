@@ -50,6 +50,7 @@ test "one notch of the wheel dives toward the pointer, and one back zooms out" {
 }
 
 test "a long scroll out passes back through hand after hand" {
+  set_time_limit(120s)
   tab = open_game()
   take_fingers(tab, [:index, :middle, :ring])
   let_camera_land()

@@ -44,3 +44,10 @@ use { stroke-linecap: round; stroke-linejoin: round }
 
 .drawn-bead circle { fill: var(--finger) }
 .drawn-bead text { fill: white; font: 700 9px var(--font-sans); text-anchor: middle }
+
+.trinket { stroke: var(--ink); stroke-width: 3 }
+.dimples { stroke: #7c8ca3; stroke-width: 3.5; stroke-dasharray: 0 8 }
+.features { stroke-width: 7 }
+.facets { fill: none; stroke-width: 1.2 }
+.hoop { fill: none; stroke: #ffc629; stroke-width: 8 }
+.hoop-edge { fill: none; stroke: var(--ink); stroke-width: 15 }

@@ -24,8 +24,11 @@
 .mist { fill: var(--sky) }
 .signpost { animation: appear 0.25s }
 .halo { fill: #ffffff1a; stroke: white; stroke-width: 1.6; stroke-dasharray: 0.1 4.5; stroke-linecap: round }
+.sunburst { fill: none; stroke: var(--gold); stroke-width: 320; stroke-dasharray: 1 1 }
+.glint { fill: var(--gold); stroke: var(--ink); stroke-width: 1.2; animation: twinkle 0.8s infinite alternate ease-in-out }
 
 @keyframes appear { from { opacity: 0 } }
+@keyframes twinkle { from { scale: 0.6; rotate: -15deg } }
 
 .world > header {
   grid-area: header;
@@ -84,5 +87,5 @@ h1 { margin: 0 auto 0 0; font: italic 700 1.6rem / 1.3 var(--font-heading) }
 .trail button[aria-current="true"] { background: var(--paper) }
 .trail .portrait { width: 80%; height: 80% }
 .trail .bead { width: 1rem; height: 1rem; font-size: 0.65rem }
-.trail .gap { padding: 0.15rem; font-size: 0.75rem }
+.trail .gap { padding: 0.15rem; color: var(--paper); font-size: 0.75rem }
 .trail li::before { content: none }

@@ -1,0 +1,103 @@
+// The card that says what to look for, and how the hunt is going.
+import icons { Icon }
+import ./artwork { Portrait }
+import ./game { Request }
+import ./maze
+import ./play
+import ./treasures { Treasure }
+import ./trinkets
+
+live par = game.par(play.hiding)
+
+pub view Quest() {
+  <section class="quest" aria-label="The hunt" tabindex="-1">
+    <div class="errand" aria-live="polite">
+      if play.request is some(request) {
+        <Wanted request={request}/>
+      } else if play.current.is_won() {
+        <Won/>
+      } else {
+        <NothingInReach/>
+      }
+    </div>
+    <footer>
+      <Shelf/>
+      <p class="score">"{play.current.dives.with_noun("dive", "dives")} taken · par {@par}"</p>
+    </footer>
+  </section>
+}
+
+view Wanted(request: Request) {
+  live place = play.hiding.place(request.treasure)
+  live passed_over =
+    Treasure.all[..Int(request.treasure)].filter(it => not play.current.found.has(it))
+
+  <div>
+    <h2>"Find the {request.treasure.name}"</h2>
+    <p class="clue">
+      "Look for "
+      <b>{@place.from.label}</b>
+      ". The hand on its "
+      <b>{@place.finger.label}</b>
+      " is wearing it."
+    </p>
+    <p class="distance">
+      <mark>"{request.route.size.with_noun("dive", "dives")} away"</mark>
+      if not @passed_over.is_empty() {
+        <small>" No way to the {@passed_over.map(it => it.name).join(" or ")} here."</small>
+      }
+    </p>
+  </div>
+  <div class="rebus" aria-hidden="true">
+    <Portrait pose={@place.from}/>
+    <span data-finger={@place.finger.name}>
+      <span class="bead">{@place.finger.number()}</span>
+      <Icon name={icons.move_right}/>
+    </span>
+    <Portrait pose={@place.to()} wearing={request.treasure}/>
+  </div>
+}
+
+view NothingInReach() {
+  live depth = play.current.way_back()
+  live pose = maze.pose_after(play.current.trail[..@depth])
+
+  <div>
+    <h2>"Nothing left down here"</h2>
+    <p>"You came by a one-way passage. The rest lies behind it."</p>
+    <button class="primary" on.click={play.zoom_out_to(@depth)}>
+      "Zoom out {(play.depth - @depth).with_noun("hand", "hands")} to {@pose.label}"
+    </button>
+  </div>
+}
+
+view Won() {
+  <div>
+    <h2>"You found all three!"</h2>
+    <p>{verdict(play.current.dives - @par)}</p>
+    <button class="primary" on.click={play.hunt_again()}>"Hide them again"</button>
+  </div>
+}
+
+fn verdict(over_par: Int) -> Text {
+  if over_par < 0 { return "{-over_par} under par. That's sleight of hand." }
+  if over_par == 0 {
+    return "Right on par. You know it like the back of your hand."
+  }
+
+  "{over_par} over par. Your notebook will come in handy next time."
+}
+
+expect verdict(-2) == "2 under par. That's sleight of hand."
+
+view Shelf() {
+  <div class="shelf">
+    for treasure in Treasure.all {
+      is_found = play.current.found.has(treasure)
+      label = "The {treasure.name} is {if is_found { "found" } else { "missing" }}"
+      <span role="img" aria-label={label} data-tip={label} class.found={is_found}>
+        <trinkets.Loose treasure={treasure}/>
+      </span>
+    }
+  </div>
+}

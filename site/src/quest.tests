@@ -1,0 +1,70 @@
+import test_tabs { BrowserTab, css }
+import ./helpers { let_camera_land, open_game, take_fingers, whereabouts }
+import ./maze { Finger }
+
+with test_tabs
+
+const to_thimble: List<Finger> = [:index, :middle, :little]
+const on_to_puppet: List<Finger> = [:middle, :ring, :thumb, :thumb, :ring]
+const on_to_ring: List<Finger> = [:thumb, :middle, :index, :thumb, :index, :ring]
+
+fn errand(tab: BrowserTab) -> List<Text> { tab.texts(css(".errand h2, .errand p")) }
+
+test "the card gives a clue, and counts the dives to the treasure" {
+  tab = open_game()
+  expect errand(tab) == [
+    "Find the thimble",
+    "Look for Good Luck. The hand on its little finger is wearing it.",
+    "3 dives away",
+  ]
+  take_fingers(tab, [:little])
+  expect errand(tab)[2] == "4 dives away"
+  tab.click("Zoom out")
+  take_fingers(tab, [:index, :middle])
+  expect errand(tab)[2] == "1 dive away"
+  expect tab.texts(css(".score")) == ["3 dives taken · par 14"]
+}
+
+test "a treasure is worn where the clue says, and glints until it's found" {
+  tab = open_game()
+  take_fingers(tab, [:index, :middle])
+  let_camera_land()
+  wearer = css(".hand[data-depth='3']:has([href='#trinket-thimble']):has(.glint)")
+  expect tab.attribute(wearer, "data-finger") == "little"
+  expect tab.count(css(".shelf .found")) == 0
+
+  take_fingers(tab, [:little])
+  expect tab.is_visible("You found the thimble!") and tab.count(wearer) == 0
+  expect tab.name_of(css(".shelf .found")) == "The thimble is found"
+  expect errand(tab)[0] == "Find the puppet"
+}
+
+test "past a one-way passage, only what can be reached is requested" {
+  tab = open_game()
+  take_fingers(tab, [:little, :index, :little])
+  expect errand(tab)[0] == "Find the ring"
+  expect errand(tab)[2] == "3 dives away No way to the thimble or puppet here."
+
+  take_fingers(tab, [:index, :index, :ring])
+  expect errand(tab)[0] == "Nothing left down here"
+  tab.click("Zoom out 4 hands to Okay")
+  expect errand(tab)[0] == "Find the thimble" and errand(tab)[2] == "4 dives away"
+}
+
+test "a hunt is won with all three, and another starts from the top" {
+  tab = open_game()
+  take_fingers(tab, to_thimble + on_to_puppet + on_to_ring + [:thumb])
+  expect errand(tab)
+    == ["You found all three!", "Right on par. You know it like the back of your hand."]
+
+  tab.click("Hide them again")
+  expect errand(tab)[0] == "Find the thimble" and tab.count(css(".shelf .found")) == 0
+  expect whereabouts(tab) == "High Five Schoolyard · depth 0"
+}
+
+test "detours count against par" {
+  tab = open_game()
+  take_fingers(tab, [:middle, :middle])
+  take_fingers(tab, to_thimble + on_to_puppet + on_to_ring)
+  expect errand(tab)[1] == "2 over par. Your notebook will come in handy next time."
+}

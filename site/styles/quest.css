@@ -1,0 +1,42 @@
+/* The request, on a card that's taped into the notebook. */
+.quest {
+  grid-area: quest;
+  position: relative;
+  margin: 1.1rem 1.25rem 0.6rem;
+  padding: 0.85rem 1rem 0.5rem;
+  border-radius: 3px;
+  background: #fffdf7;
+  box-shadow: 0 1px 2px #4a371f40, 0 4px 12px #4a371f1f;
+  outline: none;
+}
+.quest::before {
+  content: "";
+  position: absolute;
+  top: -0.6rem;
+  left: 40%;
+  width: 20%;
+  height: 1.15rem;
+  background: #e9c66fa6;
+  rotate: -2deg;
+}
+.quest p { margin: 0; font-size: 0.875rem; line-height: 1.35 }
+.quest mark { padding: 0.1rem 0.45rem; border-radius: 0.3rem; background: var(--gold); color: inherit; font-weight: 700 }
+.quest footer { display: flex; align-items: center; justify-content: space-between; margin-top: 0.4rem; padding-top: 0.4rem; border-top: 1px dashed #cdbfa5 }
+
+/* Every errand takes the same room, so the map stays still as they change. */
+.errand { display: flex; justify-content: space-between; gap: 0.5rem; min-height: 6.3rem }
+.errand > :first-child { display: grid; grid-template-columns: minmax(0, 1fr); justify-items: start; align-content: start; gap: 0.3rem }
+.distance { white-space: nowrap }
+.score, .distance small { color: var(--pencil) }
+
+.rebus { display: flex; align-items: center; align-self: start }
+.rebus .portrait { width: 4.4rem; height: 4.4rem; margin-inline: -0.35rem }
+.rebus > span { display: grid; justify-items: center; color: var(--finger) }
+
+.shelf { display: flex; gap: 0.4rem }
+.shelf span { display: grid; width: 2.2rem; height: 2.2rem; padding: 0.2rem; border-radius: 50% }
+.shelf svg { filter: grayscale(1); opacity: 0.35 }
+.shelf .found { background: #ffe9a6; animation: pop 0.6s }
+.shelf .found svg { filter: none; opacity: 1 }
+
+@keyframes pop { 40% { scale: 1.5 } }
