@@ -2,6 +2,7 @@
 @import "./styles/artwork.css";
 @import "./styles/world.css";
 @import "./styles/quest.css";
+@import "./styles/notebook.css";
 
 @palette { color: #b4432f; gray: warm }
 
@@ -24,7 +25,7 @@ h2 { margin: 0; font: italic 700 1.45rem / 1.2 var(--font-heading) }
   color: var(--ink);
 }
 
-.toasts { --toasts-inset: 3.75rem calc(var(--page-width) + 1rem) auto auto; width: 17rem }
+.toasts { --toasts-inset: 0 calc(var(--page-width) + 6.5rem) auto auto; width: 17rem }
 .toast { border: 2px solid var(--ink); background: var(--gold); color: var(--ink); font: italic 700 1.1rem var(--font-heading) }
 
 /* A finger's number, in its color. */

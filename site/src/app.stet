@@ -3,6 +3,7 @@ import widgets/toasts
 import widgets/tooltips
 import ./artwork
 import ./controls
+import ./notebook
 import ./play
 import ./quest
 import ./stage
@@ -23,6 +24,7 @@ view Page() {
       <controls.Trail/>
     </section>
     <quest.Quest/>
+    <notebook.Notebook/>
     <toasts.ToastList/>
     <tooltips.Tooltips/>
   </main>

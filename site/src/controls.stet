@@ -1,7 +1,7 @@
 // The buttons that move through the maze.
 import icons { Icon }
 import ./artwork { Portrait }
-import ./maze { Finger }
+import ./maze { Finger, Passage }
 import ./play
 import ./steering
 
@@ -23,6 +23,9 @@ pub view Fingers() {
         on.click={play.dive(finger)}
       >
         <span class="bead">{finger.number()}</span>
+        if not play.current.notebook.has(Passage { from: play.pose, finger }) {
+          <span class="new">"new"</span>
+        }
         <Portrait pose={child}/>
         <span class="name">{child.label}</span>
       </button>

@@ -75,6 +75,7 @@ h1 { margin: 0 auto 0 0; font: italic 700 1.6rem / 1.3 var(--font-heading) }
 .tile.aimed, .tile:enabled:not(.back):hover { translate: 0 -3px; background: white }
 .tile:enabled:active { translate: 0 2px }
 .tile .bead { position: absolute; top: 0.3rem; left: 0.3rem }
+.tile .new { position: absolute; top: 0.25rem; right: 0.35rem; color: #b4432f; font: italic 700 0.75rem var(--font-heading) }
 .tile.back { background: color-mix(in srgb, var(--sky), white 14%); color: var(--paper) }
 .tile.back svg { width: 1.7rem; height: 3rem }
 .tile.back:disabled { opacity: 1; color: #fbf3e155; cursor: default }

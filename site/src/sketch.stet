@@ -1,0 +1,100 @@
+// Lays out the notebook's map: a spot for each pose, and arrows for the passages that were taken.
+import ./geometry { Curve, Point, toward }
+import ./maze { Finger, Passage, Pose }
+
+pub const width = 460.0
+pub const height = 520.0
+pub const spot_radius = 31.0
+
+const bead_spacing = 13.5
+
+// The poses sit on a honeycomb, in which every passage joins two that are close together.
+table cell(pose: Pose) -> (Int, Int) {
+  :good_luck => (0, 0)
+  :peace     => (2, 0)
+  :point     => (4, 0)
+  :okay      => (6, 0)
+  :thumbs_up => (1, 1)
+  :high_five => (3, 1)
+  :promise   => (5, 1)
+  :horns     => (0, 2)
+  :fist      => (2, 2)
+  :three     => (4, 2)
+  :teacup    => (6, 2)
+  :love_you  => (1, 3)
+  :beckon    => (3, 3)
+  :four      => (5, 3)
+  :shaka     => (0, 4)
+  :vulcan    => (2, 4)
+  :pinch     => (4, 4)
+  :waiter    => (6, 4)
+}
+
+pub fn spot(pose: Pose) -> Point {
+  (column, row) = cell(pose)
+  Point(47.0 + 61.0 * F64(column), 59.0 + 106.0 * F64(row))
+}
+
+// The first pose, and each one that a noted passage leads to.
+pub fn poses_met(notebook: [Passage]) -> List<Pose> {
+  Pose.all.filter(pose => pose == maze.first_pose or notebook.any(it => it.to() == pose))
+}
+
+// The fingers that are known to lead from one pose to another.
+pub fn fingers_between(notebook: [Passage], from: Pose, to: Pose) -> List<Finger> {
+  claim every finger: Finger {
+    result.has(finger) == (notebook.has(Passage { from, finger }) and from.next(finger) == to)
+  }
+
+  Finger.all.filter(finger => from.next(finger) == to and notebook.has(Passage { from, finger }))
+}
+
+pub data Arrow { from: Pose, to: Pose, fingers: List<Finger> }
+
+pub fn arrows(notebook: [Passage]) -> List<Arrow> {
+  var found = List<Arrow>()
+  for from in Pose.all {
+    for to in Pose.all {
+      fingers = fingers_between(notebook, from, to)
+      if not fingers.is_empty() { found.push(Arrow { from, to, fingers }) }
+    }
+  }
+
+  found
+}
+
+pub fn Arrow.curve(self) -> Curve {
+  (from, to) = (spot(@from), spot(@to))
+  rim = spot_radius + 3.0
+  if @from == @to {
+    return Curve {
+      start: from + toward(-20.0, rim),
+      bend: from + toward(0.0, 68.0),
+      end: from + toward(20.0, rim),
+    }
+  }
+
+  bend = (from + to) / 2.0 + bow(from, to)
+  Curve {
+    start: from + (bend - from).with_length(rim),
+    bend,
+    end: to + (bend - to).with_length(rim),
+  }
+}
+
+// An arrow bows to its left, clear of one that comes back. Along the map's side, it bows outward.
+fn bow(from: Point, to: Point) -> Point {
+  if from.x == to.x { return Point((from.x - width / 2.0).sign() * 58.0, 0.0) }
+  (to - from).turned(-90.0).with_length(11.0)
+}
+
+// Where the bead for the finger at this position in `fingers` is threaded on the arrow.
+pub fn Arrow.bead(self, position: Int) -> Point {
+  from_middle = F64(position) - F64(@fingers.size - 1) / 2.0
+  @curve().placement_at(0.45).apply(Point(0.0, -from_middle * bead_spacing))
+}
+
+pub fn Arrow.head(self) -> Text {
+  tip = @curve().placement_at(1.0)
+  "M {tip.apply(Point(-3.5, 6.0)).svg()} L {tip.origin.svg()} L {tip.apply(Point(3.5, 6.0)).svg()}"
+}
