@@ -64,7 +64,7 @@ view Hand(sprite: Sprite) {
   live treasure = play.hiding.treasure_at(try @hand.passage)
 
   if sprite.mist > 0.0 {
-    <circle class="mist" r="2000" fill-opacity={sprite.mist * 0.72}/>
+    <circle class="mist" r="2000" fill-opacity={sprite.mist * 0.78}/>
   }
   <g
     class="hand"
@@ -88,7 +88,7 @@ view Hand(sprite: Sprite) {
 
 // A glint shrinks more slowly than its hand does, so it gives away a treasure that's still tiny.
 view Glint(hand_scale: F64) {
-  <g transform="translate(70 -190) scale({0.9 / hand_scale.pow(0.8)})">
+  <g transform="translate(70 -190) scale({1.3 / hand_scale.pow(0.8)})">
     <path class="glint" d="M 0 -16 Q 2 -2 16 0 Q 2 2 0 16 Q -2 2 -16 0 Q -2 -2 0 -16 Z"/>
   </g>
 }

@@ -24,7 +24,7 @@
 .mist { fill: var(--sky) }
 .signpost { animation: appear 0.25s }
 .halo { fill: #ffffff1a; stroke: white; stroke-width: 1.6; stroke-dasharray: 0.1 4.5; stroke-linecap: round }
-.sunburst { fill: none; stroke: var(--gold); stroke-width: 320; stroke-dasharray: 1 1 }
+.sunburst { fill: none; stroke-width: 320; stroke-dasharray: 1 1 }
 .glint { fill: var(--gold); stroke: var(--ink); stroke-width: 1.2; animation: twinkle 0.8s infinite alternate ease-in-out }
 
 @keyframes appear { from { opacity: 0 } }
