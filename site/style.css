@@ -40,3 +40,8 @@ h2 { margin: 0; font: italic 700 1.45rem / 1.2 var(--font-heading) }
   color: white;
   font: 700 0.72rem / 1 var(--font-sans);
 }
+
+.help { width: 36rem }
+.help h2 { outline: none }
+.help p { margin-block: 0.7rem }
+.help footer { display: flex; justify-content: space-between; margin-top: 1rem }

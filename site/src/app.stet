@@ -3,19 +3,23 @@ import widgets/toasts
 import widgets/tooltips
 import ./artwork
 import ./controls
+import ./help
+import ./keys
 import ./notebook
 import ./play
 import ./quest
 import ./stage
 
 view Page() {
-  <main class="game light">
+  <main class="game light" on.keydown={keys.press(event)}>
     <artwork.Definitions/>
     <section class="world in-{play.pose.region.name}">
       <stage.Stage/>
       <header>
         <h1>"Hands All the Way"</h1>
+        <help.Button/>
       </header>
+      <help.FirstHint/>
       <p class="whereabouts" role="status">
         <strong>{play.pose.label}</strong>
         <span>" {play.pose.region.label} · depth {play.depth.with_commas()}"</span>
@@ -25,6 +29,7 @@ view Page() {
     </section>
     <quest.Quest/>
     <notebook.Notebook/>
+    <help.Dialogs/>
     <toasts.ToastList/>
     <tooltips.Tooltips/>
   </main>

@@ -34,6 +34,8 @@ pub fn hunt_again() {
   @saved.change(it => it.hunt_again(places))
 }
 
+pub fn start_over() { @saved.set(Game()) }
+
 // While a wheel or a pinch has hold of the camera, it's the game that follows the camera.
 data Grip { is_inward: Bool, has_moved_game: Bool }
 

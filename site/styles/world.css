@@ -38,11 +38,26 @@
   gap: 0.25rem;
   padding: 0.75rem 1.25rem 0;
 }
+.world > header button { color: inherit }
+.world > header button:hover { background: #ffffff26 }
+.world > header svg { width: 1.3rem; height: 1.3rem }
 h1 { margin: 0 auto 0 0; font: italic 700 1.6rem / 1.3 var(--font-heading) }
 
 .whereabouts { grid-area: stage; place-self: end; z-index: 1; margin: 0 1.5rem 0.5rem; text-align: end; pointer-events: none }
 .whereabouts strong { display: block; font: italic 700 2rem / 1.15 var(--font-heading) }
 .whereabouts span { font-size: 0.85rem; opacity: 0.85 }
+
+.first-hint {
+  grid-area: stage;
+  place-self: end start;
+  z-index: 1;
+  width: 8em;
+  margin: 0 1.5rem 0.5rem;
+  color: var(--gold);
+  font: italic 700 1.5rem / 1.2 var(--font-heading);
+  pointer-events: none;
+}
+.first-hint small { display: block; color: var(--paper); font: 0.85rem / 1.9 var(--font-sans) }
 
 .fingers {
   grid-area: fingers;

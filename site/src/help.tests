@@ -1,0 +1,52 @@
+import test_tabs { css, role }
+import ./helpers { open_game, take_fingers, whereabouts }
+
+with test_tabs
+
+test "the first hint goes after a dive" {
+  tab = open_game()
+  expect tab.is_visible(css(".first-hint"))
+  take_fingers(tab, [:ring])
+  expect not tab.is_visible(css(".first-hint"))
+}
+
+test "the number keys dive, Backspace zooms out, and 0 goes to the top" {
+  tab = open_game()
+  for key in ["2", "3", "4", "5", "1"] { tab.press(key) }
+  expect tab.texts(css(".trail .bead")) == ["2", "3", "4", "5", "1"]
+  tab.press("backspace")
+  expect whereabouts(tab) == "Love You Rock Show · depth 4"
+  tab.press("0")
+  tab.press("backspace")
+  expect whereabouts(tab) == "High Five Schoolyard · depth 0"
+}
+
+test "the keys still work after Zoom out is disabled under the pointer" {
+  tab = open_game()
+  tab.press("2")
+  tab.click("Zoom out")
+  tab.press("4")
+  expect whereabouts(tab) == "Point Schoolyard · depth 1"
+}
+
+test "the keys make no moves behind the help" {
+  tab = open_game()
+  tab.press("?")
+  expect tab.is_visible(role(:dialog))
+  tab.press("2")
+  tab.click("Back to the hunt")
+  expect whereabouts(tab) == "High Five Schoolyard · depth 0"
+}
+
+test "starting over asks first" {
+  (answer, tally) = each(
+    ("Cancel", "2 of 18 poses · 1 of 90 passages"),
+    ("Erase", "1 of 18 poses · 0 of 90 passages"),
+  )
+  tab = open_game()
+  take_fingers(tab, [:ring])
+  tab.click("How to play")
+  tab.click("Start over")
+  tab.click(answer)
+  expect tab.texts(css(".tally")) == [tally]
+}
