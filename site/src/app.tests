@@ -1,4 +1,4 @@
-import test_tabs { css }
+import test_tabs { css, wait }
 import ./helpers { let_camera_land, open_game, take_fingers, whereabouts }
 import ./maze { Finger }
 
@@ -75,4 +75,25 @@ test "the game goes on when it can't be saved" {
   tab.set_storage_full(true)
   take_fingers(tab, [:index, :middle])
   expect whereabouts(tab) == "Good Luck Schoolyard · depth 2"
+}
+
+test "on a phone, the hand, the buttons and the request fit on one screen" {
+  tab = open_game()
+  tab.resize(360, 740)
+  for _ in 0..8 { tab.press("3") }
+  expect not tab.overflows_horizontally(css("html, .trail, .fingers, .quest"))
+  card = tab.bounding_box(css(".quest"))
+  expect card.y + card.height <= 740.0 and tab.bounding_box(css(".stage")).height > 340.0
+
+  // This brings up the card's longest line.
+  for key in ["5", "2", "5"] { tab.press(key) }
+  expect not tab.overflows_horizontally(css("html, .quest"))
+}
+
+test "with reduced motion, the camera cuts to the next hand" {
+  tab = open_game()
+  tab.set_reduced_motion(true)
+  take_fingers(tab, [:index])
+  wait(300ms)
+  expect tab.count(css(".signpost")) == 5
 }

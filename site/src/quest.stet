@@ -41,12 +41,6 @@ view Wanted(request: Request) {
       <b>{@place.finger.label}</b>
       " is wearing it."
     </p>
-    <p class="distance">
-      <mark>"{request.route.size.with_noun("dive", "dives")} away"</mark>
-      if not @passed_over.is_empty() {
-        <small>" No way to the {@passed_over.map(it => it.name).join(" or ")} here."</small>
-      }
-    </p>
   </div>
   <div class="rebus" aria-hidden="true">
     <Portrait pose={@place.from}/>
@@ -56,6 +50,12 @@ view Wanted(request: Request) {
     </span>
     <Portrait pose={@place.to()} wearing={request.treasure}/>
   </div>
+  <p class="distance">
+    <mark>"{request.route.size.with_noun("dive", "dives")} away"</mark>
+    if not @passed_over.is_empty() {
+      <small>" No way to the {@passed_over.map(it => it.name).join(" or ")} here."</small>
+    }
+  </p>
 }
 
 view NothingInReach() {

@@ -24,9 +24,9 @@
 .quest footer { display: flex; align-items: center; justify-content: space-between; margin-top: 0.4rem; padding-top: 0.4rem; border-top: 1px dashed #cdbfa5 }
 
 /* Every errand takes the same room, so the map stays still as they change. */
-.errand { display: flex; justify-content: space-between; gap: 0.5rem; min-height: 6.3rem }
-.errand > :first-child { display: grid; grid-template-columns: minmax(0, 1fr); justify-items: start; align-content: start; gap: 0.3rem }
-.distance { white-space: nowrap }
+.errand { display: grid; grid-template-columns: 1fr auto; align-content: start; gap: 0.35rem 0.5rem; min-height: 6.3rem }
+.errand > :first-child { display: grid; justify-items: start; align-content: start; gap: 0.3rem }
+.distance { grid-column: span 2 }
 .score, .distance small { color: var(--pencil) }
 
 .rebus { display: flex; align-items: center; align-self: start }
