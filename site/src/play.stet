@@ -37,9 +37,13 @@ pub fn hunt_again() {
 pub fn start_over() { @saved.set(Game()) }
 
 // While a wheel or a pinch has hold of the camera, it's the game that follows the camera.
-data Grip { is_inward: Bool, has_moved_game: Bool }
+// `travel` is how many levels it has gone in, less those that it has gone out.
+data Grip { travel: F64 = 0.0, has_made_move: Bool = false }
 
 var grip: Grip? = none
+
+// How much deeper the camera is than the game.
+live lead = @viewpoint.depth - F64(@depth)
 
 // A slide of this many levels is enough to ask for the whole move.
 const nudge = 0.06
@@ -47,37 +51,34 @@ const nudge = 0.06
 pub fn slide_camera(levels: F64, aim: Finger) {
   if levels == 0.0 or @camera_lag >= 1.0 { return }
 
+  var held = @grip else Grip {}
+  held.travel += levels
   @viewpoint.slide(levels, aim)
-  has_moved = move_with_camera(levels > 0.0, 1.0)
-  @grip = Grip {
-    is_inward: levels > 0.0,
-    has_moved_game: has_moved or @grip?.has_moved_game == true,
+  if @lead.abs() >= 1.0 {
+    move_toward_camera()
+    held.has_made_move = true
   }
+
+  @grip = held
 }
 
 // A short slide makes one move, and a long one ends at the nearest hand.
 pub fn release_camera() {
   held = @grip.take() else return
-  if @camera_lag < 1.0 {
-    _ = move_with_camera(held.is_inward, if held.has_moved_game { 0.5 } else { nudge })
+  wants_move = if held.has_made_move {
+    @lead.abs() > 0.5
+  } else {
+    @lead * held.travel.sign() > nudge
   }
+
+  if wants_move and @camera_lag < 1.0 { move_toward_camera() }
 }
 
 // Lets go without finishing the move, so that the camera flies back.
 pub fn drop_camera() { @grip = none }
 
-// Makes one move if the camera has gone at least `least` levels that way, and says whether it did.
-fn move_with_camera(is_inward: Bool, least: F64) -> Bool {
-  lead = @viewpoint.depth - F64(@depth)
-  if is_inward and lead >= least {
-    dive(@viewpoint.rail[@depth])
-  } else if not is_inward and -lead >= least {
-    zoom_out()
-  } else {
-    return false
-  }
-
-  true
+fn move_toward_camera() {
+  if @lead > 0.0 { dive(@viewpoint.rail[@depth]) } else { zoom_out() }
 }
 
 task follow_the_game {

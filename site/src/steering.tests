@@ -91,3 +91,12 @@ test "a button that's pressed in the middle of a pinch wins" {
   let_camera_land()
   expect whereabouts(tab) == "Point Schoolyard · depth 1" and tab.count(css(".signpost")) == 5
 }
+
+test "a pinch still dives if a finger slips back as it lifts" {
+  tab = open_game()
+  spread_two_fingers_over_peace(tab)
+  tab.finger_move(stage, -123.0, -90.0, finger: 1)
+  tab.finger_up(finger: 1)
+  tab.finger_up(finger: 2)
+  expect whereabouts(tab) == "Peace Schoolyard · depth 1"
+}
