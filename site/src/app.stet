@@ -8,6 +8,7 @@ import ./keys
 import ./notebook
 import ./play
 import ./quest
+import ./sound
 import ./stage
 
 view Page() {
@@ -17,6 +18,7 @@ view Page() {
       <stage.Stage/>
       <header>
         <h1>"Hands All the Way"</h1>
+        <sound.Button/>
         <help.Button/>
       </header>
       <help.FirstHint/>

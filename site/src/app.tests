@@ -97,3 +97,14 @@ test "with reduced motion, the camera cuts to the next hand" {
   wait(300ms)
   expect tab.count(css(".signpost")) == 5
 }
+
+test "the game plays with sound, which stays off once it's turned off" {
+  tab = open_game(has_sound: true)
+  take_fingers(tab, [:index, :middle, :little])
+  tab.click("Zoom out")
+  expect whereabouts(tab) == "Good Luck Schoolyard · depth 2"
+  expect tab.attribute("Sound", "aria-pressed") == "true"
+  tab.click("Sound")
+  tab.reload()
+  expect tab.attribute("Sound", "aria-pressed") == "false"
+}

@@ -1,10 +1,12 @@
 // Steps and questions that the page tests share.
-import test_tabs { BrowserTab, css, open_tab, wait }
+import test_tabs { BrowserTab, css, open_blank_tab, wait }
 import ./maze { Finger }
 
-// Few frames are enough to follow the camera, and keep the tests quick.
-pub fn open_game() -> BrowserTab {
-  tab = open_tab("/")
+// Few frames keep the tests quick, and so does silence, since sound needs a real browser.
+pub fn open_game(has_sound: Bool = false) -> BrowserTab {
+  tab = open_blank_tab()
+  if not has_sound { tab.store(:local, "sound", "false") }
+  tab.visit("/")
   tab.set_frame_rate(10)
   tab
 }

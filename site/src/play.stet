@@ -4,6 +4,7 @@ import widgets/toasts
 import ./camera { Camera }
 import ./game { Game }
 import ./maze { Finger }
+import ./sound
 import ./treasures
 
 live saved = storage.slot("game", Game())
@@ -21,13 +22,22 @@ pub live has_arrived = @viewpoint.is_at(@current.trail)
 
 pub fn dive(finger: Finger) {
   prize = @saved.change(it => it.dive(finger))
+  sound.dive(finger)
   if prize is some(treasure) {
     toasts.show("You found the {treasure.name}!", kind: :success)
+    sound.fanfare()
   }
 }
 
-pub fn zoom_out() { @saved.change(it => it.zoom_out()) }
-pub fn zoom_out_to(level: Int) { @saved.change(it => it.zoom_out_to(level)) }
+pub fn zoom_out() {
+  if @current.trail.last() is some(finger) { sound.retrace(finger) }
+  @saved.change(it => it.zoom_out())
+}
+
+pub fn zoom_out_to(level: Int) {
+  if @current.trail.get(level) is some(finger) { sound.retrace(finger) }
+  @saved.change(it => it.zoom_out_to(level))
+}
 
 pub fn hunt_again() {
   places = treasures.hide(Random.below(1 << 32))
