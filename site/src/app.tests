@@ -108,3 +108,8 @@ test "the game plays with sound, which stays off once it's turned off" {
   tab.reload()
   expect tab.attribute("Sound", "aria-pressed") == "false"
 }
+
+test "random clicks and keys never break the page" {
+  set_time_limit(120s)
+  open_game(has_sound: true).run_random_steps(40)
+}

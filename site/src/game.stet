@@ -73,7 +73,11 @@ pub fn Game.zoom_out_to(edit self, depth: Int) {
 pub fn Game.zoom_out(edit self) { @zoom_out_to(@trail.size - 1) }
 
 // Starts another hunt from the first hand. The maze is the same, so the notebook is kept.
-pub fn Game.hunt_again(edit self, hiding: Hiding) { self = Game { hiding, notebook: @notebook } }
+pub fn Game.hunt_again(edit self, hiding: Hiding) {
+  claim @notebook == old @notebook and @trail.is_empty() and @found.is_empty()
+
+  self = Game { hiding, notebook: @notebook }
+}
 
 // A treasure to find, and a shortest way to it from the current hand.
 pub data Request { treasure: Treasure, route: List<Finger> }
@@ -144,11 +148,13 @@ pub fn round_trip(start: Game, fingers: [Finger], steps_out: Size) -> Game {
   game
 }
 
-// The game never falls silent while some dive would still find a treasure.
+// The game never falls silent while some dive would still find a treasure, and no dive to the
+// requested one is shorter than the request says.
 pub proof fn requests_what_can_be_found(game: Game, fingers: [Finger], treasure: Treasure) {
   require leads_to(game.pose(), fingers, game.hiding.place(treasure))
   require not game.found.has(treasure)
-  claim game.request() is not none
+  claim game.request() is some(request)
+    and (request.treasure != treasure or request.route.size <= fingers.size)
 
   routes.no_better_route(game.pose(), fingers, game.hiding.place(treasure))
 }

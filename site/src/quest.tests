@@ -1,3 +1,4 @@
+import json
 import test_tabs { BrowserTab, css }
 import ./helpers { let_camera_land, open_game, take_fingers, whereabouts }
 import ./maze { Finger }
@@ -67,4 +68,34 @@ test "detours count against par" {
   take_fingers(tab, [:middle, :middle])
   take_fingers(tab, to_thimble + on_to_puppet + on_to_ring)
   expect errand(tab)[1] == "2 over par. Your notebook will come in handy next time."
+}
+
+test "a hunt can be won by the card alone, wherever the treasures are hidden" {
+  set_time_limit(120s)
+  hiding = treasures.hide(each(0..3))
+  tab = open_game()
+  tab.store(:local, "game", json.encode(game.Game(hiding: hiding)))
+  for _ in 0..30 {
+    if errand(tab)[0] == "You found all three!" { break }
+    if errand(tab)[0] == "Nothing left down here" { tab.click(css(".errand button")) }
+    get_warmer(tab)
+  }
+
+  expect tab.count(css(".shelf .found")) == 3
+}
+
+fn dives_away(tab: BrowserTab) -> Int? { (try tab.texts(css("mark")).first()).cut(' ').0.to_int() }
+
+// Tries each finger until one finds a treasure, or comes a dive nearer to the same one.
+fn get_warmer(tab: BrowserTab) {
+  (title, found) = (errand(tab)[0], tab.count(css(".shelf .found")))
+  distance = dives_away(tab) else panic("nothing is requested")
+  for finger in Finger.all {
+    take_fingers(tab, [finger])
+    if tab.count(css(".shelf .found")) > found { return }
+    if errand(tab)[0] == title and dives_away(tab) == distance - 1 { return }
+    tab.click("Zoom out")
+  }
+
+  panic("no finger leads toward the requested treasure")
 }
