@@ -15,6 +15,8 @@ test "the stage and the buttons show the hand that grows on each finger" {
   for at, name in ["thumbs_up", "point", "good_luck", "peace", "point"] {
     child = css(".mist ~ .hand[data-finger={Finger.all[at].name}][data-depth='2'] > use")
     expect tab.attribute(child, "href") == "#pose-{name}"
+    portrait = css(".tile[data-finger={Finger.all[at].name}] use")
+    expect tab.attribute(portrait, "href") == "#pose-{name}"
   }
 }
 

@@ -1,4 +1,4 @@
-import test_tabs { css }
+import test_tabs { BrowserTab, css }
 import ./helpers { open_game, take_fingers }
 
 with test_tabs
@@ -40,4 +40,22 @@ test "the cross moves off a pose that can't be reached" {
   take_fingers(tab, [:little, :index, :little])
   expect tab.texts(css(".spot:has(.cross) .name")) == ["Waiter"]
   expect tab.texts(css(".legend span")) == ["Schoolyard", "Tea Party", "Your trail"]
+}
+
+test "an arrow is drawn between its poses, with its head at the one that it leads to" {
+  tab = open_game()
+  take_fingers(tab, [:little])
+  expect tab.attribute(css(".spot:has([href='#pose-high_five'])"), "transform")
+    == "translate(230 165)"
+  expect tab.attribute(css(".spot:has([href='#pose-promise'])"), "transform")
+    == "translate(352 165)"
+
+  // It stops 34 units from the middle of each, and bows upward.
+  expect coordinates(tab, ".shaft") == [263, 159, 291, 154, 319, 159]
+  expect coordinates(tab, ".head")[2..4] == [319, 159]
+}
+
+fn coordinates(tab: BrowserTab, path: Str) -> List<Int> {
+  outline = tab.attribute(css(path), "d") else ""
+  outline.words().list().filter_map(word => word.to_float()?.round().to_int())
 }

@@ -18,6 +18,10 @@ test "the card gives a clue, and counts the dives to the treasure" {
     "Look for Good Luck. The hand on its little finger is wearing it.",
     "3 dives away",
   ]
+  expect tab.attribute(css(".rebus > :first-child use"), "href") == "#pose-good_luck"
+  expect tab.texts(css(".rebus .bead")) == ["5"]
+  expect tab.count(css(".rebus [href='#pose-peace'] + [href='#trinket-thimble']")) == 1
+
   take_fingers(tab, [:little])
   expect errand(tab)[2] == "4 dives away"
   tab.click("Zoom out")
@@ -54,11 +58,13 @@ test "past a one-way passage, only what can be reached is requested" {
 
 test "a hunt is won with all three, and another starts from the top" {
   tab = open_game()
+  first_clue = errand(tab)[1]
   take_fingers(tab, to_thimble + on_to_puppet + on_to_ring + [:thumb])
   expect errand(tab)
     == ["You found all three!", "Right on par. You know it like the back of your hand."]
 
   tab.click("Hide them again")
+  expect errand(tab)[1] != first_clue
   expect errand(tab)[0] == "Find the thimble" and tab.count(css(".shelf .found")) == 0
   expect whereabouts(tab) == "High Five Schoolyard · depth 0"
 }
