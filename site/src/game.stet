@@ -133,11 +133,7 @@ pub fn round_trip(start: Game, fingers: [Finger], steps_out: Size) -> Game {
   claim result.trail == start.trail + fingers[..fingers.size - steps_out]
 
   var game = start
-  for at, finger in fingers {
-    invariant game.trail == start.trail + fingers[..at]
-
-    game.dive(finger)
-  }
+  for finger in fingers { game.dive(finger) }
 
   for step in 0..steps_out {
     invariant game.trail == start.trail + fingers[..fingers.size - step]
