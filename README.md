@@ -40,8 +40,8 @@ These are proved of the game's rules, in maze.stet, routes.stet and game.stet.
 
 1. **The same finger of the same pose always leads to the same next pose.** At any depth, a dive
    ends at the pose that one fixed table gives for that pose and finger.
-2. **Zooming out retraces the exact list of fingers taken, however deep the dive.** After any dives
-   and any number of steps back, the trail has lost just that many fingers from its end. Zooming out
+2. **Zooming out retraces the exact list of fingers taken, however deep the dive.** Each dive adds
+   its finger to the end of the trail, and each step back takes off just the last one. Zooming out
    loses nothing that was found or noted.
 3. **A treasure is requested only if it can be reached from the current hand.** Each request has a
    route that ends at its treasure, and no shorter one exists. There's a request whenever a missing
