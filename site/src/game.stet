@@ -70,7 +70,12 @@ pub fn Game.zoom_out_to(edit self, depth: Int) {
   @trail.truncate(depth.clamp(0, @trail.size))
 }
 
-pub fn Game.zoom_out(edit self) { @zoom_out_to(@trail.size - 1) }
+pub fn Game.zoom_out(edit self) {
+  claim @trail == old @trail[..max(old @trail.size - 1, 0)]
+  claim identical(self, Game { ..old self, trail: @trail })
+
+  @zoom_out_to(@trail.size - 1)
+}
 
 // Starts another hunt from the first hand. The maze is the same, so the notebook is kept.
 pub fn Game.hunt_again(edit self, hiding: Hiding) {

@@ -1,6 +1,9 @@
 // Steps and questions that the page tests share.
+import json
 import test_tabs { BrowserTab, css, open_blank_tab, wait }
+import ./game { Game }
 import ./maze { Finger }
+import ./treasures
 
 // Few frames keep the tests quick, and so does silence, since sound needs a real browser.
 pub fn open_game(has_sound: Bool = false) -> BrowserTab {
@@ -9,6 +12,21 @@ pub fn open_game(has_sound: Bool = false) -> BrowserTab {
   tab.visit("/")
   tab.set_frame_rate(10)
   tab
+}
+
+// Opens a saved game that's at the end of this trail, which is far quicker than clicking down it.
+pub fn open_game_at(trail: List<Finger>) -> BrowserTab {
+  tab = open_game()
+  hiding = json.encode(treasures.first_hiding)
+  tab.store(:local, "game", "\{\"trail\":{json.encode(trail)},\"hiding\":{hiding}\}")
+  tab.reload()
+  tab.set_frame_rate(10)
+  tab
+}
+
+pub fn saved_game(tab: BrowserTab) -> Game {
+  text = tab.stored(:local, "game") else return Game()
+  json.try_decode<Game>(text) else panic("the page saved a game that can't be read")
 }
 
 pub fn take_fingers(tab: BrowserTab, fingers: [Finger]) {

@@ -29,7 +29,11 @@ pub fn dive(finger: Finger) {
   }
 }
 
+// The button, the key, the wheel and a pinch all come here, and go back by just one finger.
 pub fn zoom_out() {
+  claim Game.zoom_out called
+  claim never uses Game.zoom_out_to except [Game.zoom_out]
+
   if @current.trail.last() is some(finger) { sound.retrace(finger) }
   @saved.change(it => it.zoom_out())
 }

@@ -1,5 +1,6 @@
 import test_tabs { BrowserTab, css, wait }
-import ./helpers { let_camera_land, open_game, take_fingers, whereabouts }
+import ./helpers { let_camera_land, open_game, open_game_at, take_fingers, whereabouts }
+import ./maze { Finger }
 
 with test_tabs
 
@@ -99,4 +100,18 @@ test "a pinch still dives if a finger slips back as it lifts" {
   tab.finger_up(finger: 1)
   tab.finger_up(finger: 2)
   expect whereabouts(tab) == "Peace Schoolyard · depth 1"
+}
+
+test "a thousand hands deep, a notch of the wheel and a pinch each zoom out by one" {
+  tab = open_game_at(List.filled(999, Finger.middle) + [:index, :middle, :ring])
+  tab.scroll_by(stage, 0.0, 100.0)
+  let_camera_land()
+  expect whereabouts(tab) == "Good Luck Schoolyard · depth 1,001"
+
+  tab.finger_down(stage, -100.0, 0.0, finger: 1)
+  tab.finger_down(stage, 100.0, 0.0, finger: 2)
+  tab.finger_move(stage, -20.0, 0.0, finger: 1)
+  tab.finger_up(finger: 1)
+  tab.finger_up(finger: 2)
+  expect whereabouts(tab) == "Peace Schoolyard · depth 1,000"
 }
