@@ -45,7 +45,8 @@ pub Pose is Json
 
 pub const first_pose = Pose.high_five
 
-// The poses that grow from a pose's fingertips, from its thumb to its little finger.
+// The poses that grow from a pose's fingertips, from its thumb to its little finger. Saved games
+// depend on every entry, so maze.tests holds them all still.
 table children(pose: Pose) -> [Pose; 5] {
   :high_five => [:thumbs_up, :peace, :high_five, :point, :promise]
   :thumbs_up => [:thumbs_up, :peace, :high_five, :peace, :high_five]

@@ -51,3 +51,29 @@ test "a dive of a hundred hands is retraced through every hand that it showed" {
 
   expect tab.is_disabled("Zoom out")
 }
+
+// The first version of the page wrote this, apart from the line breaks.
+const old_save = `{"trail":["index","middle","little","middle","ring","middle","thumb"],`
+  + `"notebook":[{"from":"high_five","finger":"index"},{"from":"peace","finger":"middle"},`
+  + `{"from":"good_luck","finger":"little"},{"from":"good_luck","finger":"ring"},`
+  + `{"from":"horns","finger":"middle"},{"from":"fist","finger":"thumb"}],`
+  + `"hiding":{"thimble":{"from":"good_luck","finger":"little"},`
+  + `"puppet":{"from":"shaka","finger":"ring"},"ring":{"from":"waiter","finger":"ring"}},`
+  + `"found":["thimble"],"dives":7}`
+
+test "an old save opens at the same hand, with the same map and hunt" {
+  tab = open_game()
+  tab.store(:local, "game", old_save)
+  tab.reload()
+  expect whereabouts(tab) == "Horns Rock Show · depth 7"
+  expect tab.texts(css(".notebook li")) == [
+    "High Five to Peace, by the index finger",
+    "Peace to Good Luck, by the middle finger",
+    "Good Luck to Peace, by the little finger",
+    "Good Luck to Horns, by the ring finger",
+    "Horns to Fist, by the middle finger",
+    "Fist to Horns, by the thumb",
+  ]
+  expect tab.texts(css(".errand h2, mark, .score"))
+    == ["Find the puppet", "3 dives away", "7 dives taken · par 14"]
+}
