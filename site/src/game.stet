@@ -1,6 +1,6 @@
 // The rules of the hunt: where the player is, what she has noted, and what she's asked to find.
 import json { Json }
-import ./maze { Finger, Passage, Pose }
+import ./maze { Finger, Passage, Pose, end_of }
 import ./routes { can_reach, leads_to }
 import ./treasures { Hiding, Treasure }
 
@@ -25,11 +25,24 @@ fn has_no_repeats<T: Equal>(items: [T]) -> Bool {
   }
 }
 
-pub fn Game.new(hiding: Hiding = treasures.first_hiding) -> Game { Game { hiding } }
+pub fn Game.new(hiding: Hiding = treasures.first_hiding) -> Game {
+  claim result.hiding == hiding and result.dives == 0
+  claim result.trail.is_empty() and result.notebook.is_empty() and result.found.is_empty()
 
-pub fn Game.pose(self) -> Pose { maze.pose_after(@trail) }
+  Game { hiding }
+}
 
-pub fn Game.is_won(self) -> Bool { Treasure.all.all(treasure => @found.has(treasure)) }
+pub fn Game.pose(self) -> Pose {
+  claim result == end_of(maze.first_pose, @trail)
+
+  maze.pose_after(@trail)
+}
+
+pub fn Game.is_won(self) -> Bool {
+  claim result == (@found.has(:thimble) and @found.has(:puppet) and @found.has(:ring))
+
+  Treasure.all.all(treasure => @found.has(treasure))
+}
 
 // The treasure that the current hand wears, if any.
 pub fn Game.worn_here(self) -> Treasure? {
@@ -49,6 +62,9 @@ pub fn Game.dive(edit self, finger: Finger) -> ignorable Treasure? {
     (result == treasure) == (@hiding.place(treasure) == taken and not old @found.has(treasure))
       and @found.has(treasure) == (old @found.has(treasure) or result == treasure)
   }
+
+  // Every dive counts once, up to and including the one that wins.
+  claim @dives == if old @is_won() { old @dives } else { old @dives + 1 }
 
   passage = Passage { from: @pose(), finger }
   if not @is_won() { @dives += 1 }
@@ -80,6 +96,7 @@ pub fn Game.zoom_out(edit self) {
 // Starts another hunt from the first hand. The maze is the same, so the notebook is kept.
 pub fn Game.hunt_again(edit self, hiding: Hiding) {
   claim @notebook == old @notebook and @trail.is_empty() and @found.is_empty()
+  claim @hiding == hiding and @dives == 0
 
   self = Game { hiding, notebook: @notebook }
 }

@@ -63,7 +63,9 @@ test "a hunt is won with all three, and another starts from the top" {
   expect errand(tab)
     == ["You found all three!", "Right on par. You know it like the back of your hand."]
 
+  tally = tab.texts(css(".tally"))
   tab.click("Hide them again")
+  expect tab.texts(css(".tally")) == tally and tab.texts(css(".score"))[0].starts_with("0 dives")
   expect errand(tab)[1] != first_clue
   expect errand(tab)[0] == "Find the thimble" and tab.count(css(".shelf .found")) == 0
   expect whereabouts(tab) == "High Five Schoolyard · depth 0"

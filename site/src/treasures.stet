@@ -28,6 +28,13 @@ pub fn Hiding.place(self, treasure: Treasure) -> Passage {
   }
 }
 
+// The claims about requests and finds all go by `place`, so they would share a mistake in it.
+claim every hiding: Hiding {
+  hiding.place(:thimble) == hiding.thimble
+    and hiding.place(:puppet) == hiding.puppet
+    and hiding.place(:ring) == hiding.ring
+}
+
 pub fn Hiding.treasure_at(self, passage: Passage) -> Treasure? {
   claim every treasure: Treasure { (result == treasure) == (@place(treasure) == passage) }
 
