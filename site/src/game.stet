@@ -101,6 +101,14 @@ pub fn Game.hunt_again(edit self, hiding: Hiding) {
   self = Game { hiding, notebook: @notebook }
 }
 
+// Whether a missing treasure can be reached from the hand at this depth of the trail.
+spec fn Game.has_hope_at(self, depth: Int) -> Bool {
+  pose = end_of(maze.first_pose, @trail[..depth])
+  any treasure: Treasure {
+    not @found.has(treasure) and can_reach(pose, @hiding.place(treasure))
+  }
+}
+
 // A treasure to find, and a shortest way to it from the current hand.
 pub data Request { treasure: Treasure, route: List<Finger> }
 
@@ -110,6 +118,8 @@ pub fn Game.request(self) -> Request? {
     leads_to(@pose(), request.route, @hiding.place(request.treasure))
       and not @found.has(request.treasure)
   }
+
+  claim (result is not none) == @has_hope_at(@trail.size)
 
   // Nobody is ever stranded: at the top, there's a request until the hunt is won.
   claim if @trail.is_empty() and not @is_won() { result is not none }
@@ -125,13 +135,35 @@ fn Game.treasure_in_reach(self, from: Pose) -> Treasure? {
 
 // The depth of the deepest hand on the trail from which a missing treasure can be reached.
 pub fn Game.way_back(self) -> Int {
+  claim 0 <= result <= @trail.size
+  claim if not @is_won() { @has_hope_at(result) }
+  claim every depth in result + 1..=@trail.size { not @has_hope_at(depth) }
+
+  // The card never offers a way out that leaves the player where she is.
+  claim if @request() is none and not @is_won() { result < @trail.size }
+  claim never panics
+
   var pose = maze.first_pose
   for depth, finger in @trail {
+    invariant pose == end_of(maze.first_pose, @trail[..depth])
+    invariant @is_won() or @has_hope_at(depth)
+
     pose = pose.next(finger)
-    if @treasure_in_reach(pose) is none { return depth }
+    if @treasure_in_reach(pose) is none {
+      proof hope_never_returns(self, depth + 1)
+      return depth
+    }
   }
 
   @trail.size
+}
+
+proof fn hope_never_returns(game: Game, depth: Int) {
+  require 0 <= depth <= game.trail.size and not game.has_hope_at(depth)
+  decreases game.trail.size - depth
+  claim every deeper in depth..=game.trail.size { not game.has_hope_at(deeper) }
+
+  if depth < game.trail.size { hope_never_returns(game, depth + 1) }
 }
 
 // The dives that it takes to follow each request by a shortest route, and to zoom out only when
@@ -175,4 +207,12 @@ pub proof fn requests_what_can_be_found(game: Game, fingers: [Finger], treasure:
     and (request.treasure != treasure or request.route.size <= fingers.size)
 
   routes.no_better_route(game.pose(), fingers, game.hiding.place(treasure))
+}
+
+// Whoever takes the card's way out is asked for a treasure there, and wouldn't be any sooner.
+pub proof fn way_back_has_a_request(game: Game, depth: Int) {
+  require not game.is_won() and game.way_back() <= depth <= game.trail.size
+
+  spec zoomed_out = Game { ..game, trail: game.trail[..depth] }
+  claim (zoomed_out.request() is not none) == (depth == game.way_back())
 }

@@ -1,6 +1,6 @@
 import json
 import test_tabs { BrowserTab, css }
-import ./helpers { let_camera_land, open_game, take_fingers, whereabouts }
+import ./helpers { let_camera_land, open_game, open_game_at, take_fingers, whereabouts }
 import ./maze { Finger }
 
 with test_tabs
@@ -54,6 +54,15 @@ test "past a one-way passage, only what can be reached is requested" {
   expect errand(tab)[0] == "Nothing left down here"
   tab.click("Zoom out 4 hands to Okay")
   expect errand(tab)[0] == "Find the thimble" and errand(tab)[2] == "4 dives away"
+}
+
+test "the card's way out is to the nearest hand that has a request, however far that is" {
+  tab = open_game_at(
+    List.filled(200, Finger.middle) + [:little, :index, :little] + List.filled(300, Finger.ring)
+  )
+  take_fingers(tab, [:index, :index, :ring])
+  tab.click("Zoom out 304 hands to Okay")
+  expect whereabouts(tab) == "Okay Schoolyard · depth 202" and errand(tab)[0] == "Find the thimble"
 }
 
 test "a hunt is won with all three, and another starts from the top" {
