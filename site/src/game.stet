@@ -120,6 +120,7 @@ pub fn Game.request(self) -> Request? {
   }
 
   claim (result is not none) == @has_hope_at(@trail.size)
+  claim never panics
 
   // Nobody is ever stranded: at the top, there's a request until the hunt is won.
   claim if @trail.is_empty() and not @is_won() { result is not none }
@@ -127,6 +128,15 @@ pub fn Game.request(self) -> Request? {
   pose = @pose()
   treasure = try @treasure_in_reach(pose)
   Request { treasure, route: routes.route(pose, @hiding.place(treasure)) }
+}
+
+// The missing treasures that would have been requested before this one.
+pub fn Game.passed_over(self, requested: Treasure) -> List<Treasure> {
+  claim every treasure: Treasure {
+    result.has(treasure) == (Int(treasure) < Int(requested) and not @found.has(treasure))
+  }
+
+  Treasure.all[..Int(requested)].filter(it => not @found.has(it))
 }
 
 fn Game.treasure_in_reach(self, from: Pose) -> Treasure? {
@@ -215,4 +225,12 @@ pub proof fn way_back_has_a_request(game: Game, depth: Int) {
 
   spec zoomed_out = Game { ..game, trail: game.trail[..depth] }
   claim (zoomed_out.request() is not none) == (depth == game.way_back())
+}
+
+// When the card says that there's no way to a treasure, no dive leads to it.
+pub proof fn no_way_to_those_passed_over(game: Game, fingers: [Finger], treasure: Treasure) {
+  require leads_to(game.pose(), fingers, game.hiding.place(treasure))
+  claim if game.request() is some(request) { not game.passed_over(request.treasure).has(treasure) }
+
+  routes.no_better_route(game.pose(), fingers, game.hiding.place(treasure))
 }

@@ -29,8 +29,7 @@ pub view Quest() {
 
 view Wanted(request: Request) {
   live place = play.hiding.place(request.treasure)
-  live passed_over =
-    Treasure.all[..Int(request.treasure)].filter(it => not play.current.found.has(it))
+  live passed_over = play.current.passed_over(request.treasure)
 
   <div>
     <h2>"Find the {request.treasure.name}"</h2>
