@@ -46,6 +46,10 @@ pub fn Game.is_won(self) -> Bool {
 
 // The treasure that the current hand wears, if any.
 pub fn Game.worn_here(self) -> Treasure? {
+  claim every treasure: Treasure {
+    (result == treasure) == leads_to(maze.first_pose, @trail, @hiding.place(treasure))
+  }
+
   @hiding.treasure_at(try maze.passages_along(@trail).last())
 }
 

@@ -101,6 +101,11 @@ pub fn pose_after(fingers: [Finger]) -> Pose {
 
 // The passages that these fingers go through from the first hand.
 pub fn passages_along(fingers: [Finger]) -> List<Passage> {
+  claim result.size == fingers.size
+  claim every at in 0..fingers.size {
+    result[at] == Passage { from: end_of(first_pose, fingers[..at]), finger: fingers[at] }
+  }
+
   var passages = List<Passage>(), from = first_pose
   for finger in fingers {
     passages.push(Passage { from, finger })

@@ -23,6 +23,8 @@ pub data Hand { pose: Pose, passage: Passage? = none, depth: Int = 0, lineage: I
 const lineages = 5.pow(12)
 
 fn Hand.child(self, finger: Finger) -> Hand {
+  claim result.pose == @pose.next(finger) and result.passage == Passage { from: @pose, finger }
+
   Hand {
     pose: @pose.next(finger),
     passage: Passage { from: @pose, finger },
@@ -33,7 +35,10 @@ fn Hand.child(self, finger: Finger) -> Hand {
 
 pub fn Hand.id(self) -> Int { @depth * lineages + @lineage }
 
+// The stage walks the maze for itself, and has to end up where the game does.
 fn hand_after(fingers: [Finger]) -> Hand {
+  claim result.pose == maze.end_of(maze.first_pose, fingers) and result.depth == fingers.size
+
   var hand = Hand { pose: maze.first_pose }
   for finger in fingers { hand = hand.child(finger) }
   hand

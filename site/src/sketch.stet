@@ -51,10 +51,31 @@ pub fn fingers_between(notebook: [Passage], from: Pose, to: Pose) -> List<Finger
 
 pub data Arrow { from: Pose, to: Pose, fingers: List<Finger> }
 
+spec fn is_drawn(passage: Passage, drawn: [Arrow]) -> Bool {
+  any arrow in drawn {
+    arrow.from == passage.from and arrow.fingers.has(passage.finger)
+  }
+}
+
 pub fn arrows(notebook: [Passage]) -> List<Arrow> {
+  // The map never shows a passage that wasn't taken, or one that leads somewhere else.
+  claim every arrow in result {
+    every finger in arrow.fingers {
+      notebook.has(Passage { from: arrow.from, finger }) and arrow.from.next(finger) == arrow.to
+    }
+  }
+
+  claim every noted in notebook { is_drawn(noted, result) }
+
   var found = List<Arrow>()
-  for from in Pose.all {
-    for to in Pose.all {
+  for row, from in Pose.all {
+    invariant every noted in notebook { Int(noted.from) >= row or is_drawn(noted, found) }
+
+    for column, to in Pose.all {
+      invariant every noted in notebook {
+        (Int(noted.from), Int(noted.to())) >= (row, column) or is_drawn(noted, found)
+      }
+
       fingers = fingers_between(notebook, from, to)
       if not fingers.is_empty() { found.push(Arrow { from, to, fingers }) }
     }
