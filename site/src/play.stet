@@ -51,8 +51,9 @@ pub fn hunt_again() {
 pub fn start_over() { @saved.set(Game()) }
 
 // While a wheel or a pinch has hold of the camera, it's the game that follows the camera.
-// `travel` is how many levels it has gone in, less those that it has gone out.
-data Grip { travel: F64 = 0.0, has_made_move: Bool = false }
+// `travel` is how many levels it has gone in, less those that it has gone out. `depth` is where it
+// found the game, or last moved it to.
+data Grip { depth: Int, travel: F64 = 0.0, has_made_move: Bool = false }
 
 var grip: Grip? = none
 
@@ -65,12 +66,13 @@ const nudge = 0.06
 pub fn slide_camera(levels: F64, aim: Finger) {
   if levels == 0.0 or @camera_lag >= 1.0 { return }
 
-  var held = @grip else Grip {}
+  var held = @grip else Grip { depth: @depth }
   held.travel += levels
   @viewpoint.slide(levels, aim)
   if @lead.abs() >= 1.0 {
     move_toward_camera()
     held.has_made_move = true
+    held.depth = @depth
   }
 
   @grip = held
@@ -79,6 +81,10 @@ pub fn slide_camera(levels: F64, aim: Finger) {
 // A short slide makes one move, and a long one ends at the nearest hand.
 pub fn release_camera() {
   held = @grip.take() else return
+
+  // A button, a key or another tab has moved the game meanwhile, and that move stands.
+  if held.depth != @depth { return }
+
   wants_move = if held.has_made_move {
     @lead.abs() > 0.5
   } else {

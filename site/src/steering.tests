@@ -1,5 +1,5 @@
 import test_tabs { BrowserTab, css, wait }
-import ./helpers { let_camera_land, open_game, open_game_at, take_fingers, whereabouts }
+import ./helpers { let_camera_land, open_game, open_game_at, saved_game, take_fingers, whereabouts }
 import ./maze { Finger }
 
 with test_tabs
@@ -14,6 +14,14 @@ fn spread_two_fingers_over_peace(tab: BrowserTab) {
   tab.finger_down(stage, -100.0, -90.0, finger: 1)
   tab.finger_down(stage, -70.0, -90.0, finger: 2)
   tab.finger_move(stage, -125.0, -90.0, finger: 1)
+}
+
+// This zooms out by one hand, and holds the camera a quarter of the way to the next.
+fn pinch_out_past_one_hand(tab: BrowserTab) {
+  tab.finger_down(stage, -150.0, 0.0, finger: 1)
+  tab.finger_down(stage, 150.0, 0.0, finger: 2)
+  tab.finger_move(stage, 60.0, 0.0, finger: 1)
+  tab.finger_move(stage, 80.0, 0.0, finger: 1)
 }
 
 test "a small hand lights up under the pointer, and a double click dives into it once" {
@@ -114,4 +122,26 @@ test "a thousand hands deep, a notch of the wheel and a pinch each zoom out by o
   tab.finger_up(finger: 1)
   tab.finger_up(finger: 2)
   expect whereabouts(tab) == "Peace Schoolyard · depth 1,000"
+}
+
+test "letting go of a long pinch doesn't undo a Backspace that came during it" {
+  tab = open_game_at([:index, :middle, :ring, :thumb])
+  pinch_out_past_one_hand(tab)
+  tab.press("backspace")
+  tab.finger_move(stage, 78.0, 0.0, finger: 1)
+  tab.finger_up(finger: 1)
+  tab.finger_up(finger: 2)
+  let_camera_land()
+  expect whereabouts(tab) == "Good Luck Schoolyard · depth 2" and saved_game(tab).dives == 0
+  expect tab.count(css(".signpost")) == 5
+}
+
+test "a long pinch ends at the nearest hand" {
+  (last_x, depth) = each((85.0, 3), (112.0, 2))
+  tab = open_game_at([:index, :middle, :ring, :thumb])
+  pinch_out_past_one_hand(tab)
+  tab.finger_move(stage, last_x, 0.0, finger: 1)
+  tab.finger_up(finger: 1)
+  tab.finger_up(finger: 2)
+  expect saved_game(tab).trail.size == depth
 }
