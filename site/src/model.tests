@@ -1,0 +1,153 @@
+// A plain version of the hunt, written from README.md, for the page to agree with. Of the game's
+// code it uses only the maze's table, which maze.tests holds still.
+import json
+import random
+import test_tabs { BrowserTab, css }
+import ./game { Game }
+import ./helpers { open_game, saved_game, take_fingers, whereabouts }
+import ./maze { Finger, Passage, Pose }
+import ./treasures { Hiding, Treasure }
+
+data Model {
+  hiding: Hiding,
+  trail: List<Passage> = [],
+  noted: Set<Passage> = Set(),
+  found: Set<Treasure> = Set(),
+  dives: Int = 0,
+}
+
+// Searches breadth first for the fewest fingers that end by going through `goal`.
+fn search(start: Pose, goal: Passage) -> List<Finger>? {
+  var waiting = Deque<(Pose, List<Finger>)>(), seen = Set<Pose>()
+  waiting.push_back((start, []))
+  loop {
+    (pose, fingers) = try waiting.pop_front()
+    if pose == goal.from { return fingers + [goal.finger] }
+    if seen.has(pose) { continue }
+    seen.add(pose)
+    for finger in Finger.all { waiting.push_back((pose.next(finger), fingers + [finger])) }
+  }
+}
+
+fn Model.pose(self) -> Pose {
+  @trail.last().map(it => it.from.next(it.finger)) else :high_five
+}
+
+fn Model.places(self) -> List<(Treasure, Passage)> {
+  [(:thimble, @hiding.thimble), (:puppet, @hiding.puppet), (:ring, @hiding.ring)]
+}
+
+fn Model.request(self) -> (Treasure, List<Finger>)? {
+  for (treasure, place) in @places() {
+    if not @found.has(treasure) and search(@pose(), place) is some(way) { return (treasure, way) }
+  }
+
+  none
+}
+
+fn Model.dive(edit self, finger: Finger) {
+  passage = Passage { from: @pose(), finger }
+  if @found.size < 3 { @dives += 1 }
+  @trail.push(passage)
+  @noted.add(passage)
+  for (treasure, place) in @places() {
+    if place == passage { @found.add(treasure) }
+  }
+}
+
+fn Model.back_to_a_request(edit self) {
+  while @request() is none {
+    _ = @trail.pop() else panic("nothing is requested at the top")
+  }
+}
+
+fn plain_par(hiding: Hiding) -> Int {
+  var model = Model { hiding }
+  while model.found.size < 3 {
+    model.back_to_a_request()
+    for finger in model.request()?.1 else [] { model.dive(finger) }
+  }
+
+  model.dives
+}
+
+test "par is the dives that following the card takes, wherever the treasures are" (hiding: Hiding) {
+  expect game.par(hiding) == plain_par(hiding)
+}
+
+type Step = dive | dive_by_key | zoom_out | backspace | to_the_top | obey_card | reload
+
+fn take_step(tab: BrowserTab, edit model: Model, step: Step, finger: Finger) {
+  match step {
+    :dive => take_fingers(tab, [finger])
+    :dive_by_key => tab.press("{Int(finger) + 1}")
+    :zoom_out => if not model.trail.is_empty() { tab.click("Zoom out") }
+    :backspace => tab.press("backspace")
+    :to_the_top => tab.press("0")
+    :obey_card => obey_card(tab, edit model)
+    :reload => tab.reload()
+  }
+
+  match step {
+    :dive | :dive_by_key => model.dive(finger)
+    :zoom_out | :backspace => _ = model.trail.pop()
+    :to_the_top => model.trail.clear()
+    :obey_card | :reload => {}
+  }
+}
+
+fn obey_card(tab: BrowserTab, edit model: Model) {
+  if model.request() is some((_, way)) {
+    take_fingers(tab, way)
+    for finger in way { model.dive(finger) }
+    return
+  }
+
+  tab.click(css(".errand button"))
+  if model.found.size < 3 {
+    model.back_to_a_request()
+  } else {
+    model = Model { hiding: saved_game(tab).hiding, noted: model.noted }
+  }
+}
+
+fn expect_agreement(tab: BrowserTab, model: Model) {
+  pose = model.pose()
+  expect saved_game(tab).trail == model.trail.map(it => it.finger)
+  expect whereabouts(tab) == "{pose.label} {pose.region.label} · depth {model.trail.size}"
+  expect tab.texts(css(".fingers .name")) == Finger.all.map(it => Text(pose.next(it).label))
+  expect tab.texts(css(".tally"))[0].ends_with("· {model.noted.size} of 90 passages")
+  expect tab.texts(css(".score"))
+    == ["{model.dives.with_noun("dive", "dives")} taken · par {plain_par(model.hiding)}"]
+
+  card: List<Text> = match model.request() {
+    some((treasure, way)) => [
+      "Find the {treasure.name}",
+      "{way.size.with_noun("dive", "dives")} away",
+    ]
+    none if model.found.size < 3 => ["Nothing left down here"]
+    none => ["You found all three!"]
+  }
+
+  expect tab.texts(css(".errand h2, mark")) == card
+}
+
+test "two tabs that take turns both agree with the plain hunt" with test_tabs {
+  set_time_limit(120s)
+  seed = each(0..3)
+  var rng = random.new(seed), model = Model { hiding: treasures.hide(seed) }, has_won = false
+  tabs = [open_game(), open_game()]
+  tabs[0].store(:local, "game", json.encode(Game(hiding: model.hiding)))
+  for tab in tabs { tab.reload() }
+
+  // The card is obeyed often enough to win a hunt and start another.
+  var steps = Step.all.flat_map(step => List.filled(3, step)) + List.filled(5, Step.obey_card)
+  rng.shuffle(edit steps)
+  for step in steps {
+    take_step(tabs[rng.below(2)], edit model, step, Finger.all[rng.below(5)])
+    for tab in tabs { expect_agreement(tab, model) }
+    if model.found.size == 3 { has_won = true }
+  }
+
+  expect has_won
+}
