@@ -1,4 +1,5 @@
 // Hands All the Way: zoom into a hand whose fingertips grow more hands, and hunt for a ring.
+import widgets/dialog
 import widgets/toasts
 import widgets/tooltips
 import ./artwork
@@ -10,6 +11,9 @@ import ./play
 import ./quest
 import ./sound
 import ./stage
+
+// No control starts over, which erases the notebook, until the player has said yes.
+claim before play.start_over() { dialog.confirm returned true }
 
 view Page() {
   <main class="game light" on.keydown={keys.press(event)}>

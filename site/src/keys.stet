@@ -6,7 +6,7 @@ import ./play
 
 pub type Order = dive(Finger) | zoom_out | zoom_to_top | show_help
 
-pub const commands: List<Command<Order>> = [
+pub live commands: List<Command<Order>> = [
   Command { id: :dive(:thumb), label: "Take the thumb", keys: "1" },
   Command { id: :dive(:index), label: "Take the index finger", keys: "2" },
   Command { id: :dive(:middle), label: "Take the middle finger", keys: "3" },
@@ -20,7 +20,7 @@ pub const commands: List<Command<Order>> = [
 var listener = shortcuts.Listener()
 
 pub fn press(event: KeyEvent) {
-  order = @listener.press(event, commands) else return
+  order = @listener.press(event, @commands) else return
   match order {
     :dive(finger) => play.dive(finger)
     :zoom_out => play.zoom_out()
