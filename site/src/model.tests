@@ -112,24 +112,53 @@ fn obey_card(tab: BrowserTab, edit model: Model) {
 }
 
 fn expect_agreement(tab: BrowserTab, model: Model) {
-  pose = model.pose()
   expect saved_game(tab).trail == model.trail.map(it => it.finger)
-  expect whereabouts(tab) == "{pose.label} {pose.region.label} · depth {model.trail.size}"
+  expect_controls(tab, model)
+  expect_card(tab, model)
+  expect_map(tab, model)
+}
+
+fn expect_controls(tab: BrowserTab, model: Model) {
+  (pose, depth) = (model.pose(), model.trail.size)
+  expect whereabouts(tab) == "{pose.label} {pose.region.label} · depth {depth}"
   expect tab.texts(css(".fingers .name")) == Finger.all.map(it => Text(pose.next(it).label))
-  expect tab.texts(css(".tally"))[0].ends_with("· {model.noted.size} of 90 passages")
+  for at in max(depth - 5, 0)..depth {
+    passed = model.trail[at].from
+    portrait = css(".trail [aria-label='{passed.label}, at depth {at}'] use")
+    expect tab.attribute(portrait, "href") == "#pose-{passed.name}"
+  }
+}
+
+fn expect_card(tab: BrowserTab, model: Model) {
   expect tab.texts(css(".score"))
     == ["{model.dives.with_noun("dive", "dives")} taken · par {plain_par(model.hiding)}"]
 
-  card: List<Text> = match model.request() {
-    some((treasure, way)) => [
-      "Find the {treasure.name}",
-      "{way.size.with_noun("dive", "dives")} away",
-    ]
-    none if model.found.size < 3 => ["Nothing left down here"]
-    none => ["You found all three!"]
+  (treasure, way) = model.request() else {
+    title = if model.found.size < 3 { "Nothing left down here" } else { "You found all three!" }
+    expect tab.texts(css(".errand h2")) == [title] and tab.count(css(".cross")) == 0
+    return
   }
 
-  expect tab.texts(css(".errand h2, mark")) == card
+  place = model.places()[Int(treasure)].1
+  expect tab.texts(css(".errand h2, .clue, mark")) == [
+    "Find the {treasure.name}",
+    "Look for {place.from.label}. The hand on its {place.finger.label} is wearing it.",
+    "{way.size.with_noun("dive", "dives")} away",
+  ]
+  expect tab.count(css(".rebus [href='#trinket-{treasure.name}']")) == 1
+  expect tab.texts(css(".spot:has(.cross) .name")) == [place.from.label]
+}
+
+fn expect_map(tab: BrowserTab, model: Model) {
+  var met = Set.of([Pose.high_five])
+  for noted in model.noted { met.add(noted.from.next(noted.finger)) }
+  expect tab.texts(css(".tally")) == ["{met.size} of 18 poses · {model.noted.size} of 90 passages"]
+
+  on_trail = Set.of(model.trail.map(it => (it.from, it.from.next(it.finger))))
+  expect tab.count(css(".highlight")) == on_trail.size
+  for (from, to) in on_trail {
+    expect tab.count(css("[data-from={from.name}][data-to={to.name}] .highlight")) == 1
+  }
 }
 
 test "two tabs that take turns both agree with the plain hunt" with test_tabs {
@@ -150,4 +179,21 @@ test "two tabs that take turns both agree with the plain hunt" with test_tabs {
   }
 
   expect has_won
+}
+
+test "a hunt that starts seventy hands deep agrees with the plain one" with test_tabs {
+  set_time_limit(120s)
+  var saved = Game(), model = Model { hiding: treasures.first_hiding }
+  for _ in 0..70 {
+    saved.dive(:middle)
+    model.dive(:middle)
+  }
+
+  tab = open_game()
+  tab.store(:local, "game", json.encode(saved))
+  tab.reload()
+  while model.found.size < 3 {
+    obey_card(tab, edit model)
+    expect_agreement(tab, model)
+  }
 }

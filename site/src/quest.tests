@@ -44,6 +44,15 @@ test "a treasure is worn where the clue says, and glints until it's found" {
   expect errand(tab)[0] == "Find the puppet"
 }
 
+test "the puppet and the ring are worn where their clues say" {
+  (treasure, way) =
+    each(("puppet", to_thimble + on_to_puppet), ("ring", to_thimble + on_to_puppet + on_to_ring))
+  tab = open_game_at(way[..way.size - 1])
+  wearer =
+    css(".hand[data-depth='{way.size}']:has([href='#trinket-{treasure}']):not(:has(~ .mist))")
+  expect tab.attribute(wearer, "data-finger") == "ring"
+}
+
 test "past a one-way passage, only what can be reached is requested" {
   tab = open_game()
   take_fingers(tab, [:little, :index, :little])
