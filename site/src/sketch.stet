@@ -69,8 +69,6 @@ pub fn arrows(notebook: [Passage]) -> List<Arrow> {
 
   var found = List<Arrow>()
   for row, from in Pose.all {
-    invariant every noted in notebook { Int(noted.from) >= row or is_drawn(noted, found) }
-
     for column, to in Pose.all {
       invariant every noted in notebook {
         (Int(noted.from), Int(noted.to())) >= (row, column) or is_drawn(noted, found)
