@@ -33,10 +33,11 @@ tabs share one game.
   into its hand finds it, even if it wasn't the one requested.
 - Curled fingers grow hands too, which hang over the palm.
 - There's a first hand, and nothing above it. Zooming out costs no dives, and refunds none.
+- A move that's made by a button or a key during a pinch or a scroll stands when that's let go.
 
 ## The rules, and what's proved
 
-These are proved of the game's rules, in maze.stet, routes.stet and game.stet.
+These are proved of the game's rules, in maze.stet, routes.stet, treasures.stet and game.stet.
 
 1. **The same finger of the same pose always leads to the same next pose.** At any depth, a dive
    ends at the pose that one fixed table gives for that pose and finger.
@@ -45,14 +46,42 @@ These are proved of the game's rules, in maze.stet, routes.stet and game.stet.
    loses nothing that was found or noted.
 3. **A treasure is requested only if it can be reached from the current hand.** Each request has a
    route that ends at its treasure, and no shorter one exists. There's a request whenever a missing
-   treasure can be reached, and there's always one at the first hand until the hunt is won.
-4. **A dive notes the passage that it took, and no other,** and finds a treasure just when that
+   treasure can be reached, and there's always one at the first hand until the hunt is won. A
+   missing treasure is passed over for a later one only if no dive leads to it.
+4. **The card's way out works.** When nothing is requested and the hunt isn't won, it goes back at
+   least one hand, to the nearest one on the trail that has a request.
+5. **A dive notes the passage that it took, and no other,** and finds a treasure just when that
    hand wears one that's missing. Neither is ever listed twice.
+6. **Each dive counts once,** up to and including the one that finds the third treasure. Zooming
+   out never changes the count.
+7. **A new hunt keeps the notebook,** and starts at the first hand with no finds, no dives, and the
+   treasures in the places that were picked for it.
 
-Everything else is only tested: that the controls make the right moves, that the stage, the card and
-the map show what the game holds, the camera's flight (its view is checked 100,000 hands deep), par,
-how far the card says to zoom out, where treasures are hidden, saving, and the fit on a phone. The
-tests play with the sound on, but nothing checks how it sounds.
+### Where the proofs stop
+
+No proof says what a view draws, or which move a control asks for. A little of the code between the
+rules and the views is proved, and the rest is tested.
+
+| | Proved | Only tested |
+|-|-|-|
+| The maze | No passage leads to an earlier region | All 90 passages lead where they did in the first version, whose saves depend on that |
+| Zoom out | `play.zoom_out` takes the rules' one step back, and never jumps to a depth | That it takes only one, and that the controls call it: the button and Backspace 70,000 hands deep, the wheel and a pinch 1,000 deep |
+| Start over | No control reaches it before a yes in a dialog | That a yes erases the notebook, and that other controls keep it |
+| The stage | The helpers that work out a hand's pose follow the maze | Which hands are drawn, where, and what they wear; the camera's flight, and its view 100,000 hands deep |
+| The map | Its list of arrows has every noted passage and no other, each to the right pose | Drawing them, the poses met, the trail and the cross |
+| The card | The request, its distance and the way out, as above | Its words and pictures; picking the hiding places; par, and that working it out ends |
+
+The claims about Zoom out and Start over assume that the page runs as Stet's experimental model of
+pages says. Most claims cover only calls that return, so the page as a whole isn't proved free of
+panics. Working out the request and the way out is.
+
+Saving, sharing a game between tabs and the fit on a phone are only tested too. model.tests plays
+hunts in two tabs, and compares what they show with a plain version of the game after each step. The
+browser has no lock on its storage, so if two tabs move within a few milliseconds, one move may be
+lost. Some tests play with the sound on, but nothing checks how it sounds.
+
+**Checked at run time:** a save that can't be read, lists a passage or a find twice, or puts two
+treasures on one hand is set aside, and a new game starts.
 
 ## The code
 
