@@ -77,3 +77,17 @@ test "an old save opens at the same hand, with the same map and hunt" {
   expect tab.texts(css(".errand h2, mark, .score"))
     == ["Find the puppet", "3 dives away", "7 dives taken · par 14"]
 }
+
+test "a save that breaks a rule is set aside, and a new game starts" {
+  (good, bad) = each(
+    (`"found":["thimble"]`, `"found":["thimble","thimble"]`),
+    (`{"from":"fist","finger":"thumb"}`, `{"from":"horns","finger":"middle"}`),
+    (`"from":"waiter"`, `"from":"shaka"`),
+  )
+  tab = open_game()
+  tab.store(:local, "game", old_save.replace(good, bad))
+  tab.reload()
+  take_fingers(tab, [:ring])
+  expect whereabouts(tab) == "Point Schoolyard · depth 1"
+  expect tab.stored(:local, "game.unread") == old_save.replace(good, bad)
+}
