@@ -1,7 +1,8 @@
 import json
 import test_tabs { BrowserTab, css }
 import ./helpers { let_camera_land, open_game, open_game_at, take_fingers, whereabouts }
-import ./maze { Finger }
+import ./maze { Finger, Passage }
+import ./treasures { Hiding }
 
 with test_tabs
 
@@ -94,6 +95,31 @@ test "detours count against par" {
   take_fingers(tab, [:middle, :middle])
   take_fingers(tab, to_thimble + on_to_puppet + on_to_ring)
   expect errand(tab)[1] == "2 over par. Your notebook will come in handy next time."
+}
+
+test "a shortest way makes par, even if another would have passed a second treasure" {
+  hiding = Hiding {
+    thimble: Passage { from: :waiter, finger: :little },
+    puppet: Passage { from: :vulcan, finger: :little },
+    ring: Passage { from: :okay, finger: :thumb },
+  }
+
+  tab = open_game()
+  tab.store(:local, "game", json.encode(game.Game(hiding: hiding)))
+
+  // Okay's thumb and middle finger both lead toward the puppet, and she takes the middle one.
+  ways: List<List<Finger>> = [
+    [:little, :index, :little, :index, :index, :little],
+    [:middle, :middle, :middle, :ring, :thumb, :thumb, :middle, :little],
+    [:thumb, :middle, :little, :index, :thumb],
+  ]
+  for way in ways {
+    if dives_away(tab) is none { tab.click(css(".errand button")) }
+    expect dives_away(tab) == way.size
+    take_fingers(tab, way)
+  }
+
+  expect errand(tab)[1] == "Right on par. You know it like the back of your hand."
 }
 
 test "a hunt can be won by the card alone, wherever the treasures are hidden" {
