@@ -61,6 +61,15 @@ fn Model.back_to_a_request(edit self) {
   }
 }
 
+// Every finger that begins a shortest way to the requested treasure.
+fn Model.best_fingers(self) -> List<Finger> {
+  (treasure, way) = @request() else panic("nothing is requested")
+  if way.size == 1 { return way }
+
+  place = @places()[Int(treasure)].1
+  Finger.all.filter(finger => search(@pose().next(finger), place)?.size == way.size - 1)
+}
+
 fn plain_par(hiding: Hiding) -> Int {
   var model = Model { hiding }
   while model.found.size < 3 {
@@ -73,6 +82,20 @@ fn plain_par(hiding: Hiding) -> Int {
 
 test "par is the dives that following the card takes, wherever the treasures are" (hiding: Hiding) {
   expect game.par(hiding) == plain_par(hiding)
+}
+
+test "following the card never ends over par, whichever shortest ways are taken" (
+  hiding: Hiding,
+  seed: Int,
+) {
+  var rng = random.new(seed), model = Model { hiding }
+  while model.found.size < 3 {
+    model.back_to_a_request()
+    fingers = model.best_fingers()
+    model.dive(fingers[rng.below(fingers.size)])
+  }
+
+  expect model.dives <= game.par(hiding)
 }
 
 type Step = dive | dive_by_key | zoom_out | backspace | to_the_top | obey_card | reload
