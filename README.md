@@ -21,6 +21,7 @@ been tried in Chromium.
   cross on the pose to look for, and the hand that wears it glints.
 - **Find all three,** and you can hide them again. The maze stays the same and you keep your
   notebook, so try for par: the dives that it takes to follow each request by a shortest way.
+  Where shortest ways tie, par allows for the unluckiest.
 
 Each finger plays a note, unless you turn the sound off. The game is saved in the browser, and its
 tabs share one game.
@@ -69,7 +70,7 @@ rules and the views is proved, and the rest is tested.
 | Start over | No control reaches it before a yes in a dialog | That a yes erases the notebook, and that other controls keep it |
 | The stage | The helpers that work out a hand's pose follow the maze | Which hands are drawn, where, and what they wear; the camera's flight, and its view 100,000 hands deep |
 | The map | Its list of arrows has every noted passage and no other, each to the right pose | Drawing them, the poses met, the trail and the cross |
-| The card | The request, its distance and the way out, as above | Its words and pictures; picking the hiding places; par, and that working it out ends |
+| The card | The request, its distance and the way out, as above. Working out par always ends | Its words and pictures; picking the hiding places; the figure for par |
 
 The claims about Zoom out and Start over assume that the page runs as Stet's experimental model of
 pages says. Most claims cover only calls that return, so the page as a whole isn't proved free of

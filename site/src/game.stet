@@ -180,18 +180,70 @@ proof fn hope_never_returns(game: Game, depth: Int) {
   if depth < game.trail.size { hope_never_returns(game, depth + 1) }
 }
 
-// The dives that it takes to follow each request by a shortest route, and to zoom out only when
-// nothing is requested. A player who knows the maze can sometimes do better.
+// The dives that it takes to follow each request by a shortest way, and to zoom out only when
+// nothing is requested. Where ways tie, one may pass a second treasure, so this counts the
+// unluckiest. A player who knows the maze can sometimes do better.
 pub fn par(hiding: Hiding) -> Int {
-  var game = Game(hiding: hiding)
-  while not game.is_won() {
-    match game.request() {
-      some(request) => game.dive(request.route[0])
-      none => game.zoom_out()
-    }
+  claim terminates
+
+  most_dives_left(Game(hiding: hiding))
+}
+
+fn most_dives_left(game: Game) -> Int {
+  decreases (game.missing_count(), game.dives_away())
+
+  if game.is_won() { return 0 }
+  request = game.request() else {
+    var zoomed_out = copy game
+    zoomed_out.zoom_out_to(game.way_back())
+    return most_dives_left(zoomed_out)
   }
 
-  game.dives
+  var most = 0, tried = List<(Pose, Treasure?)>()
+  for finger in routes.best_fingers(game.pose(), game.hiding.place(request.treasure)) {
+    var deeper = copy game
+    prize = deeper.dive(finger)
+    proof best_finger_makes_progress(game, request.treasure, finger, deeper)
+
+    // Most ties end in the same place, and trying both would double the work at each.
+    if tried.has((deeper.pose(), prize)) { continue }
+    tried.push((deeper.pose(), prize))
+    most = max(most, 1 + most_dives_left(deeper))
+  }
+
+  most
+}
+
+spec fn Game.missing_count(self) -> Int { Treasure.all.count(it => not @found.has(it)) }
+
+// Having no request counts as farther than any route is long.
+spec fn Game.dives_away(self) -> Int { @request()?.route.size else (Pose.all.size + 1) }
+
+// A dive by a shortest way finds a treasure, or else comes nearer to the same one.
+proof fn best_finger_makes_progress(game: Game, sought: Treasure, finger: Finger, deeper: Game) {
+  spec taken = Passage { from: game.pose(), finger }
+
+  require game.request()?.treasure == sought
+  require routes.best_fingers(game.pose(), game.hiding.place(sought)).has(finger)
+  require deeper.pose() == taken.to() and deeper.hiding == game.hiding
+  require every treasure: Treasure {
+    deeper.found.has(treasure) == (game.found.has(treasure) or game.hiding.place(treasure) == taken)
+  }
+
+  claim deeper.missing_count() < game.missing_count()
+    or deeper.missing_count() == game.missing_count() and deeper.dives_away() < game.dives_away()
+
+  prove every goal: Passage {
+    can_reach(taken.from, goal) or not can_reach(taken.to(), goal)
+  }
+
+  if deeper.missing_count() >= game.missing_count() {
+    prove every treasure: Treasure { deeper.found.has(treasure) == game.found.has(treasure) }
+    prove game.treasure_in_reach(taken.from) == sought
+    prove can_reach(taken.to(), game.hiding.place(sought))
+    prove deeper.treasure_in_reach(taken.to()) == sought
+    prove deeper.request()?.treasure == sought
+  }
 }
 
 // However deep the game is and however long the dive, zooming out undoes it a finger at a time.

@@ -70,17 +70,33 @@ fn Model.best_fingers(self) -> List<Finger> {
   Finger.all.filter(finger => search(@pose().next(finger), place)?.size == way.size - 1)
 }
 
+// Players follow the card by every shortest way at once, and par is when the last of them wins.
 fn plain_par(hiding: Hiding) -> Int {
-  var model = Model { hiding }
-  while model.found.size < 3 {
-    model.back_to_a_request()
-    for finger in model.request()?.1 else [] { model.dive(finger) }
+  var hunting: List<Model> = [Model { hiding }], dives = 0
+  while not hunting.is_empty() {
+    // Those who have come through the same poses with the same finds go on as one.
+    var onward = Map<(List<Pose>, List<Bool>), Model>()
+    for edit player in hunting {
+      player.back_to_a_request()
+      for finger in player.best_fingers() {
+        var next = copy player
+        next.dive(finger)
+        history = (
+          next.trail.map(it => it.from.next(it.finger)),
+          Treasure.all.map(it => next.found.has(it)),
+        )
+        if next.found.size < 3 { onward[history] = next }
+      }
+    }
+
+    hunting = onward.values()
+    dives += 1
   }
 
-  model.dives
+  dives
 }
 
-test "par is the dives that following the card takes, wherever the treasures are" (hiding: Hiding) {
+test "par is the most that following the card takes, wherever the treasures are" (hiding: Hiding) {
   expect game.par(hiding) == plain_par(hiding)
 }
 

@@ -58,6 +58,19 @@ pub fn route(from: Pose, goal: Passage) -> List<Finger> {
   fingers
 }
 
+// Every finger that begins a shortest dive to `goal`.
+pub fn best_fingers(from: Pose, goal: Passage) -> List<Finger> {
+  proved require can_reach(from, goal)
+  claim every finger in result {
+    Passage { from, finger } == goal
+      or can_reach(from.next(finger), goal)
+        and route(from.next(finger), goal).size == route(from, goal).size - 1
+  }
+
+  if from == goal.from { return [goal.finger] }
+  Finger.all.filter(it => distance(from.next(it), goal.from) == distance(from, goal.from) - 1)
+}
+
 // No dive reaches a passage that `can_reach` denies, and none is shorter than `route`'s.
 pub proof fn no_better_route(from: Pose, fingers: [Finger], goal: Passage) {
   require leads_to(from, fingers, goal)
