@@ -89,7 +89,7 @@ treasures on one hand is set aside, and a new game starts.
 | In site/src | |
 |-|-|
 | The rules | maze, routes, treasures, game |
-| Shapes and layout, as plain functions | geometry, anatomy, camera, scene, sketch |
+| Shapes, layout and motion, as plain functions | geometry, anatomy, camera, grip, scene, sketch |
 | State and input | play, steering, keys, sound |
 | Views | app, stage, controls, quest, notebook, help, artwork, trinkets |
 

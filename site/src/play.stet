@@ -3,6 +3,7 @@ import storage
 import widgets/toasts
 import ./camera { Camera }
 import ./game { Game }
+import ./grip { Grip, Move }
 import ./maze { Finger }
 import ./sound
 import ./treasures
@@ -50,59 +51,33 @@ pub fn hunt_again() {
 
 pub fn start_over() { @saved.set(Game()) }
 
-// While a wheel or a pinch has hold of the camera, it's the game that follows the camera.
-// `travel` is how many levels it has gone in, less those that it has gone out. `depth` is where it
-// found the game, or last moved it to.
-data Grip { depth: Int, travel: F64 = 0.0, has_made_move: Bool = false }
-
-var grip: Grip? = none
-
-// How much deeper the camera is than the game.
-live lead = @viewpoint.depth - F64(@depth)
-
-// A slide of this many levels is enough to ask for the whole move.
-const nudge = 0.06
+var held: Grip? = none
 
 pub fn slide_camera(levels: F64, aim: Finger) {
   if levels == 0.0 or @camera_lag >= 1.0 { return }
 
-  var held = @grip else Grip { depth: @depth }
-  held.travel += levels
-  @viewpoint.slide(levels, aim)
-  if @lead.abs() >= 1.0 {
-    move_toward_camera()
-    held.has_made_move = true
-    held.depth = @depth
-  }
-
-  @grip = held
+  var grip = @held else Grip(@current.trail)
+  if grip.slide(edit @viewpoint, @current.trail, levels, aim) is some(move) { make(move) }
+  @held = grip
 }
 
-// A short slide makes one move, and a long one ends at the nearest hand.
 pub fn release_camera() {
-  held = @grip.take() else return
-
-  // A button, a key or another tab has moved the game meanwhile, and that move stands.
-  if held.depth != @depth { return }
-
-  wants_move = if held.has_made_move {
-    @lead.abs() > 0.5
-  } else {
-    @lead * held.travel.sign() > nudge
-  }
-
-  if wants_move and @camera_lag < 1.0 { move_toward_camera() }
+  grip = @held.take() else return
+  if grip.release(@viewpoint, @current.trail) is some(move) { make(move) }
 }
 
 // Lets go without finishing the move, so that the camera flies back.
-pub fn drop_camera() { @grip = none }
+pub fn drop_camera() { @held = none }
 
-fn move_toward_camera() {
-  if @lead > 0.0 { dive(@viewpoint.rail[@depth]) } else { zoom_out() }
+fn make(move: Move) {
+  match move {
+    :dive(finger) => dive(finger)
+    :zoom_out => zoom_out()
+  }
 }
 
 task follow_the_game {
-  run while not @has_arrived and @grip is none
+  run while not @has_arrived and @held is none
 
   var last_frame = await Window.next_frame()
   loop {
