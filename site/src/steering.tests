@@ -24,6 +24,11 @@ fn pinch_out_past_one_hand(tab: BrowserTab) {
   tab.finger_move(stage, 80.0, 0.0, finger: 1)
 }
 
+fn let_go(tab: BrowserTab) {
+  tab.finger_up(finger: 1)
+  tab.finger_up(finger: 2)
+}
+
 test "a small hand lights up under the pointer, and a double click dives into it once" {
   tab = open_game()
   point_at_promise(tab)
@@ -78,8 +83,7 @@ test "a pinch dives when it's let go" {
   spread_two_fingers_over_peace(tab)
   wait(1s)
   expect whereabouts(tab) == at_the_top and tab.count(css(".mist")) == 1
-  tab.finger_up(finger: 1)
-  tab.finger_up(finger: 2)
+  let_go(tab)
   expect whereabouts(tab) == "Peace Schoolyard · depth 1"
 }
 
@@ -95,8 +99,7 @@ test "a button that's pressed in the middle of a pinch wins" {
   tab = open_game()
   spread_two_fingers_over_peace(tab)
   tab.press_in("Take the ring finger to Point", "enter")
-  tab.finger_up(finger: 1)
-  tab.finger_up(finger: 2)
+  let_go(tab)
   let_camera_land()
   expect whereabouts(tab) == "Point Schoolyard · depth 1" and tab.count(css(".signpost")) == 5
 }
@@ -105,8 +108,7 @@ test "a pinch still dives if a finger slips back as it lifts" {
   tab = open_game()
   spread_two_fingers_over_peace(tab)
   tab.finger_move(stage, -123.0, -90.0, finger: 1)
-  tab.finger_up(finger: 1)
-  tab.finger_up(finger: 2)
+  let_go(tab)
   expect whereabouts(tab) == "Peace Schoolyard · depth 1"
 }
 
@@ -119,8 +121,7 @@ test "a thousand hands deep, a notch of the wheel and a pinch each zoom out by o
   tab.finger_down(stage, -100.0, 0.0, finger: 1)
   tab.finger_down(stage, 100.0, 0.0, finger: 2)
   tab.finger_move(stage, -20.0, 0.0, finger: 1)
-  tab.finger_up(finger: 1)
-  tab.finger_up(finger: 2)
+  let_go(tab)
   expect whereabouts(tab) == "Peace Schoolyard · depth 1,000"
 }
 
@@ -129,8 +130,7 @@ test "letting go of a long pinch doesn't undo a Backspace that came during it" {
   pinch_out_past_one_hand(tab)
   tab.press("backspace")
   tab.finger_move(stage, 78.0, 0.0, finger: 1)
-  tab.finger_up(finger: 1)
-  tab.finger_up(finger: 2)
+  let_go(tab)
   let_camera_land()
   expect whereabouts(tab) == "Good Luck Schoolyard · depth 2" and saved_game(tab).dives == 0
   expect tab.count(css(".signpost")) == 5
@@ -141,7 +141,29 @@ test "a long pinch ends at the nearest hand" {
   tab = open_game_at([:index, :middle, :ring, :thumb])
   pinch_out_past_one_hand(tab)
   tab.finger_move(stage, last_x, 0.0, finger: 1)
-  tab.finger_up(finger: 1)
-  tab.finger_up(finger: 2)
+  let_go(tab)
   expect saved_game(tab).trail.size == depth
+}
+
+test "two fingers that tremble on the stage don't undo a Backspace" {
+  set_time_limit(120s)
+  tab = open_game_at([:index, :middle])
+  tab.finger_down(stage, -100.0, 0.0, finger: 1)
+  tab.finger_down(stage, 100.0, 0.0, finger: 2)
+  tab.press("backspace")
+  wait(250ms)
+  tab.finger_move(stage, -102.0, 0.0, finger: 1)
+  let_go(tab)
+  expect saved_game(tab).trail == [:index] and saved_game(tab).dives == 0
+}
+
+test "a pinch dives from the first hand, even if it began the wrong way" {
+  set_time_limit(120s)
+  tab = open_game()
+  tab.finger_down(stage, -135.0, -90.0, finger: 1)
+  tab.finger_down(stage, -70.0, -90.0, finger: 2)
+  tab.finger_move(stage, -95.0, -90.0, finger: 1)
+  tab.finger_move(stage, -130.0, -90.0, finger: 1)
+  let_go(tab)
+  expect saved_game(tab).trail == [:index]
 }
