@@ -14,7 +14,13 @@ pub type Grip { depth: Int, travel: F64 = 0.0, has_made_move: Bool = false }
 pub fn Grip.new(trail: [Finger]) -> Grip { Grip { depth: trail.size } }
 
 // Slides the camera, and returns a move if that brings it to the next hand.
-pub fn Grip.slide(edit self, edit camera: Camera, trail: [Finger], levels: F64, aim: Finger) -> Move? {
+pub fn Grip.slide(
+  edit self,
+  edit camera: Camera,
+  trail: [Finger],
+  levels: F64,
+  aim: Finger,
+) -> Move? {
   @travel += levels
   camera.slide(levels, aim)
   if lead(camera, trail).abs() < 1.0 { return none }
