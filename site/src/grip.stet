@@ -7,8 +7,8 @@ const nudge = 0.06
 
 pub type Move = dive(Finger) | zoom_out
 
-// `travel` is how many levels it has gone in, less those that it has gone out. `depth` is where it
-// found the game, or last moved it to.
+// `travel` is how many levels deeper it has taken the camera, which it may have caught in flight.
+// `depth` is where it found the game, or last moved it to.
 pub type Grip { depth: Int, travel: F64 = 0.0, has_made_move: Bool = false }
 
 pub fn Grip.new(trail: [Finger]) -> Grip { Grip { depth: trail.size } }
@@ -21,8 +21,9 @@ pub fn Grip.slide(
   levels: F64,
   aim: Finger,
 ) -> Move? {
-  @travel += levels
+  depth_before = camera.depth
   camera.slide(levels, aim)
+  @travel += camera.depth - depth_before
   if lead(camera, trail).abs() < 1.0 { return none }
 
   @has_made_move = true
@@ -38,7 +39,7 @@ pub fn Grip.release(self, camera: Camera, trail: [Finger]) -> Move? {
   wants_move = if @has_made_move {
     lead(camera, trail).abs() > 0.5
   } else {
-    lead(camera, trail) * @travel.sign() > nudge
+    @travel.abs() > nudge and lead(camera, trail) * @travel.sign() > nudge
   }
 
   if wants_move { move_toward(camera, trail) } else { none }
