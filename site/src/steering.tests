@@ -167,3 +167,13 @@ test "a pinch dives from the first hand, even if it began the wrong way" {
   let_go(tab)
   expect saved_game(tab).trail == [:index]
 }
+
+test "a dive and a Backspace in the middle of a pinch both stand" {
+  set_time_limit(120s)
+  tab = open_game()
+  spread_two_fingers_over_peace(tab)
+  tab.press("4")
+  tab.press("backspace")
+  let_go(tab)
+  expect saved_game(tab).trail.is_empty() and saved_game(tab).dives == 1
+}
