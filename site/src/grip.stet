@@ -8,10 +8,15 @@ const nudge = 0.06
 pub type Move = dive(Finger) | zoom_out
 
 // `travel` is how many levels deeper it has taken the camera, which it may have caught in flight.
-// `depth` is where it found the game, or last moved it to.
-pub type Grip { depth: Int, travel: F64 = 0.0, has_made_move: Bool = false }
+pub type Grip { travel: F64 = 0.0, last_mover: Mover = :nobody }
 
-pub fn Grip.new(trail: [Finger]) -> Grip { Grip { depth: trail.size } }
+// Who has moved the game since the gesture began.
+type Mover = nobody | gesture | other
+
+pub fn Grip.new() -> Grip { Grip {} }
+
+// A button, a key or another tab has moved the game, and that move stands when this lets go.
+pub fn Grip.give_way(edit self) { @last_mover = :other }
 
 // Slides the camera, and returns a move if that brings it to the next hand.
 pub fn Grip.slide(
@@ -26,23 +31,20 @@ pub fn Grip.slide(
   @travel += camera.depth - depth_before
   if lead(camera, trail).abs() < 1.0 { return none }
 
-  @has_made_move = true
-  @depth = camera.level()
+  @last_mover = :gesture
   move_toward(camera, trail)
 }
 
 // A short slide makes one move, and a long one ends at the nearest hand.
 pub fn Grip.release(self, camera: Camera, trail: [Finger]) -> Move? {
-  // A button, a key or another tab has moved the game meanwhile, and that move stands.
-  if @depth != trail.size or camera.distance_to(trail) >= 1.0 { return none }
-
-  wants_move = if @has_made_move {
-    lead(camera, trail).abs() > 0.5
-  } else {
-    @travel.abs() > nudge and lead(camera, trail) * @travel.sign() > nudge
+  wants_move = match @last_mover {
+    :nobody => @travel.abs() > nudge and lead(camera, trail) * @travel.sign() > nudge
+    :gesture => lead(camera, trail).abs() > 0.5
+    :other => false
   }
 
-  if wants_move { move_toward(camera, trail) } else { none }
+  if not wants_move or camera.distance_to(trail) >= 1.0 { return none }
+  move_toward(camera, trail)
 }
 
 // How much deeper the camera is than the game.

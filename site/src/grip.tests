@@ -26,7 +26,7 @@ test "a tremble makes no move, wherever the camera is in its flight" (
   slides: List<Slide>,
 ) {
   (from, to) = each((copy trail, trail + [finger]), (trail + [finger], copy trail))
-  var camera = in_flight(from, to, frames), grip = Grip(to)
+  var camera = in_flight(from, to, frames), grip = Grip()
   for slide in slides {
     // These add up to 0.04 of a level at most.
     expect grip.slide(edit camera, to, F64(slide) / F64(2500 * slides.size), finger) is none
@@ -40,7 +40,7 @@ test "a gesture that ends over halfway to the next hand goes there, however it w
   aim: Finger,
 ) {
   var trail = List.filled(each(0, 1, 5), Finger.middle)
-  var camera = Camera(trail), grip = Grip(trail)
+  var camera = Camera(trail), grip = Grip()
   for slide in slides {
     move = grip.slide(edit camera, trail, F64(slide) / 100.0, aim)
     make(move, edit trail)

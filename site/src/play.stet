@@ -8,7 +8,7 @@ import ./maze { Finger }
 import ./sound
 import ./treasures
 
-live saved = storage.slot("game", Game())
+live saved = storage.slot("game", Game(), on.outside_change: overrule_gesture())
 
 pub live current = @saved.value
 pub live pose = @current.pose()
@@ -21,8 +21,13 @@ pub var viewpoint = Camera(@saved.value.trail)
 pub live camera_lag = @viewpoint.distance_to(@current.trail)
 pub live has_arrived = @viewpoint.is_at(@current.trail)
 
+fn change<R: Owned>(make_change: pure fn(edit Game) -> R) -> R {
+  overrule_gesture()
+  @saved.change(make_change)
+}
+
 pub fn dive(finger: Finger) {
-  prize = @saved.change(it => it.dive(finger))
+  prize = change(it => it.dive(finger))
   sound.dive(finger)
   if prize is some(treasure) {
     toasts.show("You found the {treasure.name}!", kind: :success)
@@ -36,28 +41,32 @@ pub fn zoom_out() {
   claim never uses Game.zoom_out_to except [Game.zoom_out]
 
   if @current.trail.last() is some(finger) { sound.retrace(finger) }
-  @saved.change(it => it.zoom_out())
+  change(it => it.zoom_out())
 }
 
 pub fn zoom_out_to(level: Int) {
   if @current.trail.get(level) is some(finger) { sound.retrace(finger) }
-  @saved.change(it => it.zoom_out_to(level))
+  change(it => it.zoom_out_to(level))
 }
 
 pub fn hunt_again() {
   places = treasures.hide(Random.below(1 << 32))
-  @saved.change(it => it.hunt_again(places))
+  change(it => it.hunt_again(places))
 }
 
-pub fn start_over() { @saved.set(Game()) }
+pub fn start_over() {
+  change(it => { it = Game() })
+}
 
 var held: Grip? = none
 
 pub fn slide_camera(levels: F64, aim: Finger) {
   if levels == 0.0 or @camera_lag >= 1.0 { return }
 
-  var grip = @held else Grip(@current.trail)
+  var grip = @held else Grip()
   if grip.slide(edit @viewpoint, @current.trail, levels, aim) is some(move) { make(move) }
+
+  // This comes last, so that the gesture isn't overruled by its own move.
   @held = grip
 }
 
@@ -68,6 +77,10 @@ pub fn release_camera() {
 
 // Lets go without finishing the move, so that the camera flies back.
 pub fn drop_camera() { @held = none }
+
+fn overrule_gesture() {
+  if edit @held is some(grip) { grip.give_way() }
+}
 
 fn make(move: Move) {
   match move {
