@@ -193,3 +193,13 @@ test "any moves that are made during a pinch stand, in this tab or another" {
   let_go(tab)
   expect saved_game(tab) == moved
 }
+
+test "a pinch just after a step out dives into the hand that it's over" {
+  set_time_limit(120s)
+  tab = open_game_at([:little])
+  tab.press("backspace")
+  wait(600ms)
+  spread_two_fingers_over_peace(tab)
+  let_go(tab)
+  expect saved_game(tab).trail == [:index]
+}
