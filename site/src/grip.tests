@@ -1,3 +1,7 @@
+import ./anatomy { digit }
+import ./geometry { Point }
+import ./scene
+
 // A slide, in hundredths of a level.
 type Slide = Int where -100 <= it <= 100
 
@@ -50,4 +54,29 @@ test "a gesture that ends over halfway to the next hand goes there, however it w
     make(grip.release(camera, trail), edit trail)
     expect camera.distance_to(trail) < 0.5
   }
+}
+
+test "while the camera flies out, a gesture dives into the hand that's drawn under it" (
+  trail: List<Finger>,
+  left: Finger,
+  wanted: Finger,
+  frames: Frames,
+) {
+  var camera = in_flight(trail + [left], trail, frames), grip = Grip(), played = copy trail
+  here = scene.sprites(camera).last_where(it => it.hand.depth == trail.size) else panic("no hand")
+  palm = here.placement.nest(digit(here.hand.pose, wanted).socket).apply(Point(0.0, -100.0))
+
+  // While the hand that was left still fills the stage, zooming in goes back to it.
+  expected = if camera.distance_to(trail) >= 0.5 { left } else { wanted }
+
+  // A pinch may close a little before it spreads.
+  var levels = each(0.1, -0.001)
+  while played == trail {
+    aim = scene.nearest_finger(here.hand.pose, palm)
+    move = grip.slide(edit camera, played, levels, aim)
+    make(move, edit played)
+    levels = 0.1
+  }
+
+  expect played == trail + [expected]
 }
