@@ -26,6 +26,13 @@ pub fn Grip.slide(
   levels: F64,
   aim: Finger,
 ) -> Move? {
+  // A camera that's landing after a step out is still on the old finger, so it lands first.
+  is_landing = @last_mover != :gesture and @travel <= 0.0 and 0.0 < lead(camera, trail) < 0.5
+  if is_landing and levels > 0.0 and aim != camera.rail[trail.size] {
+    camera = Camera(trail)
+    @travel = 0.0
+  }
+
   depth_before = camera.depth
   camera.slide(levels, aim)
   @travel += camera.depth - depth_before

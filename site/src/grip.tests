@@ -72,7 +72,7 @@ test "while the camera flies out, a gesture dives into the hand that's drawn und
   // A pinch may close a little before it spreads.
   var levels = each(0.1, -0.001)
   while played == trail {
-    aim = scene.nearest_finger(here.hand.pose, palm)
+    aim = scene.finger_under(camera, palm)
     move = grip.slide(edit camera, played, levels, aim)
     make(move, edit played)
     levels = 0.1

@@ -146,3 +146,10 @@ pub fn distance_to_finger(pose: Pose, finger: Finger, point: Point) -> F64 {
 pub fn nearest_finger(pose: Pose, point: Point) -> Finger {
   Finger.all.min_by(finger => distance_to_finger(pose, finger, point)) else :thumb
 }
+
+// The same for the last hand that the camera has entered, as it's drawn at this moment.
+pub fn finger_under(camera: Camera, point: Point) -> Finger {
+  pose = maze.pose_after(camera.rail[..camera.level()])
+  on_hand = place_on_stage(camera, camera.level()).inverse().apply(point)
+  nearest_finger(pose, at_rest(pose).apply(on_hand))
+}

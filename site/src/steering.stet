@@ -67,6 +67,6 @@ pub action turn_wheel(event: PointerEvent) {
 }
 
 fn zoom(motion: Motion, event: PointerEvent) {
-  toward = scene.nearest_finger(play.pose, on_stage(motion.x, motion.y, event))
+  toward = scene.finger_under(play.viewpoint, on_stage(motion.x, motion.y, event))
   play.slide_camera(motion.scale.ln() / zoom_per_level.ln(), toward)
 }
