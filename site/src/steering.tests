@@ -38,6 +38,22 @@ test "a small hand lights up under the pointer, and a double click dives into it
   expect whereabouts(tab) == "Promise Schoolyard · depth 1"
 }
 
+test "a double click dives once with reduced motion too, and a later click dives again" {
+  set_time_limit(120s)
+  tab = open_game()
+  tab.set_frame_rate(60)
+  tab.set_reduced_motion(true)
+
+  // The index finger's hand is here on both High Five and Peace.
+  tab.point_at(stage, -85.0, -90.0)
+  for (pause, depth) in [(0ms, 1), (150ms, 1), (700ms, 2)] {
+    wait(pause)
+    tab.pointer_down()
+    tab.pointer_up()
+    expect saved_game(tab).trail.size == depth
+  }
+}
+
 test "a click on the sky, a right click and a drag all do nothing" {
   tab = open_game()
   tab.point_at(stage, 190.0, 150.0)
