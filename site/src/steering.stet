@@ -8,13 +8,14 @@ import ./scene
 // A tap farther than this from every finger is a miss.
 const tap_reach = 60.0
 
-// Taps wait until the camera has nearly landed, so that a double click is one dive.
+// Taps wait until the camera has nearly landed, since they're aimed at the hand as it is at rest.
 const most_lag_for_a_tap = 0.12
 
 // A pinch that magnifies this much goes from one hand to the next.
 const zoom_per_level = 3.0
 
 var pointers = gestures.Pointers.new()
+var taps = gestures.Taps.new()
 var hover: Point? = none
 
 // The finger that a click would take.
@@ -45,9 +46,10 @@ pub fn move(event: PointerEvent) {
 pub fn lift(event: PointerEvent) {
   is_tap = @pointers.lift(event)
   play.release_camera()
-  if is_tap {
-    play.dive(finger_at(on_stage(event.x, event.y, event)) else return)
-  }
+  if not is_tap { return }
+
+  finger = finger_at(on_stage(event.x, event.y, event)) else return
+  if not @taps.is_double(event) { play.dive(finger) }
 }
 
 pub fn cancel(event: PointerEvent) {
