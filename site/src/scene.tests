@@ -61,3 +61,8 @@ test "pointing at the palm of any small hand picks the finger that it grows from
     }
   }
 }
+
+test "a click on the thumb of Vulcan's last little hand doesn't take the hand beside it" {
+  little_hand = at_rest(:vulcan).nest(digit(:vulcan, :little).socket)
+  expect nearest_finger(:vulcan, little_hand.apply(digit(:love_you, :thumb).curve.end)) == :little
+}
