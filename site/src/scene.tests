@@ -66,3 +66,27 @@ test "a click on the thumb of Vulcan's last little hand doesn't take the hand be
   little_hand = at_rest(:vulcan).nest(digit(:vulcan, :little).socket)
   expect nearest_finger(:vulcan, little_hand.apply(digit(:love_you, :thumb).curve.end)) == :little
 }
+
+// Whether the little hand on this finger is drawn at a point of the stage. The sizes are those of
+// artwork.stet's palm, and of a finger's stroke in artwork.css.
+fn is_drawn_at(pose: Pose, finger: Finger, point: Point) -> Bool {
+  spot = at_rest(pose).nest(digit(pose, finger).socket).inverse().apply(point)
+  if spot.x.abs() <= 55.0 and -145.0 <= spot.y <= 14.0 { return true }
+
+  Finger.all.any(its_finger => {
+    curve = digit(pose.next(finger), its_finger).curve
+    List.filled_by(21, at => curve.at(F64(at) / 20.0)).any(it => it.distance_to(spot) <= 15.5)
+  })
+}
+
+test "pointing anywhere on a little hand picks it, unless another is drawn there too" {
+  set_time_limit(120s)
+  pose = each(Pose.all)
+  for x in -200..=200 by 4 {
+    for y in -200..=200 by 4 {
+      point = Point(F64(x), F64(y))
+      [only] = Finger.all.filter(it => is_drawn_at(pose, it, point)) else continue
+      expect nearest_finger(pose, point) == only
+    }
+  }
+}
