@@ -6,11 +6,16 @@ import ./maze { Finger, Pose }
 // A finger as it's drawn, and where the next hand sits on its tip.
 pub data Digit { curve: Curve, socket: Placement, is_over_palm: Bool = false }
 
+// Where the finger's number is shown.
+pub fn Digit.number_spot(self) -> Point { @curve.at(if @is_over_palm { 0.2 } else { 0.58 }) }
+
 // A lean turns the next hand away from the finger's own line, to keep it clear of its neighbors.
 type Bend =
   | raised(angle: F64, lean: F64)
   | curled
   | arched(bend_x: F64, bend_y: F64, tip_x: F64, tip_y: F64, lean: F64)
+
+const finger_width = 31.0
 
 const thumb_out = Bend.arched(-74.0, -58.0, -100.0, -98.0, -14.0)
 const thumb_wide = Bend.arched(-72.0, -66.0, -112.0, -74.0, 12.0)
@@ -98,6 +103,19 @@ fn sprouting(curve: Curve, lean: F64, scale: F64) -> Digit {
   // The angle is kept within a half turn, so that the camera goes the short way round.
   angle = (curve.placement_at(1.0).angle + lean + 180.0).floor_mod(360.0) - 180.0
   Digit { curve, socket: Placement { origin: curve.end + toward(angle, 10.0), angle, scale } }
+}
+
+// Whether a point is on the palm or a finger of this pose.
+pub fn covers(pose: Pose, point: Point) -> Bool {
+  if point.x.abs() <= 55.0 and -145.0 <= point.y <= 14.0 { return true }
+
+  for shown in digits[Int(pose)] {
+    for step in 0..=20 {
+      if shown.curve.at(F64(step) / 20.0).distance_to(point) <= finger_width / 2.0 { return true }
+    }
+  }
+
+  false
 }
 
 // Where a square from -1 to 1 has to go, to take in a pose and the hands that grow from it.

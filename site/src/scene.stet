@@ -136,6 +136,9 @@ pub fn at_rest(pose: Pose) -> Placement {
 // How far a point of the stage is from a finger of the resting hand, or from the hand on its tip.
 pub fn distance_to_finger(pose: Pose, finger: Finger, point: Point) -> F64 {
   shape = digit(pose, finger)
+  on_little_hand = at_rest(pose).nest(shape.socket).inverse().apply(point)
+  if anatomy.covers(pose.next(finger), on_little_hand) { return 0.0 }
+
   along = [
     shape.curve.at(0.6), shape.socket.apply(Point(0.0, -60.0)),
     shape.socket.apply(Point(0.0, -170.0)),

@@ -90,3 +90,11 @@ test "pointing anywhere on a little hand picks it, unless another is drawn there
     }
   }
 }
+
+test "pointing at a finger's number picks that finger" {
+  for pose in Pose.all {
+    for finger in Finger.all {
+      expect nearest_finger(pose, at_rest(pose).apply(digit(pose, finger).number_spot())) == finger
+    }
+  }
+}

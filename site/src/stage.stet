@@ -40,12 +40,11 @@ view Signpost(finger: Finger) {
   live shape = digit(play.pose, finger)
   live place = scene.at_rest(play.pose)
   live child = @place.nest(@shape.socket)
-  live spot = @shape.curve.at(if @shape.is_over_palm { 0.2 } else { 0.58 })
   live is_covered =
     play.current.worn_here().map(it => trinkets.wearing_finger(play.pose, it)) == finger
 
   <g class="signpost">
-    if not @is_covered { <Bead finger={finger} at={@place.apply(@spot)}/> }
+    if not @is_covered { <Bead finger={finger} at={@place.apply(@shape.number_spot())}/> }
     if steering.aim == finger {
       middle = @child.apply(Point(0.0, -125.0))
       <circle
