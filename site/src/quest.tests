@@ -1,6 +1,6 @@
 import json
 import test_tabs { BrowserTab, css }
-import ./helpers { let_camera_land, open_game, open_game_at, take_fingers, whereabouts }
+import ./helpers { let_camera_land, open_game, open_game_at, saved_game, take_fingers, whereabouts }
 import ./maze { Finger, Passage }
 import ./treasures { Hiding }
 
@@ -88,6 +88,18 @@ test "a hunt is won with all three, and another starts from the top" {
   expect errand(tab)[1] != first_clue
   expect errand(tab)[0] == "Find the thimble" and tab.count(css(".shelf .found")) == 0
   expect whereabouts(tab) == "High Five Schoolyard · depth 0"
+}
+
+test "a tab that missed the start of a new hunt doesn't erase it" {
+  tab = open_game()
+  take_fingers(tab, to_thimble + on_to_puppet + on_to_ring)
+  var elsewhere = saved_game(tab)
+  elsewhere.hunt_again(treasures.first_hiding)
+  for finger in to_thimble { elsewhere.dive(finger) }
+  tab.store(:local, "game", json.encode(elsewhere), is_heard: false)
+
+  tab.click("Hide them again")
+  expect saved_game(tab) == elsewhere and errand(tab)[0] == "Find the puppet"
 }
 
 test "detours count against par" {
