@@ -99,6 +99,7 @@ pub fn Game.zoom_out(edit self) {
 
 // Starts another hunt from the first hand. The maze is the same, so the notebook is kept.
 pub fn Game.hunt_again(edit self, hiding: Hiding) {
+  proved require @is_won()
   claim @notebook == old @notebook and @trail.is_empty() and @found.is_empty()
   claim @hiding == hiding and @dives == 0
 

@@ -57,10 +57,11 @@ test "following the requests wins from anywhere" (seed: Int, wandering: List<Fin
 }
 
 test "another hunt keeps only the notebook" {
-  var game = played([:index, :middle, :little])
+  var game = Game()
+  while game.request() is some(request) { game.dive(request.route[0]) }
   game.hunt_again(treasures.hide(7))
   expect game.trail.is_empty() and game.found.is_empty() and game.dives == 0
-  expect game.notebook.size == 3 and game.hiding == treasures.hide(7)
+  expect game.notebook.size == 12 and game.hiding == treasures.hide(7)
 }
 
 test "a game reads back as it was saved" (fingers: List<Finger>) {
