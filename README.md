@@ -56,7 +56,7 @@ These are proved of the game's rules, in maze.stet, routes.stet, treasures.stet 
 6. **Each dive counts once,** up to and including the one that finds the third treasure. Zooming
    out never changes the count.
 7. **A new hunt keeps the notebook,** and starts at the first hand with no finds, no dives, and the
-   treasures in the places that were picked for it.
+   treasures in the places that were picked for it. It only replaces a hunt that has been won.
 
 ### Where the proofs stop
 

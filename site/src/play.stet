@@ -51,7 +51,9 @@ pub fn zoom_out_to(level: Int) {
 
 pub fn hunt_again() {
   places = treasures.hide(Random.below(1 << 32))
-  change(it => it.hunt_again(places))
+
+  // Another tab may already have started the next hunt.
+  change(it => if it.is_won() { it.hunt_again(places) })
 }
 
 pub fn start_over() {
