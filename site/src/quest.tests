@@ -1,5 +1,5 @@
 import json
-import test_tabs { BrowserTab, css }
+import test_tabs { BrowserTab, css, role, wait }
 import ./helpers { let_camera_land, open_game, open_game_at, saved_game, take_fingers, whereabouts }
 import ./maze { Finger, Passage }
 import ./treasures { Hiding }
@@ -43,6 +43,14 @@ test "a treasure is worn where the clue says, and glints until it's found" {
   expect tab.is_visible("You found the thimble!") and tab.count(wearer) == 0
   expect tab.name_of(css(".shelf .found")) == "The thimble is found"
   expect errand(tab)[0] == "Find the puppet"
+}
+
+test "the keyboard can ask what's on the shelf" {
+  tab = open_game()
+  tab.focus("High Five, at depth 0")
+  tab.press("tab")
+  wait(1s)
+  expect tab.texts(role(:tooltip)) == ["The thimble is missing"]
 }
 
 test "the puppet and the ring are worn where their clues say" {
