@@ -125,6 +125,17 @@ test "the game plays with sound, which stays off once it's turned off" {
   expect tab.attribute("Sound", "aria-pressed") == "false"
 }
 
+test "the Tab key reaches everything that has a tooltip" {
+  tab = open_game_at([:index, :middle])
+  var reached = Set<Text>()
+  for _ in 0..20 {
+    tab.press("tab")
+    if tab.count(css("[data-tip]:focus")) == 1 { reached.add(tab.name_of(css(":focus"))) }
+  }
+
+  expect reached.size == tab.count(css("[data-tip]"))
+}
+
 test "random clicks and keys never break the page" {
   set_time_limit(120s)
   open_game(has_sound: true).run_random_steps(40)
