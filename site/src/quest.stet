@@ -94,7 +94,7 @@ view Shelf() {
     for treasure in Treasure.all {
       is_found = play.current.found.has(treasure)
       label = "The {treasure.name} is {if is_found { "found" } else { "missing" }}"
-      <span role="img" aria-label={label} data-tip={label} class.found={is_found}>
+      <span role="img" tabindex="0" aria-label={label} data-tip={label} class.found={is_found}>
         <trinkets.Loose treasure={treasure}/>
       </span>
     }
