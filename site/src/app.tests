@@ -80,7 +80,7 @@ test "two tabs play one game, and neither loses the other's moves" {
 
 test "a damaged save starts a new game" {
   tab = open_game()
-  tab.store(:local, "game", `{"trail":["toe"]}`)
+  tab.store(:unsent, "game", `{"trail":["toe"]}`)
   tab.reload()
   take_fingers(tab, [:index])
   expect whereabouts(tab) == "Peace Schoolyard · depth 1"

@@ -18,14 +18,14 @@ pub fn open_game(has_sound: Bool = false) -> BrowserTab {
 pub fn open_game_at(trail: List<Finger>) -> BrowserTab {
   tab = open_game()
   hiding = json.encode(treasures.first_hiding)
-  tab.store(:local, "game", "\{\"trail\":{json.encode(trail)},\"hiding\":{hiding}\}")
+  tab.store(:unsent, "game", "\{\"trail\":{json.encode(trail)},\"hiding\":{hiding}\}")
   tab.reload()
   tab.set_frame_rate(10)
   tab
 }
 
 pub fn saved_game(tab: BrowserTab) -> Game {
-  text = tab.stored(:local, "game") else return Game()
+  text = tab.stored(:unsent, "game") else return Game()
   json.try_decode<Game>(text) else panic("the page saved a game that can't be read")
 }
 

@@ -205,7 +205,7 @@ test "two tabs that take turns both agree with the plain hunt" with test_tabs {
   seed = each(0..3)
   var rng = random.new(seed), model = Model { hiding: treasures.hide(seed) }, has_won = false
   tabs = [open_game(), open_game()]
-  tabs[0].store(:local, "game", json.encode(Game(hiding: model.hiding)))
+  tabs[0].store(:unsent, "game", json.encode(Game(hiding: model.hiding)))
   for tab in tabs { tab.reload() }
 
   // The card is obeyed often enough to win a hunt and start another.
@@ -229,7 +229,7 @@ test "a hunt that starts seventy hands deep agrees with the plain one" with test
   }
 
   tab = open_game()
-  tab.store(:local, "game", json.encode(saved))
+  tab.store(:unsent, "game", json.encode(saved))
   tab.reload()
   while model.found.size < 3 {
     obey_card(tab, edit model)

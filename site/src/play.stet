@@ -8,7 +8,12 @@ import ./maze { Finger }
 import ./sound
 import ./treasures
 
-live saved = storage.slot("game", Game(), on.outside_change: overrule_gesture())
+// Earlier versions saved here, and their game stands in until the first move is made.
+live earlier_save = storage.slot("game", Game())
+
+// This area outlasts a crash, where the usual one can lose a minute of play.
+live saved =
+  storage.slot("game", @earlier_save.value, area: :unsent, on.outside_change: overrule_gesture())
 
 pub live current = @saved.value
 pub live pose = @current.pose()
@@ -57,6 +62,7 @@ pub fn hunt_again() {
 }
 
 pub fn start_over() {
+  @earlier_save.set(Game())
   change(it => { it = Game() })
 }
 

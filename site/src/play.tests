@@ -63,7 +63,7 @@ const old_save = `{"trail":["index","middle","little","middle","ring","middle","
 
 test "an old save opens at the same hand, with the same map and hunt" {
   tab = open_game()
-  tab.store(:local, "game", old_save)
+  tab.store(each(:local, :unsent), "game", old_save)
   tab.reload()
   expect whereabouts(tab) == "Horns Rock Show · depth 7"
   expect tab.texts(css(".notebook li")) == [
@@ -78,6 +78,21 @@ test "an old save opens at the same hand, with the same map and hunt" {
     == ["Find the puppet", "3 dives away", "7 dives taken · par 14"]
 }
 
+test "a game goes on from where an earlier version saved it, and never slips back there" {
+  tab = open_game()
+  tab.store(:local, "game", old_save)
+  tab.reload()
+  take_fingers(tab, [:thumb])
+  tab.reload()
+  expect whereabouts(tab) == "Love You Rock Show · depth 8" and saved_game(tab).notebook.size == 7
+
+  // Once it's erased, even a damaged save doesn't bring it back.
+  for control in ["How to play", "Start over", "Erase"] { tab.click(control) }
+  tab.store(:unsent, "game", "damaged")
+  tab.reload()
+  expect tab.texts(css(".tally")) == ["1 of 18 poses · 0 of 90 passages"]
+}
+
 test "a save that breaks a rule is set aside, and a new game starts" {
   (good, bad) = each(
     (`"found":["thimble"]`, `"found":["thimble","thimble"]`),
@@ -85,9 +100,9 @@ test "a save that breaks a rule is set aside, and a new game starts" {
     (`"from":"waiter"`, `"from":"shaka"`),
   )
   tab = open_game()
-  tab.store(:local, "game", old_save.replace(good, bad))
+  tab.store(:unsent, "game", old_save.replace(good, bad))
   tab.reload()
   take_fingers(tab, [:ring])
   expect whereabouts(tab) == "Point Schoolyard · depth 1"
-  expect tab.stored(:local, "game.unread") == old_save.replace(good, bad)
+  expect tab.stored(:unsent, "game.unread") == old_save.replace(good, bad)
 }

@@ -104,7 +104,7 @@ test "a tab that missed the start of a new hunt doesn't erase it" {
   var elsewhere = saved_game(tab)
   elsewhere.hunt_again(treasures.first_hiding)
   for finger in to_thimble { elsewhere.dive(finger) }
-  tab.store(:local, "game", json.encode(elsewhere), is_heard: false)
+  tab.store(:unsent, "game", json.encode(elsewhere), is_heard: false)
 
   tab.click("Hide them again")
   expect saved_game(tab) == elsewhere and errand(tab)[0] == "Find the puppet"
@@ -125,7 +125,7 @@ test "a shortest way makes par, even if another would have passed a second treas
   }
 
   tab = open_game()
-  tab.store(:local, "game", json.encode(game.Game(hiding: hiding)))
+  tab.store(:unsent, "game", json.encode(game.Game(hiding: hiding)))
 
   // Okay's thumb and middle finger both lead toward the puppet, and she takes the middle one.
   ways: List<List<Finger>> = [
@@ -146,7 +146,7 @@ test "a hunt can be won by the card alone, wherever the treasures are hidden" {
   set_time_limit(120s)
   hiding = treasures.hide(each(0..3))
   tab = open_game()
-  tab.store(:local, "game", json.encode(game.Game(hiding: hiding)))
+  tab.store(:unsent, "game", json.encode(game.Game(hiding: hiding)))
   for _ in 0..30 {
     if errand(tab)[0] == "You found all three!" { break }
     if errand(tab)[0] == "Nothing left down here" { tab.click(css(".errand button")) }
