@@ -1,6 +1,7 @@
 #!/usr/bin/env python3
-"""The Sound button stands out from what's behind it."""
+"""Every button and line of text stands out from what's behind it."""
 import json
+import time
 
 from support.browser import Browser
 
@@ -38,6 +39,26 @@ def too_faint(browser, selector):
     return [(name, round(ratio, 2)) for name, ratio in measured if ratio < LEAST_CONTRAST]
 
 
-with Browser() as browser:
-    faint = too_faint(browser, "[aria-label=Sound]")
-    assert not faint, faint
+def check(browser, screen):
+    # Colors fade from one state to the next.
+    time.sleep(1.5)
+    faint = too_faint(browser, "button:enabled, h1, h2, p")
+    assert not faint, f"{screen}: {faint}"
+
+
+for scheme in ["light", "dark"]:
+    with Browser() as browser:
+        preference = {"name": "prefers-color-scheme", "value": scheme}
+        browser.call("Emulation.setEmulatedMedia", features=[preference])
+        for screen, keys in [
+            ("the Schoolyard", ""),
+            ("the Rock Show", "23534"),
+            ("a win in the Tea Party", "114132124"),
+            ("the help", "?"),
+        ]:
+            for key in keys:
+                browser.press(key)
+            check(browser, f"{screen}, {scheme}")
+
+        browser.evaluate("document.querySelector('[aria-label=Sound]').click()")
+        check(browser, f"no sound, {scheme}")
