@@ -42,7 +42,9 @@ def too_faint(browser, selector):
 def check(browser, screen):
     # Colors fade from one state to the next.
     time.sleep(1.5)
-    faint = too_faint(browser, "button:enabled, h1, h2, p")
+
+    # The trail's buttons hold only a portrait, which has colors of its own.
+    faint = too_faint(browser, "button:enabled:not(.trail *), h1, h2, p")
     assert not faint, f"{screen}: {faint}"
 
 

@@ -38,7 +38,7 @@
   gap: 0.25rem;
   padding: 0.75rem 1.25rem 0;
 }
-.world > header button { color: inherit }
+.world > header button { background: none; color: inherit }
 .world > header button:hover { background: #ffffff26 }
 .world > header svg { width: 1.3rem; height: 1.3rem }
 h1 { margin: 0 auto 0 0; font: italic 700 1.6rem / 1.3 var(--font-heading) }
