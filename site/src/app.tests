@@ -106,6 +106,12 @@ test "on a phone, the hand, the buttons and the request fit on one screen" {
   expect not tab.overflows_horizontally(css("html, .quest"))
 }
 
+test "on a tablet, the names fit on their buttons" {
+  tab = open_game()
+  tab.resize(820, 1180)
+  expect not tab.overflows_horizontally(css(".tile"))
+}
+
 test "with reduced motion, the camera cuts to the next hand" {
   tab = open_game()
   tab.set_reduced_motion(true)
