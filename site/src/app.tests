@@ -112,6 +112,17 @@ test "on a tablet, the names fit on their buttons" {
   expect not tab.overflows_horizontally(css(".tile"))
 }
 
+test "nothing spills out of its box, at any width from a small phone's" {
+  set_time_limit(120s)
+
+  // Peace's buttons have the longest names, and this trail is too long to show in full.
+  tab = open_game_at(List.filled(7, Finger.middle) + [:index])
+  for width in 320..=1280 by 40 {
+    tab.resize(width, 800)
+    expect not tab.overflows_horizontally(css("html, .trail, .tile, .quest, .notebook"))
+  }
+}
+
 test "with reduced motion, the camera cuts to the next hand" {
   tab = open_game()
   tab.set_reduced_motion(true)
