@@ -70,6 +70,7 @@ h1 { margin: 0 auto 0 0; font: italic 700 1.6rem / 1.3 var(--font-heading) }
 }
 
 .tile {
+  container-type: inline-size;
   position: relative;
   display: grid;
   justify-items: center;
@@ -89,6 +90,8 @@ h1 { margin: 0 auto 0 0; font: italic 700 1.6rem / 1.3 var(--font-heading) }
 }
 .tile.aimed, .tile:enabled:not(.back):hover { translate: 0 -3px; background: white }
 .tile:enabled:active { translate: 0 2px }
+.tile .name, .tile.back span { font-size: min(1em, 17.5cqi) }
+.tile .portrait { max-width: 100cqi }
 .tile .bead { position: absolute; top: 0.3rem; left: 0.3rem }
 .tile .new { position: absolute; top: 0.25rem; right: 0.35rem; color: #b4432f; font: italic 700 0.75rem var(--font-heading) }
 .tile.back { background: color-mix(in srgb, var(--sky), white 14%); color: var(--paper) }
