@@ -4,6 +4,7 @@ import widgets/toasts
 import widgets/tooltips
 import ./artwork
 import ./controls
+import ./game
 import ./help
 import ./keys
 import ./notebook
@@ -14,6 +15,7 @@ import ./stage
 
 // No control starts over, which erases the notebook, until the player has said yes.
 claim before play.start_over() { dialog.confirm returned true }
+claim never uses game.Game.new except [play.start_over, game.par]
 
 view Page() {
   <main class="game light" on.keydown={keys.press(event)}>

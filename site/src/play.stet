@@ -8,8 +8,10 @@ import ./maze { Finger }
 import ./sound
 import ./treasures
 
+const first_visit = Game()
+
 // Earlier versions saved here, and their game stands in until the first move is made.
-live earlier_save = storage.slot("game", Game())
+live earlier_save = storage.slot("game", first_visit)
 
 // This area outlasts a crash, where the usual one can lose a minute of play.
 live saved =
@@ -32,6 +34,8 @@ fn change<R: Owned>(make_change: pure fn(edit Game) -> R) -> R {
 }
 
 pub fn dive(finger: Finger) {
+  claim Game.dive(finger: finger) called
+
   prize = change(it => it.dive(finger))
   sound.dive(finger)
   if prize is some(treasure) {
@@ -50,6 +54,8 @@ pub fn zoom_out() {
 }
 
 pub fn zoom_out_to(level: Int) {
+  claim Game.zoom_out_to(depth: level) called
+
   if @current.trail.get(level) is some(finger) { sound.retrace(finger) }
   change(it => it.zoom_out_to(level))
 }

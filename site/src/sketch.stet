@@ -37,6 +37,8 @@ pub fn spot(pose: Pose) -> Point {
 
 // The first pose, and each one that a noted passage leads to.
 pub fn poses_met(notebook: [Passage]) -> List<Pose> {
+  claim result.has(maze.first_pose) and every noted in notebook { result.has(noted.to()) }
+
   Pose.all.filter(pose => pose == maze.first_pose or notebook.any(it => it.to() == pose))
 }
 
@@ -65,6 +67,7 @@ pub fn arrows(notebook: [Passage]) -> List<Arrow> {
     }
   }
 
+  claim every arrow in result { not arrow.fingers.is_empty() }
   claim every noted in notebook { is_drawn(noted, result) }
 
   var found = List<Arrow>()

@@ -44,7 +44,9 @@ view Signpost(finger: Finger) {
     play.current.worn_here().map(it => trinkets.wearing_finger(play.pose, it)) == finger
 
   <g class="signpost">
-    if not @is_covered { <Bead finger={finger} at={@place.apply(@shape.number_spot())}/> }
+    if not @is_covered {
+      <Bead finger={finger} at={@place.apply(@shape.number_spot())}/>
+    }
     if steering.aim == finger {
       middle = @child.apply(Point(0.0, -125.0))
       <circle
