@@ -241,7 +241,6 @@ proof fn best_finger_makes_progress(game: Game, sought: Treasure, finger: Finger
   if deeper.missing_count() >= game.missing_count() {
     prove every treasure: Treasure { deeper.found.has(treasure) == game.found.has(treasure) }
     prove game.treasure_in_reach(taken.from) == sought
-    prove can_reach(taken.to(), game.hiding.place(sought))
     prove deeper.treasure_in_reach(taken.to()) == sought
     prove deeper.request()?.treasure == sought
   }
