@@ -9,7 +9,17 @@ been tried in Chromium.
 
     stet run --watch                  # serves the page, and prints its address
     stet prove --thorough             # proves the claims
-    stet test --thorough --scripts    # runs the tests, some of which need Chromium
+    stet test --thorough --scripts    # runs the tests, some of which need Chromium and Python
+
+## Questions for the owner
+
+- **Should par allow for bad luck?** Where shortest ways tie, one may pass a second treasure. Par
+  counts the unluckiest, so following the card always makes par. Counting the luckiest would reward
+  a player who watches for glints, and put some who follow the card over par.
+- **Is it enough that tabs take turns?** The browser has no lock on its storage, so if two tabs move
+  within a few hundredths of a second, one move may be lost. The alternative is to let only one
+  tab play.
+- **Should the player be told when a save can't be read?** It's set aside without a word.
 
 ## How to play
 
@@ -23,8 +33,8 @@ been tried in Chromium.
   notebook, so try for par: the dives that it takes to follow each request by a shortest way.
   Where shortest ways tie, par allows for the unluckiest.
 
-Each finger plays a note, unless you turn the sound off. The game is saved in the browser, and its
-tabs share one game.
+Each finger plays a note, unless you turn the sound off. The game is saved in the browser, where it
+outlasts a crash, and its tabs share one game.
 
 ## Where the brief was silent
 
@@ -35,6 +45,11 @@ tabs share one game.
 - Curled fingers grow hands too, which hang over the palm.
 - There's a first hand, and nothing above it. Zooming out costs no dives, and refunds none.
 - A move that's made by a button or a key during a pinch or a scroll stands when that's let go.
+- Just after a step out, zooming in goes back to the hand that was left. Once the camera is halfway
+  out, it goes to the hand under the pointer.
+- A double click on the stage is one dive.
+- The browser has room to save a trail of about half a million hands, and a dive that deep takes
+  most of a second.
 
 ## The rules, and what's proved
 
@@ -66,23 +81,25 @@ rules and the views is proved, and the rest is tested.
 | | Proved | Only tested |
 |-|-|-|
 | The maze | No passage leads to an earlier region | All 90 passages lead where they did in the first version, whose saves depend on that |
+| Dives and jumps | `play.dive` and `play.zoom_out_to` give the rules the finger or the depth that was asked for | That they make no other move; which finger a click, a pinch or a scroll asks for |
 | Zoom out | `play.zoom_out` takes the rules' one step back, and never jumps to a depth | That it takes only one, and that the controls call it: the button and Backspace 70,000 hands deep, the wheel and a pinch 1,000 deep |
-| Start over | No control reaches it before a yes in a dialog | That a yes erases the notebook, and that other controls keep it |
+| Start over | No control reaches it before a yes in a dialog, and nothing else but par calls `Game.new` | That a yes erases the notebook, and that other controls keep it |
 | The stage | The helpers that work out a hand's pose follow the maze | Which hands are drawn, where, and what they wear; the camera's flight, and its view 100,000 hands deep |
-| The map | Its list of arrows has every noted passage and no other, each to the right pose | Drawing them, the poses met, the trail and the cross |
+| The map | Its list of arrows has every noted passage and no other, each to the right pose. The poses met include every one that a noted passage leads to | Drawing them, that no other pose counts as met, the trail and the cross |
 | The card | The request, its distance and the way out, as above. Working out par always ends | Its words and pictures; picking the hiding places; the figure for par |
 
-The claims about Zoom out and Start over assume that the page runs as Stet's experimental model of
-pages says. Most claims cover only calls that return, so the page as a whole isn't proved free of
-panics. Working out the request and the way out is.
+The claims about dives, jumps, Zoom out and Start over assume that the page runs as Stet's
+experimental model of pages says. Most claims cover only calls that return, so the page as a whole
+isn't proved free of panics. Working out the request and the way out is.
 
-Saving, sharing a game between tabs and the fit on a phone are only tested too. model.tests plays
-hunts in two tabs, and compares what they show with a plain version of the game after each step. The
-browser has no lock on its storage, so if two tabs move within a few milliseconds, one move may be
-lost. Some tests play with the sound on, but nothing checks how it sounds.
+Saving, sharing a game between tabs and the layout are only tested too. model.tests plays hunts in
+two tabs, and compares what they show with a plain version of the game after each step. The scripts
+in test/ kill the browser after a hunt, and measure the contrast of the text and the buttons. Some
+tests play with the sound on, but nothing checks how it sounds.
 
 **Checked at run time:** a save that can't be read, lists a passage or a find twice, or puts two
-treasures on one hand is set aside, and a new game starts.
+treasures on one hand is set aside. A new game then starts, or else the one that an earlier version
+of the page left.
 
 ## The code
 
