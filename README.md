@@ -11,15 +11,12 @@ been tried in Chromium.
     stet prove --thorough             # proves the claims
     stet test --thorough --scripts    # runs the tests, some of which need Chromium and Python
 
-## Questions for the owner
+## What the owner has decided
 
-- **Should par allow for bad luck?** Where shortest ways tie, one may pass a second treasure. Par
-  counts the unluckiest, so following the card always makes par. Counting the luckiest would reward
-  a player who watches for glints, and put some who follow the card over par.
-- **Is it enough that tabs take turns?** The browser has no lock on its storage, so if two tabs move
-  within a few hundredths of a second, one move may be lost. The alternative is to let only one
-  tab play.
-- **Should the player be told when a save can't be read?** It's set aside without a word.
+- **Par counts the unluckiest of the shortest ways,** so following the card always makes par.
+- **It's enough that tabs take turns.** The browser has no lock on its storage, so if two tabs move
+  within a few hundredths of a second, one move may be lost. Nobody plays that fast.
+- **The player must be told when her save can't be read.**
 
 ## How to play
 
