@@ -1,5 +1,6 @@
+import json
 import random
-import test_tabs { css }
+import test_tabs { BrowserTab, css }
 import ./helpers { open_game, open_game_at, saved_game, take_fingers, whereabouts }
 
 with test_tabs
@@ -105,4 +106,44 @@ test "a save that breaks a rule is set aside, and a new game starts" {
   take_fingers(tab, [:ring])
   expect whereabouts(tab) == "Point Schoolyard · depth 1"
   expect tab.stored(:unsent, "game.unread") == old_save.replace(good, bad)
+}
+
+const new_game_notice = "Your saved game couldn't be read, so a new one has started."
+const older_game_notice = "Your saved game couldn't be read, so an older one has been opened."
+const thimble_found_twice = old_save.replace(`["thimble"]`, `["thimble","thimble"]`)
+
+// This only finds a notice that's in a live region, where a screen reader announces it.
+fn notices(tab: BrowserTab) -> List<Text> { tab.texts(css("[aria-live] [data-kind=warning] span")) }
+
+fn open_with_saves(newer: Str? = none, earlier: Str? = none) -> BrowserTab {
+  tab = open_game()
+  tab.store(:unsent, "game", newer, is_heard: false)
+  tab.store(:local, "game", earlier, is_heard: false)
+  tab.reload()
+  tab
+}
+
+test "she's told that a new game has started, until a good one is saved and opened" {
+  tab = open_with_saves(newer: each("damaged", thimble_found_twice))
+  expect whereabouts(tab) == "High Five Schoolyard · depth 0" and notices(tab) == [new_game_notice]
+  tab.press("2")
+  expect whereabouts(tab) == "Peace Schoolyard · depth 1" and notices(tab) == [new_game_notice]
+  tab.reload()
+  expect whereabouts(tab) == "Peace Schoolyard · depth 1" and notices(tab).is_empty()
+}
+
+test "she's told that an older game has opened, and dismissing that changes nothing" {
+  var older = Game()
+  for finger in [Finger.index, :middle] { older.dive(finger) }
+  tab = open_with_saves(newer: "damaged", earlier: json.encode(older))
+  expect whereabouts(tab) == "Good Luck Schoolyard · depth 2"
+  expect notices(tab) == [older_game_notice]
+
+  shown = tab.texts(css(".world, .quest, .notebook"))
+  tab.click("Dismiss")
+  expect notices(tab).is_empty() and tab.texts(css(".world, .quest, .notebook")) == shown
+  expect tab.stored(:unsent, "game") == "damaged"
+  expect tab.stored(:local, "game") == json.encode(older)
+  tab.press("4")
+  expect whereabouts(tab) == "Horns Rock Show · depth 3" and notices(tab).is_empty()
 }
