@@ -1,6 +1,6 @@
 import json
 import random
-import test_tabs { BrowserTab, css }
+import test_tabs { BrowserTab, css, wait }
 import ./helpers { open_game, open_game_at, saved_game, take_fingers, whereabouts }
 
 with test_tabs
@@ -146,4 +146,81 @@ test "she's told that an older game has opened, and dismissing that changes noth
   expect tab.stored(:local, "game") == json.encode(older)
   tab.press("4")
   expect whereabouts(tab) == "Horns Rock Show · depth 3" and notices(tab).is_empty()
+}
+
+type Save = missing | good | damaged | breaks_a_rule
+
+table text_of(save: Save) -> Text? {
+  :missing       => none
+  :good          => old_save
+  :damaged       => "damaged"
+  :breaks_a_rule => thimble_found_twice
+}
+
+test "whatever the two saves hold, she's told just when the latest can't be read" {
+  set_time_limit(120s)
+  (newer, earlier) = (each(Save.all), each(Save.all))
+  tab = open_with_saves(newer: text_of(newer), earlier: text_of(earlier))
+  latest = if newer == :missing { earlier } else { newer }
+  if latest is :missing | :good {
+    expect notices(tab).is_empty()
+  } else if earlier == :good {
+    expect notices(tab) == [older_game_notice] and whereabouts(tab).ends_with("depth 7")
+  } else {
+    expect notices(tab) == [new_game_notice] and whereabouts(tab).ends_with("depth 0")
+  }
+
+  tab.press("2")
+  tab.reload()
+  expect notices(tab).is_empty()
+}
+
+test "she's told of a save that's empty, cut short or not a game" {
+  tab = open_with_saves(newer: each("", old_save.first_bytes(99), "null", "[]"))
+  expect notices(tab) == [new_game_notice]
+}
+
+test "Start over brings no notice, and leaves no older game to speak of" {
+  tab = open_with_saves(earlier: text_of(each(Save.all)))
+  for control in ["How to play", "Start over", "Erase"] { tab.click(control) }
+  tab.reload()
+  expect notices(tab).is_empty()
+  tab.store(:unsent, "game", "damaged")
+  tab.reload()
+  expect notices(tab) == [new_game_notice]
+}
+
+test "she's told each time that the save is damaged during play, even if the tab missed it" {
+  is_heard = each(true, false)
+  tab = open_with_saves(newer: old_save)
+  for _ in 0..2 {
+    tab.store(:unsent, "game", "damaged", is_heard: is_heard)
+    if is_heard { expect notices(tab) == [new_game_notice] }
+    tab.press("2")
+    expect whereabouts(tab) == "Peace Schoolyard · depth 1" and notices(tab) == [new_game_notice]
+    expect tab.stored(:unsent, "game.unread") == "damaged"
+    tab.click("Dismiss")
+  }
+}
+
+test "one notice lasts through a whole hunt and an hour, whether or not her moves can be saved" {
+  set_time_limit(120s)
+  tab = open_with_saves(newer: "damaged")
+  tab.set_frame_rate(10)
+  tab.set_storage_full(each(false, true))
+  for key in "23534114132124".chars { tab.press("{key}") }
+  wait(1h)
+  expect tab.is_visible("You found all three!") and notices(tab) == [new_game_notice]
+}
+
+test "the notice covers none of the game, on a phone or a desktop" {
+  tab = open_with_saves(newer: "damaged", earlier: old_save)
+  for (width, height) in [(320, 568), (568, 320), (800, 600), (1280, 800)] {
+    tab.resize(width, height)
+    notice = tab.bounding_box(css(".toast"))
+    expect notice.y >= 0.0 and notice.x >= 0.0 and notice.x + notice.width <= F64(width)
+    for part in tab.bounding_boxes(css(".world button, .stage, .quest, .notebook")) {
+      expect part.y >= notice.y + notice.height or part.x >= notice.x + notice.width
+    }
+  }
 }

@@ -56,6 +56,12 @@ class Browser:
         self.session = self.call("Target.attachToTarget", flatten=True, **tab)
         assert becomes_true(lambda: self.texts(".whereabouts")), "the page didn't open"
 
+    def reload(self):
+        self.evaluate("window.isStale = true")
+        self.call("Page.reload")
+        is_back = "!window.isStale && !!document.querySelector('.whereabouts')"
+        assert becomes_true(lambda: self.evaluate(is_back)), "the page didn't reload"
+
     def kill(self):
         os.killpg(self.process.pid, signal.SIGKILL)
         self.process.wait()
