@@ -31,7 +31,8 @@ been tried in Chromium.
   Where shortest ways tie, par allows for the unluckiest.
 
 Each finger plays a note, unless you turn the sound off. The game is saved in the browser, where it
-outlasts a crash, and its tabs share one game.
+outlasts a crash, and its tabs share one game. If your latest save can't be read, a notice says
+whether a new game has started or an older one has been opened, and stays until you dismiss it.
 
 ## Where the brief was silent
 
@@ -45,6 +46,9 @@ outlasts a crash, and its tabs share one game.
 - Just after a step out, zooming in goes back to the hand that was left. Once the camera is halfway
   out, it goes to the hand under the pointer.
 - A double click on the stage is one dive.
+- A tab that read its save before it was damaged gives no notice, since nothing is lost: it plays
+  on, and its next move saves the game again.
+- An earlier version's save that's blank, as Start over leaves it, is called a new game.
 - The browser has room to save a trail of about half a million hands, and a dive that deep takes
   most of a second.
 

@@ -30,7 +30,41 @@ pub live has_arrived = @viewpoint.is_at(@current.trail)
 
 fn change<R: Owned>(make_change: pure fn(edit Game) -> R) -> R {
   overrule_gesture()
+
+  // This tab may have missed the damage to a save, which the change is about to set aside.
+  @saved.read_again()
+  tell_of_lost_save()
   @saved.change(make_change)
+}
+
+// An earlier version's save counts only if there's no newer one. A tab that read a save before it
+// was damaged has lost nothing, since it plays on and its next move saves the game again.
+live is_save_lost = @saved.found is none
+  and (@saved.is_unreadable or @earlier_save.found is none and @earlier_save.is_unreadable)
+
+var has_told_of_loss = false
+
+fn tell_of_lost_save() {
+  if @is_save_lost and not @has_told_of_loss {
+    // Start over leaves a blank game as the earlier save, and that's no older game to the player.
+    outcome = if @current == first_visit {
+      "a new one has started"
+    } else {
+      "an older one has been opened"
+    }
+
+    toasts.show("Your saved game couldn't be read, so {outcome}.", kind: :warning, duration: 0s)
+  }
+
+  @has_told_of_loss = @is_save_lost
+}
+
+task watch_for_lost_save {
+  restart on @is_save_lost
+
+  // After a crash, a good save may be on its way back from the disk. This read waits behind it.
+  if @is_save_lost { _ = await Storage.files("game") }
+  tell_of_lost_save()
 }
 
 pub fn dive(finger: Finger) {

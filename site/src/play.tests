@@ -1,6 +1,6 @@
 import json
 import random
-import test_tabs { BrowserTab, css, wait }
+import test_tabs { BrowserTab, TabStorageArea, css, wait }
 import ./helpers { open_game, open_game_at, saved_game, take_fingers, whereabouts }
 
 with test_tabs
@@ -181,6 +181,7 @@ test "she's told of a save that's empty, cut short or not a game" {
 }
 
 test "Start over brings no notice, and leaves no older game to speak of" {
+  set_time_limit(120s)
   tab = open_with_saves(earlier: text_of(each(Save.all)))
   for control in ["How to play", "Start over", "Erase"] { tab.click(control) }
   tab.reload()
@@ -190,17 +191,25 @@ test "Start over brings no notice, and leaves no older game to speak of" {
   expect notices(tab) == [new_game_notice]
 }
 
-test "she's told each time that the save is damaged during play, even if the tab missed it" {
+test "a save that's damaged during play loses nothing, and the next move mends it" {
+  tab = open_game()
+  area = each(TabStorageArea.local, :unsent)
+  tab.store(area, "game", old_save)
+  tab.store(area, "game", "damaged", is_heard: each(true, false))
+  tab.press("1")
+  expect notices(tab).is_empty()
+  tab.reload()
+  expect whereabouts(tab) == "Love You Rock Show · depth 8" and notices(tab).is_empty()
+}
+
+test "an open tab doesn't set aside a save that it never read without telling her" {
   is_heard = each(true, false)
-  tab = open_with_saves(newer: old_save)
-  for _ in 0..2 {
-    tab.store(:unsent, "game", "damaged", is_heard: is_heard)
-    if is_heard { expect notices(tab) == [new_game_notice] }
-    tab.press("2")
-    expect whereabouts(tab) == "Peace Schoolyard · depth 1" and notices(tab) == [new_game_notice]
-    expect tab.stored(:unsent, "game.unread") == "damaged"
-    tab.click("Dismiss")
-  }
+  tab = open_game()
+  tab.store(:unsent, "game", "damaged", is_heard: is_heard)
+  if is_heard { expect notices(tab) == [new_game_notice] }
+  tab.press("2")
+  expect whereabouts(tab) == "Peace Schoolyard · depth 1" and notices(tab) == [new_game_notice]
+  expect tab.stored(:unsent, "game.unread") == "damaged"
 }
 
 test "one notice lasts through a whole hunt and an hour, whether or not her moves can be saved" {

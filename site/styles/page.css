@@ -21,6 +21,16 @@ h2 { margin: 0; font: italic 700 1.45rem / 1.2 var(--font-heading) }
 .toasts { --toasts-inset: 0 calc(var(--page-width) + 6.5rem) auto auto; width: 17rem }
 .toast { border: 2px solid var(--ink); background: var(--gold); color: var(--ink); font: italic 700 1.1rem var(--font-heading) }
 
+/* A warning stays until it's dismissed, so it has a strip of its own above the stage. */
+.game:has(.toast[data-kind="warning"]) .world { padding-top: 4rem }
+.toasts:has([data-kind="warning"]) {
+  --toasts-inset: 0 calc(var(--page-width) + 0.5rem) auto 0.5rem;
+  display: flex;
+  flex-direction: column-reverse;
+  width: auto;
+}
+.toast[data-kind="warning"] { background: var(--paper); font: 600 0.85rem / 1.2 var(--font-sans) }
+
 /* A finger's number, in its color. */
 .bead {
   display: inline-grid;

@@ -36,6 +36,7 @@
   }
   .trail { grid-area: trail }
   .toasts { --toasts-inset: 0 auto auto 0 }
+  .toasts:has([data-kind="warning"]) { --toasts-inset: 0 0.5rem auto }
 }
 
 @media (prefers-reduced-motion: reduce) {
