@@ -46,6 +46,8 @@ whether a new game has started or an older one has been opened, and stays until 
 - Just after a step out, zooming in goes back to the hand that was left. Once the camera is halfway
   out, it goes to the hand under the pointer.
 - A double click on the stage is one dive.
+- A step out plays its finger's note an octave lower, and a jump back plays one note. A browser
+  allows no sound before the first click or key, so scrolling is silent until then.
 - A tab that read its save before it was damaged gives no notice, since nothing is lost: it plays
   on, and its next move saves the game again.
 - An earlier version's save that's blank, as Start over leaves it, is called a new game.
@@ -95,8 +97,12 @@ isn't proved free of panics. Working out the request and the way out is.
 
 Saving, sharing a game between tabs and the layout are only tested too. model.tests plays hunts in
 two tabs, and compares what they show with a plain version of the game after each step. The scripts
-in test/ kill the browser after a hunt, and measure the contrast of the text and the buttons. Some
-tests play with the sound on, but nothing checks how it sounds.
+in test/ drive Chromium:
+
+- crash.py kills the browser, and checks that the game comes back with no notice of a lost save.
+- contrast.py measures the contrast of the text and the buttons.
+- sound.py records what the page sends to the speakers. With the sound off that's nothing, and with
+  it on, each dive and each step out is its finger's note. The recording stands in for a real device.
 
 **Checked at run time:** a save that can't be read, lists a passage or a find twice, or puts two
 treasures on one hand is set aside. A new game then starts, or else the one that an earlier version

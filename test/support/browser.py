@@ -1,5 +1,5 @@
-"""Serves the built site and drives Chromium, for the two things that a page test can't do:
-kill the browser, and read a color."""
+"""Serves the built site and drives Chromium, for the things that a page test can't do:
+kill the browser, read a color, and listen."""
 import functools
 import http.server
 import json
@@ -86,7 +86,9 @@ class Browser:
         return json.loads(message)
 
     def evaluate(self, script):
-        reply = self.call("Runtime.evaluate", expression=script, returnByValue=True)
+        reply = self.call(
+            "Runtime.evaluate", expression=script, returnByValue=True, awaitPromise=True
+        )
         assert "exceptionDetails" not in reply, reply
         return reply["result"].get("value")
 
@@ -98,6 +100,21 @@ class Browser:
     def press(self, key):
         for kind in ["keyDown", "keyUp"]:
             self.call("Input.dispatchKeyEvent", type=kind, key=key)
+
+    def click(self, selector):
+        point = self.middle_of(selector)
+        for kind in ["mousePressed", "mouseReleased"]:
+            self.call("Input.dispatchMouseEvent", type=kind, button="left", clickCount=1, **point)
+
+    def scroll(self, selector, pixels):
+        point = self.middle_of(selector)
+        self.call("Input.dispatchMouseEvent", type="mouseWheel", deltaX=0, deltaY=pixels, **point)
+
+    def middle_of(self, selector):
+        box = self.evaluate(
+            f"document.querySelector({json.dumps(selector)}).getBoundingClientRect().toJSON()"
+        )
+        return {"x": box["x"] + box["width"] / 2, "y": box["y"] + box["height"] / 2}
 
 
 def becomes_true(condition, seconds=30):
