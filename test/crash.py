@@ -2,7 +2,7 @@
 """The hand, the hunt and the notebook outlast a browser that's killed, and aren't called lost."""
 import time
 
-from support.browser import Browser, becomes_true
+from support.browser import SAVE, Browser, becomes_true
 
 PROGRESS = ".whereabouts, .errand h2, .score, .tally"
 NOTICE = ".toast[data-kind=warning]"
@@ -25,8 +25,7 @@ with Browser() as browser:
 # A crash can put back a damaged save for a moment, until the good one that replaced it is recovered.
 with Browser() as browser:
     browser.press("2")
-    key = "Object.keys(localStorage).find(it => it.endsWith('/game'))"
-    browser.evaluate(f"localStorage[{key}] = 'damaged'")
+    browser.evaluate(f"{SAVE} = 'damaged'")
     browser.reload()
     assert becomes_true(lambda: browser.texts(NOTICE)), "there's no notice of a damaged save"
 

@@ -11,6 +11,9 @@ import tempfile
 import threading
 import time
 
+# This names the saved game's text in a script, once a move has been made.
+SAVE = "localStorage[Object.keys(localStorage).find(key => key.endsWith('/game'))]"
+
 
 class QuietHandler(http.server.SimpleHTTPRequestHandler):
     def log_message(self, *_):
