@@ -41,6 +41,9 @@ whether a new game has started or an older one has been opened, and stays until 
 - A treasure belongs to one finger of one pose, so it turns up wherever that passage does. Diving
   into its hand finds it, even if it wasn't the one requested.
 - Curled fingers grow hands too, which hang over the palm.
+- Each number sits on a visible part of its own finger, clear of the other numbers and of any
+  treasure. Where the puppet fills a finger, its number sits beside it. A click on a number takes
+  that finger.
 - There's a first hand, and nothing above it. Zooming out costs no dives, and refunds none.
 - A move that's made by a button or a key during a pinch or a scroll stands when that's let go.
 - Just after a step out, zooming in goes back to the hand that was left. Once the camera is halfway
@@ -101,6 +104,7 @@ in test/ drive Chromium:
 
 - crash.py kills the browser, and checks that the game comes back with no notice of a lost save.
 - contrast.py measures the contrast of the text and the buttons.
+- finger_numbers.py checks what's painted under each number, in every pose with every treasure.
 - sound.py records what the page sends to the speakers. With the sound off that's nothing, and with
   it on, each dive and each step out is its finger's note. The recording stands in for a real device.
 
@@ -113,7 +117,7 @@ of the page left.
 | In site/src | |
 |-|-|
 | The rules | maze, routes, treasures, game |
-| Shapes, layout and motion, as plain functions | geometry, anatomy, camera, grip, scene, sketch |
+| Shapes, layout and motion, as plain functions | geometry, anatomy, numbering, camera, grip, scene, sketch |
 | State and input | play, steering, keys, sound |
 | Views | app, stage, controls, quest, notebook, help, artwork, trinkets |
 

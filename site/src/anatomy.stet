@@ -6,11 +6,6 @@ import ./maze { Finger, Pose }
 // A finger as it's drawn, and where the next hand sits on its tip.
 pub data Digit { curve: Curve, socket: Placement, is_over_palm: Bool = false }
 
-// Where the finger's number is shown.
-pub fn Digit.number_spot(self) -> Point {
-  @curve.at(if @is_over_palm { 0.2 } else { 0.58 })
-}
-
 // A lean turns the next hand away from the finger's own line, to keep it clear of its neighbors.
 type Bend =
   | raised(angle: F64, lean: F64)

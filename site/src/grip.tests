@@ -1,6 +1,7 @@
 import ./anatomy { digit }
 import ./geometry { Point }
 import ./scene
+import ./treasures
 
 // A slide, in hundredths of a level.
 type Slide = Int where -100 <= it <= 100
@@ -72,7 +73,7 @@ test "while the camera flies out, a gesture dives into the hand that's drawn und
   // A pinch may close a little before it spreads.
   var levels = each(0.1, -0.001)
   while played == trail {
-    aim = scene.finger_under(camera, palm)
+    aim = scene.finger_under(camera, palm, treasures.first_hiding)
     move = grip.slide(edit camera, played, levels, aim)
     make(move, edit played)
     levels = 0.1

@@ -21,6 +21,7 @@ pub live current = @saved.value
 pub live pose = @current.pose()
 pub live depth = @current.trail.size
 pub live hiding = @current.hiding
+pub live worn = @current.worn_here()
 pub live request = @current.request()
 
 // A move takes effect at once and the camera catches up, so no move has to wait for another.

@@ -4,6 +4,8 @@ import ./anatomy { digit, frame }
 import ./camera { Camera }
 import ./geometry { Placement, Point }
 import ./maze { Finger, Passage, Pose }
+import ./numbering
+import ./treasures { Hiding, Treasure }
 
 // The stage's origin is its middle, and it shows at least this much each way.
 pub const stage_radius = 200.0
@@ -133,26 +135,27 @@ pub fn at_rest(pose: Pose) -> Placement {
   Placement { scale: stage_radius }.nest(frame(pose).inverse())
 }
 
-// How far a point of the stage is from a finger of the resting hand, or from the hand on its tip.
-pub fn distance_to_finger(pose: Pose, finger: Finger, point: Point) -> F64 {
+// How far a point of the stage is from a finger of the resting hand, its number or its little hand.
+pub fn distance_to_finger(pose: Pose, finger: Finger, point: Point, worn: Treasure?) -> F64 {
   shape = digit(pose, finger)
   on_little_hand = at_rest(pose).nest(shape.socket).inverse().apply(point)
   if anatomy.covers(pose.next(finger), on_little_hand) { return 0.0 }
 
   along = [
     shape.curve.at(0.6), shape.socket.apply(Point(0.0, -60.0)),
-    shape.socket.apply(Point(0.0, -170.0)),
+    shape.socket.apply(Point(0.0, -170.0)), numbering.spot(pose, finger, worn),
   ]
   along.map(it => at_rest(pose).apply(it).distance_to(point)).min() else F64.infinity()
 }
 
-pub fn nearest_finger(pose: Pose, point: Point) -> Finger {
-  Finger.all.min_by(finger => distance_to_finger(pose, finger, point)) else :thumb
+pub fn nearest_finger(pose: Pose, point: Point, worn: Treasure? = none) -> Finger {
+  Finger.all.min_by(finger => distance_to_finger(pose, finger, point, worn)) else :thumb
 }
 
 // The same for the last hand that the camera has entered, as it's drawn at this moment.
-pub fn finger_under(camera: Camera, point: Point) -> Finger {
-  pose = maze.pose_after(camera.rail[..camera.level()])
+pub fn finger_under(camera: Camera, point: Point, hiding: Hiding) -> Finger {
+  hand = hand_after(camera.rail[..camera.level()])
+  worn = if hand.passage is some(passage) { hiding.treasure_at(passage) } else { none }
   on_hand = place_on_stage(camera, camera.level()).inverse().apply(point)
-  nearest_finger(pose, at_rest(pose).apply(on_hand))
+  nearest_finger(hand.pose, at_rest(hand.pose).apply(on_hand), worn: worn)
 }

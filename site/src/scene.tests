@@ -1,3 +1,5 @@
+import ./geometry { toward }
+
 fn sprite_of(camera: Camera, trail: [Finger]) -> Sprite {
   sprites(camera).first_where(it => it.hand == hand_after(trail)) else panic("it isn't in sight")
 }
@@ -91,10 +93,13 @@ test "pointing anywhere on a little hand picks it, unless another is drawn there
   }
 }
 
-test "pointing at a finger's number picks that finger" {
-  for pose in Pose.all {
-    for finger in Finger.all {
-      expect nearest_finger(pose, at_rest(pose).apply(digit(pose, finger).number_spot())) == finger
+test "pointing anywhere on a finger's number picks that finger, whatever the hand wears" {
+  (pose, finger) = (each(Pose.all), each(Finger.all))
+  for worn in [none] + Treasure.all.map(it => some(it)) {
+    middle = at_rest(pose).apply(numbering.spot(pose, finger, worn))
+    for point in [middle] + List.filled_by(12, hour => middle + toward(30.0 * F64(hour), 6.5)) {
+      expect max(point.x.abs(), point.y.abs()) < stage_radius
+      expect nearest_finger(pose, point, worn: worn) == finger
     }
   }
 }

@@ -3,6 +3,7 @@ import ./anatomy { digit }
 import ./artwork { Bead }
 import ./geometry { Point }
 import ./maze { Finger }
+import ./numbering
 import ./play
 import ./scene { Sprite, stage_radius }
 import ./steering
@@ -40,13 +41,9 @@ view Signpost(finger: Finger) {
   live shape = digit(play.pose, finger)
   live place = scene.at_rest(play.pose)
   live child = @place.nest(@shape.socket)
-  live is_covered =
-    play.current.worn_here().map(it => trinkets.wearing_finger(play.pose, it)) == finger
 
   <g class="signpost">
-    if not @is_covered {
-      <Bead finger={finger} at={@place.apply(@shape.number_spot())}/>
-    }
+    <Bead finger={finger} at={@place.apply(numbering.spot(play.pose, finger, play.worn))}/>
     if steering.aim == finger {
       middle = @child.apply(Point(0.0, -125.0))
       <circle

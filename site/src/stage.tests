@@ -1,21 +1,30 @@
+import json
 import test_tabs { BoundingBox, BrowserTab, css }
-import ./helpers { let_camera_land, open_game }
-import ./maze { Pose }
+import ./game { Game }
+import ./helpers { let_camera_land, open_game, saved_game }
+import ./maze { Passage, Pose }
+import ./treasures { Hiding, Treasure, first_hiding }
 
 with test_tabs
 
 fn middle_of(box: BoundingBox) -> Point { Point(box.x + box.width / 2.0, box.y + box.height / 2.0) }
 
+// Where the browser has put a finger's number, in the stage's units.
+fn number_on_stage(tab: BrowserTab, finger: Finger) -> Point {
+  stage = tab.bounding_box(css(".stage"))
+  bead = tab.bounding_box(css(".signpost .drawn-bead[data-finger={finger.name}] circle"))
+  (middle_of(bead) - middle_of(stage)) * (2.0 * stage_radius / min(stage.width, stage.height))
+}
+
 // The fingers that are drawn under a number, from the back to the front.
 fn fingers_under(tab: BrowserTab, pose: Pose, numbered: Finger) -> List<Finger> {
-  stage = tab.bounding_box(css(".stage"))
-  bead = tab.bounding_box(css(".signpost [data-finger={numbered.name}] circle"))
-  units_per_pixel = 2.0 * stage_radius / min(stage.width, stage.height)
-  spot = scene.at_rest(pose).inverse().apply((middle_of(bead) - middle_of(stage)) * units_per_pixel)
-  Finger.all.filter(finger => {
-    spine = List.filled_by(21, at => digit(pose, finger).curve.at(F64(at) / 20.0))
-    spine.any(it => it.distance_to(spot) <= 15.5)
-  })
+  spot = scene.at_rest(pose).inverse().apply(number_on_stage(tab, numbered))
+  Finger.all.filter(finger => distance_to_spine(pose, finger, spot) <= 15.5)
+}
+
+fn distance_to_spine(pose: Pose, finger: Finger, spot: Point) -> F64 {
+  spine = List.filled_by(21, at => digit(pose, finger).curve.at(F64(at) / 20.0))
+  spine.map(it => it.distance_to(spot)).min() else panic("the spine has no points")
 }
 
 test "on Good Luck, 3 is on the front finger, and 2 is where the one behind it shows" {
@@ -34,4 +43,36 @@ test "Peace keeps all five numbers while it wears the thimble" {
   let_camera_land()
   expect tab.count(css(".mist + .hand[data-depth='3'] [href='#trinket-thimble']")) == 1
   expect tab.texts(css(".signpost text")) == ["1", "2", "3", "4", "5"]
+}
+
+test "a number that makes room for a treasure stays by its finger, and nearer than to any other" {
+  for pose in Pose.all {
+    for worn in Treasure.all {
+      finger = trinkets.wearing_finger(pose, worn)
+      spot = numbering.spot(pose, finger, worn)
+      expect distance_to_spine(pose, finger, spot) < 40.0
+      expect Finger.all.min_by(it => distance_to_spine(pose, it, spot)) == finger
+    }
+  }
+}
+
+test "a click or a scroll on a number that a treasure has moved takes that number's finger" {
+  var game =
+    Game(hiding: Hiding { ..first_hiding, thimble: Passage { from: :peace, finger: :middle } })
+  for finger in [Finger.index, :middle] { game.dive(finger) }
+  tab = open_game()
+  tab.store(:unsent, "game", json.encode(game))
+  let_camera_land()
+
+  if each("scroll", "click") == "scroll" {
+    tab.scroll_by(css(".signpost .drawn-bead[data-finger=middle]"), 0.0, -300.0)
+  } else {
+    point = number_on_stage(tab, :middle)
+    tab.point_at(css(".stage"), point.x, point.y)
+    tab.pointer_down()
+    tab.pointer_up()
+  }
+
+  let_camera_land()
+  expect saved_game(tab).trail == [:index, :middle, :middle]
 }
