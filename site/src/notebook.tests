@@ -59,3 +59,37 @@ fn coordinates(tab: BrowserTab, path: Str) -> List<Int> {
   outline = tab.attribute(css(path), "d") else ""
   outline.words().list().filter_map(word => word.to_float()?.round().to_int())
 }
+
+fn press_keys(tab: BrowserTab, keys: Str) {
+  for key in keys.chars { tab.press("{key}") }
+}
+
+fn one_way_lines(tab: BrowserTab) -> List<Text> {
+  tab.texts(css(".notebook li")).filter(line => line.ends_with(", one way"))
+}
+
+test "a passage of no return is marked once it's taken, on the trail or off it" {
+  tab = open_game()
+
+  // She hasn't noted a way back from these, but there is one.
+  press_keys(tab, "23")
+  expect one_way_lines(tab).is_empty() and tab.count(css(".one-way")) == 0
+  expect not tab.is_visible("One way")
+
+  for step in ["4", "0", "reload"] {
+    if step == "reload" { tab.reload() } else { tab.press(step) }
+    expect one_way_lines(tab) == ["Good Luck to Horns, by the ring finger, one way"]
+    expect tab.attribute(css(".map .one-way"), "data-to") == "horns" and tab.is_visible("One way")
+  }
+}
+
+test "of ten arrows through all three regions, just three are one way" {
+  tab = open_game()
+  press_keys(tab, "23411320525")
+  expect tab.count(css(".arrow")) == 10 and tab.count(css(".arrow.one-way")) == 3
+  expect one_way_lines(tab) == [
+    "Good Luck to Horns, by the ring finger, one way",
+    "Okay to Teacup, by the little finger, one way",
+    "Vulcan to Beckon, by the index finger, one way",
+  ]
+}
