@@ -155,6 +155,7 @@ fn expect_agreement(tab: BrowserTab, model: Model) {
   expect_controls(tab, model)
   expect_card(tab, model)
   expect_map(tab, model)
+  expect_one_way_marks(tab, model)
 }
 
 fn expect_controls(tab: BrowserTab, model: Model) {
@@ -198,6 +199,39 @@ fn expect_map(tab: BrowserTab, model: Model) {
   for (from, to) in on_trail {
     expect tab.count(css("[data-from={from.name}][data-to={to.name}] .highlight")) == 1
   }
+}
+
+fn expect_one_way_marks(tab: BrowserTab, model: Model) {
+  var lines = List<Text>()
+  for noted in model.noted {
+    (from, to) = (noted.from, noted.from.next(noted.finger))
+    if search(to, noted) is not none { continue }
+
+    expect tab.count(css(".one-way[data-from={from.name}][data-to={to.name}]")) == 1
+    lines.push("{from.label} to {to.label}, by the {noted.finger.label}, one way")
+  }
+
+  expect tab.count(css(".map .one-way")) == lines.size
+  expect tab.texts(css(".notebook li")).filter(it => it.contains("one way")).sorted()
+    == lines.sorted()
+  expect tab.texts(css(".legend span")).has("One way") == not lines.is_empty()
+}
+
+test "a full map marks just the passages after which no dives lead back" with test_tabs {
+  var saved = Game(), model = Model { hiding: treasures.first_hiding }
+  for from in Pose.all {
+    for finger in Finger.all {
+      way = search(:high_five, Passage { from, finger }) else panic("it can't be reached")
+      for taken in way { saved.dive(taken) }
+      saved.zoom_out_to(0)
+      model.noted.add(Passage { from, finger })
+    }
+  }
+
+  tab = open_game()
+  tab.store(:unsent, "game", json.encode(saved))
+  expect_map(tab, model)
+  expect_one_way_marks(tab, model)
 }
 
 test "two tabs that take turns both agree with the plain hunt" with test_tabs {
