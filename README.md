@@ -26,6 +26,8 @@ been tried in Chromium.
   the trail. The key 0 goes all the way.
 - **Hunt** for the treasure on the card, which says how many dives away it is. The map has a red
   cross on the pose to look for, and the hand that wears it glints.
+- **Watch for a heavy arrow** on the map. It's a passage that you've taken, after which no dives lead
+  back to the pose that you left. The legend and a screen reader call it one way.
 - **Find all three,** and you can hide them again. The maze stays the same and you keep your
   notebook, so try for par: the dives that it takes to follow each request by a shortest way.
   Where shortest ways tie, par allows for the unluckiest.

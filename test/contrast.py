@@ -1,5 +1,6 @@
 #!/usr/bin/env python3
-"""Every button and line of text stands out from what's behind it."""
+"""Every button and line of text stands out from what's behind it, and so does a one-way arrow
+from the others."""
 import json
 import time
 
@@ -48,6 +49,14 @@ def check(browser, screen):
     assert not faint, f"{screen}: {faint}"
 
 
+def check_one_way_arrows(browser):
+    def widths(arrows):
+        shafts = f"[...document.querySelectorAll('{arrows} .shaft')]"
+        return browser.evaluate(f"{shafts}.map(it => parseFloat(getComputedStyle(it).strokeWidth))")
+
+    assert min(widths(".one-way")) > 2 * max(widths(".arrow:not(.one-way)")), "only color differs"
+
+
 for scheme in ["light", "dark"]:
     with Browser() as browser:
         preference = {"name": "prefers-color-scheme", "value": scheme}
@@ -64,3 +73,4 @@ for scheme in ["light", "dark"]:
 
         browser.evaluate("document.querySelector('[aria-label=Sound]').click()")
         check(browser, f"no sound, {scheme}")
+        check_one_way_arrows(browser)

@@ -37,12 +37,23 @@ pub view Notebook() {
         }
       }
       <span class="your-trail">"Your trail"</span>
+      if @arrows.any(it => it.is_one_way()) {
+        <span class="one-way">
+          <svg viewBox="-3 -9 36 18" aria-hidden="true">
+            <path d="M 0 0 H 30"/>
+            <path class="head" d="M 18 -7 L 30 0 L 18 7"/>
+          </svg>
+          "One way"
+        </span>
+      }
     </p>
   </section>
 }
 
 fn describe(arrow: Arrow) -> Text {
-  "{arrow.from.label} to {arrow.to.label}, by the {arrow.fingers.map(it => it.label).join(" or ")}"
+  fingers = arrow.fingers.map(it => it.label).join(" or ")
+  warning = if arrow.is_one_way() { ", one way" } else { "" }
+  "{arrow.from.label} to {arrow.to.label}, by the {fingers}{warning}"
 }
 
 view Spot(pose: Pose) {
@@ -71,7 +82,12 @@ view Link(arrow: Arrow) {
   live is_on_trail =
     arrow.fingers.any(finger => @on_trail.has(Passage { from: arrow.from, finger }))
 
-  <g class="arrow" data-from={arrow.from.name} data-to={arrow.to.name}>
+  <g
+    class="arrow"
+    class.one-way={arrow.is_one_way()}
+    data-from={arrow.from.name}
+    data-to={arrow.to.name}
+  >
     if @is_on_trail { <path class="highlight" d={arrow.curve().svg()}/> }
     <path class="shaft" pathLength="1" d={arrow.curve().svg()}/>
     <path class="head" d={arrow.head()}/>

@@ -39,7 +39,7 @@ test "the cross moves off a pose that can't be reached" {
   tab = open_game()
   take_fingers(tab, [:little, :index, :little])
   expect tab.texts(css(".spot:has(.cross) .name")) == ["Waiter"]
-  expect tab.texts(css(".legend span")) == ["Schoolyard", "Tea Party", "Your trail"]
+  expect tab.texts(css(".legend span")) == ["Schoolyard", "Tea Party", "Your trail", "One way"]
 }
 
 test "an arrow is drawn between its poses, with its head at the one that it leads to" {

@@ -35,6 +35,9 @@ pub spec fn leads_to(from: Pose, fingers: [Finger], goal: Passage) -> Bool {
 
 pub fn can_reach(from: Pose, goal: Passage) -> Bool { distance(from, goal.from) < no_way }
 
+// Whether no dives lead back from this passage to the pose that it leaves.
+pub fn is_one_way(passage: Passage) -> Bool { not can_reach(passage.to(), passage) }
+
 // Returns the fingers of a shortest dive that ends by going through `goal`.
 pub fn route(from: Pose, goal: Passage) -> List<Finger> {
   proved require can_reach(from, goal)

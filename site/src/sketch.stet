@@ -1,6 +1,7 @@
 // Lays out the notebook's map: a spot for each pose, and arrows for the passages that were taken.
-import ./geometry { Curve, Point, toward }
+import ./geometry { Curve, Placement, Point, toward }
 import ./maze { Finger, Passage, Pose }
+import ./routes
 
 pub const width = 460.0
 pub const height = 520.0
@@ -52,6 +53,10 @@ pub fn fingers_between(notebook: [Passage], from: Pose, to: Pose) -> List<Finger
 }
 
 pub data Arrow { from: Pose, to: Pose, fingers: List<Finger> }
+
+pub fn Arrow.is_one_way(self) -> Bool {
+  @fingers.any(finger => routes.is_one_way(Passage { from: @from, finger }))
+}
 
 spec fn is_drawn(passage: Passage, drawn: [Arrow]) -> Bool {
   any arrow in drawn {
@@ -117,6 +122,6 @@ pub fn Arrow.bead(self, position: Int) -> Point {
 }
 
 pub fn Arrow.head(self) -> Text {
-  tip = @curve().placement_at(1.0)
+  tip = Placement { ..@curve().placement_at(1.0), scale: if @is_one_way() { 2.0 } else { 1.0 } }
   "M {tip.apply(Point(-3.5, 6.0)).svg()} L {tip.origin.svg()} L {tip.apply(Point(3.5, 6.0)).svg()}"
 }

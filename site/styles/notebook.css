@@ -25,6 +25,10 @@
 .arrow .shaft { stroke-dasharray: 1 2; animation: sketch 0.5s }
 .arrow .head, .arrow .drawn-bead { animation: appear 0.3s 0.35s backwards }
 
+/* A passage of no return is heavy and has a solid head, so it stands out without its color. */
+.one-way path:not(.highlight) { stroke: #9c1c16; stroke-width: 4; stroke-linecap: round; stroke-linejoin: round }
+.one-way .head { fill: #9c1c16 }
+
 @keyframes sketch { from { stroke-dashoffset: 1 } }
 
 .legend { display: flex; flex-wrap: wrap; justify-content: center; gap: 0 0.8rem }
@@ -39,3 +43,5 @@
   background: var(--wash);
   vertical-align: -1px;
 }
+.legend .one-way::before { content: none }
+.legend svg { display: inline-block; height: 0.7rem; margin-inline-end: 0.3rem; vertical-align: -1px }
