@@ -93,7 +93,7 @@ rules and the views is proved, and the rest is tested.
 | Zoom out | `play.zoom_out` takes the rules' one step back, and never jumps to a depth | That it takes only one, and that the controls call it: the button and Backspace 70,000 hands deep, the wheel and a pinch 1,000 deep |
 | Start over | No control reaches it before a yes in a dialog, and nothing else but par calls `Game.new` | That a yes erases the notebook, and that other controls keep it |
 | The stage | The helpers that work out a hand's pose follow the maze | Which hands are drawn, where, and what they wear; the camera's flight, and its view 100,000 hands deep |
-| The map | Its list of arrows has every noted passage and no other, each to the right pose. The poses met include every one that a noted passage leads to | Drawing them, that no other pose counts as met, the trail and the cross |
+| The map | Its list of arrows has every noted passage and no other, each to the right pose. The poses met include every one that a noted passage leads to. An arrow counts as one way just when no dives lead back | Drawing them, their one-way marks and the legend; that no other pose counts as met; the trail and the cross |
 | The card | The request, its distance and the way out, as above. Working out par always ends | Its words and pictures; picking the hiding places; the figure for par |
 
 The claims about dives, jumps, Zoom out and Start over assume that the page runs as Stet's

@@ -82,7 +82,7 @@ pub proof fn no_better_route(from: Pose, fingers: [Finger], goal: Passage) {
   dive_bounds_distance(from, fingers[..fingers.size - 1], goal.from)
 }
 
-proof fn dive_bounds_distance(from: Pose, fingers: [Finger], goal: Pose) {
+pub proof fn dive_bounds_distance(from: Pose, fingers: [Finger], goal: Pose) {
   require distance(end_of(from, fingers), goal) < no_way
   claim distance(from, goal) < no_way
   claim distance(from, goal) <= fingers.size + distance(end_of(from, fingers), goal)

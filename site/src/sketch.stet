@@ -90,6 +90,24 @@ pub fn arrows(notebook: [Passage]) -> List<Arrow> {
   found
 }
 
+// No dives, however many, lead back along an arrow that's marked as one way.
+pub proof fn no_way_back_if_marked(notebook: [Passage], arrow: Arrow, dives: [Finger]) {
+  require arrows(notebook).has(arrow) and arrow.is_one_way()
+  claim maze.end_of(arrow.to, dives) != arrow.from
+
+  if maze.end_of(arrow.to, dives) == arrow.from {
+    routes.dive_bounds_distance(arrow.to, dives, arrow.from)
+  }
+}
+
+// Every other arrow has a way back, by which its passage can be taken again.
+pub proof fn way_back_if_unmarked(notebook: [Passage], arrow: Arrow, finger: Finger) {
+  require arrows(notebook).has(arrow) and arrow.fingers.has(finger) and not arrow.is_one_way()
+
+  spec passage = Passage { from: arrow.from, finger }
+  claim routes.leads_to(arrow.to, routes.route(arrow.to, passage), passage)
+}
+
 pub fn Arrow.curve(self) -> Curve {
   (from, to) = (spot(@from), spot(@to))
   rim = spot_radius + 3.0
