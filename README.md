@@ -100,11 +100,13 @@ The claims about dives, jumps, Zoom out and Start over assume that the page runs
 experimental model of pages says. Most claims cover only calls that return, so the page as a whole
 isn't proved free of panics. Working out the request and the way out is.
 
-Saving, sharing a game between tabs and the layout are only tested too. model.tests plays hunts in
-two tabs, and compares what they show with a plain version of the game after each step. The scripts
-in test/ drive Chromium:
+Saving, the notice of a lost save, sharing a game between tabs, the sound and the layout are only
+tested too. play.tests opens the page with each pairing of a missing, good or unreadable save and an
+earlier version's. model.tests plays hunts in two tabs, and compares what they show with a plain
+version of the game after each step. The scripts in test/ drive Chromium:
 
 - crash.py kills the browser, and checks that the game comes back with no notice of a lost save.
+  That relies on Stet recovering the save before it answers a read of files, which it doesn't promise.
 - contrast.py measures the contrast of the text and the buttons.
 - finger_numbers.py checks what's painted under each number, in every pose with every treasure.
 - sound.py records what the page sends to the speakers. With the sound off that's nothing, and with
