@@ -71,7 +71,7 @@ test "an old save opens at the same hand, with the same map and hunt" {
     "High Five to Peace, by the index finger",
     "Peace to Good Luck, by the middle finger",
     "Good Luck to Peace, by the little finger",
-    "Good Luck to Horns, by the ring finger",
+    "Good Luck to Horns, by the ring finger, one way",
     "Horns to Fist, by the middle finger",
     "Fist to Horns, by the thumb",
   ]
