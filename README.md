@@ -2,7 +2,7 @@
 
 Every fingertip of this hand grows a smaller hand, and so on forever. Zooming in is travel through
 a maze of 18 poses, some of whose passages go only one way. Three rare hands wear a thimble, a
-puppet and a ring, and a notebook sketches the maze as you hunt for them.
+puppet and a ring, and a notebook sketches the maze as you hunt for them. There are 999 mazes.
 
 It's a page of HTML and SVG, written in Stet. Stet's pages are experimental, and this one has only
 been tried in Chromium.
@@ -31,10 +31,31 @@ been tried in Chromium.
 - **Find all three,** and you can hide them again. The maze stays the same and you keep your
   notebook, so try for par: the dives that it takes to follow each request by a shortest way.
   Where shortest ways tie, par allows for the unluckiest.
+- **Change mazes** at any time, with the button by the notebook's heading: type a number from 1 to
+  999, or pick a maze that you've begun. After a win, "Next maze" opens the lowest-numbered one whose
+  notebook is empty.
 
 Each finger plays a note, unless you turn the sound off. The game is saved in the browser, where it
 outlasts a crash, and its tabs share one game. If your latest save can't be read, a notice says
 whether a new game has started or an older one has been opened, and stays until you dismiss it.
+
+## The mazes
+
+A number gives everyone the same passages and the same first hunt, in later versions too. Maze 1 is
+the original, and any earlier version's save opens there. In every maze:
+
+- The poses keep their regions, and High Five is the first hand. Dives lead from it to every pose,
+  and from each pose to the rest of its region, but never to an earlier region.
+- Two to five passages are one way. No other maze has just the same poses leading to each other.
+- Each region hides one treasure, never on High Five's fingers. The first hunt's par is at least 10.
+- Poses stay put on the map, no arrow runs over one, and no finger's number hides another.
+
+Each maze has its own trail, notebook, hunt and record, and nothing done in one changes another.
+Changing mazes costs no dive, plays no note, and drops an unfinished pinch or scroll. Tabs share the
+choice. The record counts each win at the dive that finds the third treasure, and keeps the lowest
+of dives minus that hunt's par. An earlier version's hunt that's already won is one win. Start over
+erases one maze with its record, and returns to its first hunt. A save that names a maze out of range
+can't be read.
 
 ## Where the brief was silent
 
@@ -45,7 +66,7 @@ whether a new game has started or an older one has been opened, and stays until 
 - Curled fingers grow hands too, which hang over the palm.
 - Each number sits on a visible part of its own finger, clear of the other numbers and of any
   treasure. Where the puppet fills a finger, its number sits beside it. A click on a number takes
-  that finger.
+  that finger. On a screen that's 320 pixels wide, each is at least 12 across.
 - There's a first hand, and nothing above it. Zooming out costs no dives, and refunds none.
 - A move that's made by a button or a key during a pinch or a scroll stands when that's let go.
 - Just after a step out, zooming in goes back to the hand that was left. Once the camera is halfway
@@ -63,8 +84,8 @@ whether a new game has started or an older one has been opened, and stays until 
 
 These are proved of the game's rules, in maze.stet, routes.stet, treasures.stet and game.stet.
 
-1. **The same finger of the same pose always leads to the same next pose.** At any depth, a dive
-   ends at the pose that one fixed table gives for that pose and finger.
+1. **In a given maze, the same finger of the same pose always leads to the same next pose.** At any
+   depth, a dive ends at the pose that the maze's table gives for that pose and finger.
 2. **Zooming out retraces the exact list of fingers taken, however deep the dive.** Each dive adds
    its finger to the end of the trail, and each step back takes off just the last one. Zooming out
    loses nothing that was found or noted.
