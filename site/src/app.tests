@@ -1,6 +1,7 @@
 import test_tabs { css, wait }
 import ./helpers { let_camera_land, open_game, open_game_at, take_fingers, whereabouts }
 import ./maze { Finger, Passage, Pose }
+import ./mazes { original }
 import ./routes
 
 with test_tabs
@@ -24,13 +25,13 @@ test "the stage and the buttons show the hand that grows on each finger" {
 test "on the stage, each finger of every pose grows the hand that it leads to" {
   set_time_limit(120s)
   pose = each(Pose.all)
-  way_past = routes.route(maze.first_pose, Passage { from: pose, finger: :thumb })
+  way_past = routes.route(original, maze.first_pose, Passage { from: pose, finger: :thumb })
   tab = open_game_at(way_past[..way_past.size - 1])
   for finger in Finger.all {
     // The current hand is painted after the last mist, and the first hand has none.
     hand = ".hand[data-finger={finger.name}][data-depth='{way_past.size}']:not(:has(~ .mist))"
     drawing = tab.attribute(css("{hand} > use[href^='#pose-']"), "href")
-    expect drawing == "#pose-{pose.next(finger).name}"
+    expect drawing == "#pose-{original.next(pose, finger).name}"
   }
 }
 

@@ -14,7 +14,7 @@ pub view Fingers() {
       <span>"Zoom out"</span>
     </button>
     for finger in Finger.all {
-      child = play.pose.next(finger)
+      child = play.maze.next(play.pose, finger)
       <button
         class="plain tile"
         data-finger={finger.name}
@@ -48,7 +48,7 @@ pub view Trail() {
 
 view Step(depth: Int) {
   live fingers: List<Finger> = play.current.trail[..min(depth, play.depth)]
-  live pose = maze.pose_after(@fingers)
+  live pose = play.maze.pose_after(@fingers)
   live label = "{@pose.label}, at depth {depth}"
 
   <li>

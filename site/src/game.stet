@@ -1,6 +1,6 @@
 // The rules of the hunt: where the player is, what she has noted, and what she's asked to find.
 import json { Json }
-import ./maze { Finger, Passage, Pose, end_of }
+import ./maze { Finger, Maze, Passage, Pose, first_pose }
 import ./routes { can_reach, leads_to }
 import ./treasures { Hiding, Treasure }
 
@@ -32,8 +32,8 @@ pub fn Game.new(hiding: Hiding = treasures.first_hiding) -> Game {
   Game { hiding }
 }
 
-pub fn Game.pose(self) -> Pose {
-  claim result == end_of(maze.first_pose, @trail)
+pub fn Game.pose(self, maze: Maze) -> Pose {
+  claim result == maze.end_of(first_pose, @trail)
 
   maze.pose_after(@trail)
 }
@@ -45,19 +45,19 @@ pub fn Game.is_won(self) -> Bool {
 }
 
 // The treasure that the current hand wears, if any.
-pub fn Game.worn_here(self) -> Treasure? {
+pub fn Game.worn_here(self, maze: Maze) -> Treasure? {
   claim every treasure: Treasure {
-    (result == treasure) == leads_to(maze.first_pose, @trail, @hiding.place(treasure))
+    (result == treasure) == leads_to(maze, first_pose, @trail, @hiding.place(treasure))
   }
 
   @hiding.treasure_at(try maze.passages_along(@trail).last())
 }
 
 // Zooms into the hand on a fingertip. Returns its treasure, if that hadn't been found yet.
-pub fn Game.dive(edit self, finger: Finger) -> ignorable Treasure? {
-  spec taken = Passage { from: old @pose(), finger }
+pub fn Game.dive(edit self, maze: Maze, finger: Finger) -> ignorable Treasure? {
+  spec taken = Passage { from: old @pose(maze), finger }
   claim @trail == old @trail + [finger] and @hiding == old @hiding
-  claim @pose() == (old @pose()).next(finger)
+  claim @pose(maze) == maze.next(old @pose(maze), finger)
   claim every noted: Passage {
     @notebook.has(noted) == (old @notebook.has(noted) or noted == taken)
   }
@@ -70,7 +70,7 @@ pub fn Game.dive(edit self, finger: Finger) -> ignorable Treasure? {
   // Every dive counts once, up to and including the one that wins.
   claim @dives == if old @is_won() { old @dives } else { old @dives + 1 }
 
-  passage = Passage { from: @pose(), finger }
+  passage = Passage { from: @pose(maze), finger }
   if not @is_won() { @dives += 1 }
   @trail.push(finger)
   if not @notebook.has(passage) { @notebook.push(passage) }
@@ -107,10 +107,10 @@ pub fn Game.hunt_again(edit self, hiding: Hiding) {
 }
 
 // Whether a missing treasure can be reached from the hand at this depth of the trail.
-spec fn Game.has_hope_at(self, depth: Int) -> Bool {
-  pose = end_of(maze.first_pose, @trail[..depth])
+spec fn Game.has_hope_at(self, maze: Maze, depth: Int) -> Bool {
+  pose = maze.end_of(first_pose, @trail[..depth])
   any treasure: Treasure {
-    not @found.has(treasure) and can_reach(pose, @hiding.place(treasure))
+    not @found.has(treasure) and can_reach(maze, pose, @hiding.place(treasure))
   }
 }
 
@@ -118,21 +118,21 @@ spec fn Game.has_hope_at(self, depth: Int) -> Bool {
 pub data Request { treasure: Treasure, route: List<Finger> }
 
 // A request is worked out from the current hand and never stored, so it can't go stale.
-pub fn Game.request(self) -> Request? {
+pub fn Game.request(self, maze: Maze) -> Request? {
   claim if result is some(request) {
-    leads_to(@pose(), request.route, @hiding.place(request.treasure))
+    leads_to(maze, @pose(maze), request.route, @hiding.place(request.treasure))
       and not @found.has(request.treasure)
   }
 
-  claim (result is not none) == @has_hope_at(@trail.size)
+  claim (result is not none) == @has_hope_at(maze, @trail.size)
   claim never panics
 
   // Nobody is ever stranded: at the top, there's a request until the hunt is won.
   claim if @trail.is_empty() and not @is_won() { result is not none }
 
-  pose = @pose()
-  treasure = try @treasure_in_reach(pose)
-  Request { treasure, route: routes.route(pose, @hiding.place(treasure)) }
+  pose = @pose(maze)
+  treasure = try @treasure_in_reach(maze, pose)
+  Request { treasure, route: routes.route(maze, pose, @hiding.place(treasure)) }
 }
 
 // The missing treasures that would have been requested before this one.
@@ -144,28 +144,28 @@ pub fn Game.passed_over(self, requested: Treasure) -> List<Treasure> {
   Treasure.all[..Int(requested)].filter(it => not @found.has(it))
 }
 
-fn Game.treasure_in_reach(self, from: Pose) -> Treasure? {
-  Treasure.all.first_where(it => not @found.has(it) and can_reach(from, @hiding.place(it)))
+fn Game.treasure_in_reach(self, maze: Maze, from: Pose) -> Treasure? {
+  Treasure.all.first_where(it => not @found.has(it) and can_reach(maze, from, @hiding.place(it)))
 }
 
 // The depth of the deepest hand on the trail from which a missing treasure can be reached.
-pub fn Game.way_back(self) -> Int {
+pub fn Game.way_back(self, maze: Maze) -> Int {
   claim 0 <= result <= @trail.size
-  claim if not @is_won() { @has_hope_at(result) }
-  claim every depth in result + 1..=@trail.size { not @has_hope_at(depth) }
+  claim if not @is_won() { @has_hope_at(maze, result) }
+  claim every depth in result + 1..=@trail.size { not @has_hope_at(maze, depth) }
 
   // The card never offers a way out that leaves the player where she is.
-  claim if @request() is none and not @is_won() { result < @trail.size }
+  claim if @request(maze) is none and not @is_won() { result < @trail.size }
   claim never panics
 
-  var pose = maze.first_pose
+  var pose = first_pose
   for depth, finger in @trail {
-    invariant pose == end_of(maze.first_pose, @trail[..depth])
-    invariant @is_won() or @has_hope_at(depth)
+    invariant pose == maze.end_of(first_pose, @trail[..depth])
+    invariant @is_won() or @has_hope_at(maze, depth)
 
-    pose = pose.next(finger)
-    if @treasure_in_reach(pose) is none {
-      proof hope_never_returns(self, depth + 1)
+    pose = maze.next(pose, finger)
+    if @treasure_in_reach(maze, pose) is none {
+      proof hope_never_returns(maze, self, depth + 1)
       return depth
     }
   }
@@ -173,43 +173,43 @@ pub fn Game.way_back(self) -> Int {
   @trail.size
 }
 
-proof fn hope_never_returns(game: Game, depth: Int) {
-  require 0 <= depth <= game.trail.size and not game.has_hope_at(depth)
+proof fn hope_never_returns(maze: Maze, game: Game, depth: Int) {
+  require 0 <= depth <= game.trail.size and not game.has_hope_at(maze, depth)
   decreases game.trail.size - depth
-  claim every deeper in depth..=game.trail.size { not game.has_hope_at(deeper) }
+  claim every deeper in depth..=game.trail.size { not game.has_hope_at(maze, deeper) }
 
-  if depth < game.trail.size { hope_never_returns(game, depth + 1) }
+  if depth < game.trail.size { hope_never_returns(maze, game, depth + 1) }
 }
 
 // The dives that it takes to follow each request by a shortest way, and to zoom out only when
 // nothing is requested. Where ways tie, one may pass a second treasure, so this counts the
 // unluckiest. A player who knows the maze can sometimes do better.
-pub fn par(hiding: Hiding) -> Int {
+pub fn par(maze: Maze, hiding: Hiding) -> Int {
   claim terminates
 
-  most_dives_left(Game(hiding: hiding))
+  most_dives_left(maze, Game(hiding: hiding))
 }
 
-fn most_dives_left(game: Game) -> Int {
-  decreases (game.missing_count(), game.dives_away())
+fn most_dives_left(maze: Maze, game: Game) -> Int {
+  decreases (game.missing_count(), game.dives_away(maze))
 
   if game.is_won() { return 0 }
-  request = game.request() else {
+  request = game.request(maze) else {
     var zoomed_out = copy game
-    zoomed_out.zoom_out_to(game.way_back())
-    return most_dives_left(zoomed_out)
+    zoomed_out.zoom_out_to(game.way_back(maze))
+    return most_dives_left(maze, zoomed_out)
   }
 
   var most = 0, tried = List<(Pose, Treasure?)>()
-  for finger in routes.best_fingers(game.pose(), game.hiding.place(request.treasure)) {
+  for finger in routes.best_fingers(maze, game.pose(maze), game.hiding.place(request.treasure)) {
     var deeper = copy game
-    prize = deeper.dive(finger)
-    proof best_finger_makes_progress(game, request.treasure, finger, deeper)
+    prize = deeper.dive(maze, finger)
+    proof best_finger_makes_progress(maze, game, request.treasure, finger, deeper)
 
     // Most ties end in the same place, and trying both would double the work at each.
-    if tried.has((deeper.pose(), prize)) { continue }
-    tried.push((deeper.pose(), prize))
-    most = max(most, 1 + most_dives_left(deeper))
+    if tried.has((deeper.pose(maze), prize)) { continue }
+    tried.push((deeper.pose(maze), prize))
+    most = max(most, 1 + most_dives_left(maze, deeper))
   }
 
   most
@@ -218,42 +218,51 @@ fn most_dives_left(game: Game) -> Int {
 spec fn Game.missing_count(self) -> Int { Treasure.all.count(it => not @found.has(it)) }
 
 // Having no request counts as farther than any route is long.
-spec fn Game.dives_away(self) -> Int { @request()?.route.size else (Pose.all.size + 1) }
+spec fn Game.dives_away(self, maze: Maze) -> Int {
+  @request(maze)?.route.size else (Pose.all.size + 1)
+}
 
 // A dive by a shortest way finds a treasure, or else comes nearer to the same one.
-proof fn best_finger_makes_progress(game: Game, sought: Treasure, finger: Finger, deeper: Game) {
-  spec taken = Passage { from: game.pose(), finger }
+proof fn best_finger_makes_progress(
+  maze: Maze,
+  game: Game,
+  sought: Treasure,
+  finger: Finger,
+  deeper: Game,
+) {
+  spec taken = Passage { from: game.pose(maze), finger }
 
-  require game.request()?.treasure == sought
-  require routes.best_fingers(game.pose(), game.hiding.place(sought)).has(finger)
-  require deeper.pose() == taken.to() and deeper.hiding == game.hiding
+  require game.request(maze)?.treasure == sought
+  require routes.best_fingers(maze, game.pose(maze), game.hiding.place(sought)).has(finger)
+  require deeper.pose(maze) == taken.to(maze) and deeper.hiding == game.hiding
   require every treasure: Treasure {
     deeper.found.has(treasure) == (game.found.has(treasure) or game.hiding.place(treasure) == taken)
   }
 
   claim deeper.missing_count() < game.missing_count()
-    or deeper.missing_count() == game.missing_count() and deeper.dives_away() < game.dives_away()
+    or deeper.missing_count() == game.missing_count()
+      and deeper.dives_away(maze) < game.dives_away(maze)
 
   prove every goal: Passage {
-    can_reach(taken.from, goal) or not can_reach(taken.to(), goal)
+    can_reach(maze, taken.from, goal) or not can_reach(maze, taken.to(maze), goal)
   }
 
   if deeper.missing_count() >= game.missing_count() {
     prove every treasure: Treasure { deeper.found.has(treasure) == game.found.has(treasure) }
-    prove game.treasure_in_reach(taken.from) == sought
-    prove deeper.treasure_in_reach(taken.to()) == sought
-    prove deeper.request()?.treasure == sought
+    prove game.treasure_in_reach(maze, taken.from) == sought
+    prove deeper.treasure_in_reach(maze, taken.to(maze)) == sought
+    prove deeper.request(maze)?.treasure == sought
   }
 }
 
 // However deep the game is and however long the dive, zooming out undoes it a finger at a time.
 // The page never calls this, which is here to state that rule.
-pub fn round_trip(start: Game, fingers: [Finger], steps_out: Size) -> Game {
+pub fn round_trip(maze: Maze, start: Game, fingers: [Finger], steps_out: Size) -> Game {
   require steps_out <= fingers.size
   claim result.trail == start.trail + fingers[..fingers.size - steps_out]
 
   var game = start
-  for finger in fingers { game.dive(finger) }
+  for finger in fingers { game.dive(maze, finger) }
 
   for step in 0..steps_out {
     invariant game.trail == start.trail + fingers[..fingers.size - step]
@@ -266,27 +275,39 @@ pub fn round_trip(start: Game, fingers: [Finger], steps_out: Size) -> Game {
 
 // The game never falls silent while some dive would still find a treasure, and no dive to the
 // requested one is shorter than the request says.
-pub proof fn requests_what_can_be_found(game: Game, fingers: [Finger], treasure: Treasure) {
-  require leads_to(game.pose(), fingers, game.hiding.place(treasure))
+pub proof fn requests_what_can_be_found(
+  maze: Maze,
+  game: Game,
+  fingers: [Finger],
+  treasure: Treasure,
+) {
+  require leads_to(maze, game.pose(maze), fingers, game.hiding.place(treasure))
   require not game.found.has(treasure)
-  claim game.request() is some(request)
+  claim game.request(maze) is some(request)
     and (request.treasure != treasure or request.route.size <= fingers.size)
 
-  routes.no_better_route(game.pose(), fingers, game.hiding.place(treasure))
+  routes.no_better_route(maze, game.pose(maze), fingers, game.hiding.place(treasure))
 }
 
 // Whoever takes the card's way out is asked for a treasure there, and wouldn't be any sooner.
-pub proof fn way_back_has_a_request(game: Game, depth: Int) {
-  require not game.is_won() and game.way_back() <= depth <= game.trail.size
+pub proof fn way_back_has_a_request(maze: Maze, game: Game, depth: Int) {
+  require not game.is_won() and game.way_back(maze) <= depth <= game.trail.size
 
   spec zoomed_out = Game { ..game, trail: game.trail[..depth] }
-  claim (zoomed_out.request() is not none) == (depth == game.way_back())
+  claim (zoomed_out.request(maze) is not none) == (depth == game.way_back(maze))
 }
 
 // When the card says that there's no way to a treasure, no dive leads to it.
-pub proof fn no_way_to_those_passed_over(game: Game, fingers: [Finger], treasure: Treasure) {
-  require leads_to(game.pose(), fingers, game.hiding.place(treasure))
-  claim if game.request() is some(request) { not game.passed_over(request.treasure).has(treasure) }
+pub proof fn no_way_to_those_passed_over(
+  maze: Maze,
+  game: Game,
+  fingers: [Finger],
+  treasure: Treasure,
+) {
+  require leads_to(maze, game.pose(maze), fingers, game.hiding.place(treasure))
+  claim if game.request(maze) is some(request) {
+    not game.passed_over(request.treasure).has(treasure)
+  }
 
-  routes.no_better_route(game.pose(), fingers, game.hiding.place(treasure))
+  routes.no_better_route(maze, game.pose(maze), fingers, game.hiding.place(treasure))
 }

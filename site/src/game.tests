@@ -1,39 +1,41 @@
+import ./mazes { original }
+
 fn played(fingers: [Finger]) -> Game {
   var game = Game()
-  for finger in fingers { game.dive(finger) }
+  for finger in fingers { game.dive(original, finger) }
   game
 }
 
 const to_tea_party: List<Finger> = [:little, :index, :little]
 
-expect Game().request() == Request { treasure: :thimble, route: [:index, :middle, :little] }
+expect Game().request(original) == Request { treasure: :thimble, route: [:index, :middle, :little] }
 
-expect played([:index, :middle, :little]).worn_here() == :thimble
-expect played([:index]).worn_here() is none
+expect played([:index, :middle, :little]).worn_here(original) == :thimble
+expect played([:index]).worn_here(original) is none
 
 // It's 3 dives to the thimble, 5 more to the puppet and 6 more to the ring.
-expect par(treasures.first_hiding) == 14
+expect par(original, treasures.first_hiding) == 14
 
 test "a treasure is found once, and the next one is then requested" {
   var game = played([:index, :middle])
-  expect game.dive(:little) == :thimble
+  expect game.dive(original, :little) == :thimble
   game.zoom_out()
-  expect game.dive(:little) is none
+  expect game.dive(original, :little) is none
   expect game.found == [:thimble] and game.dives == 4 and game.notebook.size == 3
-  expect game.request()?.treasure == :puppet
+  expect game.request(original)?.treasure == :puppet
 }
 
 test "a one-way passage changes the request, and zooming out brings it back" {
   var game = played(to_tea_party)
-  expect game.request()?.treasure == :ring
+  expect game.request(original)?.treasure == :ring
   game.zoom_out()
-  expect game.request()?.treasure == :thimble
+  expect game.request(original)?.treasure == :thimble
 }
 
 test "with nothing in reach, the way back is to just above the one-way passage" {
   game = played(to_tea_party + [:index, :index, :ring])
-  expect game.found == [:ring] and game.request() is none
-  expect game.way_back() == 2
+  expect game.found == [:ring] and game.request(original) is none
+  expect game.way_back(original) == 2
 }
 
 test "zooming out of the first hand changes nothing" {
@@ -44,21 +46,21 @@ test "zooming out of the first hand changes nothing" {
 
 test "following the requests wins from anywhere" (seed: Int, wandering: List<Finger>) {
   var game = Game(hiding: treasures.hide(seed))
-  for finger in wandering { game.dive(finger) }
+  for finger in wandering { game.dive(original, finger) }
   for _ in Treasure.all {
-    if game.request() is none { game.zoom_out_to(game.way_back()) }
-    for finger in game.request()?.route else [] { game.dive(finger) }
+    if game.request(original) is none { game.zoom_out_to(game.way_back(original)) }
+    for finger in game.request(original)?.route else [] { game.dive(original, finger) }
   }
 
   expect game.is_won()
   score = game.dives
-  game.dive(:thumb)
+  game.dive(original, :thumb)
   expect game.dives == score
 }
 
 test "another hunt keeps only the notebook" {
   var game = Game()
-  while game.request() is some(request) { game.dive(request.route[0]) }
+  while game.request(original) is some(request) { game.dive(original, request.route[0]) }
   game.hunt_again(treasures.hide(7))
   expect game.trail.is_empty() and game.found.is_empty() and game.dives == 0
   expect game.notebook.size == 12 and game.hiding == treasures.hide(7)
@@ -70,5 +72,6 @@ test "a game reads back as it was saved" (fingers: List<Finger>) {
 
 test "a dive of two thousand hands is retraced" {
   fingers = List.filled_by(2000, n => Finger.all[n * n % 7 % 5])
-  expect round_trip(played([:ring]), fingers, 1997).trail == [:ring, :thumb, :index, :little]
+  expect round_trip(original, played([:ring]), fingers, 1997).trail
+    == [:ring, :thumb, :index, :little]
 }

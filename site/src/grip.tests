@@ -1,5 +1,6 @@
 import ./anatomy { digit }
 import ./geometry { Point }
+import ./mazes { original }
 import ./scene
 import ./treasures
 
@@ -64,7 +65,8 @@ test "while the camera flies out, a gesture dives into the hand that's drawn und
   frames: Frames,
 ) {
   var camera = in_flight(trail + [left], trail, frames), grip = Grip(), played = copy trail
-  here = scene.sprites(camera).last_where(it => it.hand.depth == trail.size) else panic("no hand")
+  here = scene.sprites(original, camera).last_where(it => it.hand.depth == trail.size)
+    else panic("no hand")
   palm = here.placement.nest(digit(here.hand.pose, wanted).socket).apply(Point(0.0, -100.0))
 
   // While the hand that was left still fills the stage, zooming in goes back to it.
@@ -73,7 +75,7 @@ test "while the camera flies out, a gesture dives into the hand that's drawn und
   // A pinch may close a little before it spreads.
   var levels = each(0.1, -0.001)
   while played == trail {
-    aim = scene.finger_under(camera, palm, treasures.first_hiding)
+    aim = scene.finger_under(original, camera, palm, treasures.first_hiding)
     move = grip.slide(edit camera, played, levels, aim)
     make(move, edit played)
     levels = 0.1

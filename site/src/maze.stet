@@ -1,4 +1,4 @@
-// The maze of poses. There is only one, so whatever a player learns of it stays true.
+// The poses, and what makes a maze of them.
 import json { Json }
 
 pub table Finger | label: Str {
@@ -45,71 +45,132 @@ pub Pose is Json
 
 pub const first_pose = Pose.high_five
 
-// The poses that grow from a pose's fingertips, from its thumb to its little finger. Saved games
-// depend on every entry, so maze.tests holds them all still.
-table children(pose: Pose) -> [Pose; 5] {
-  :high_five => [:thumbs_up, :peace, :high_five, :point, :promise]
-  :thumbs_up => [:thumbs_up, :peace, :high_five, :peace, :high_five]
-  :peace     => [:thumbs_up, :point, :good_luck, :peace, :point]
-  :good_luck => [:thumbs_up, :good_luck, :thumbs_up, :horns, :peace]
-  :point     => [:promise, :point, :peace, :promise, :peace]
-  :promise   => [:high_five, :okay, :promise, :high_five, :okay]
-  :okay      => [:point, :okay, :point, :promise, :teacup]
-  :horns     => [:love_you, :horns, :fist, :fist, :love_you]
-  :fist      => [:horns, :love_you, :fist, :horns, :love_you]
-  :love_you  => [:shaka, :fist, :shaka, :fist, :love_you]
-  :shaka     => [:horns, :shaka, :vulcan, :love_you, :horns]
-  :vulcan    => [:shaka, :beckon, :love_you, :vulcan, :love_you]
-  :teacup    => [:three, :four, :three, :teacup, :four]
-  :three     => [:beckon, :teacup, :three, :beckon, :four]
-  :four      => [:beckon, :waiter, :four, :teacup, :beckon]
-  :waiter    => [:pinch, :teacup, :waiter, :four, :teacup]
-  :pinch     => [:four, :beckon, :pinch, :waiter, :four]
-  :beckon    => [:four, :three, :beckon, :three, :four]
+pub const maze_count = 999
+pub type MazeNumber = Int where 1 <= it <= maze_count
+
+// This stands for the distance to a pose that can't be reached. Every real one is smaller.
+pub const no_way = Pose.all.size
+
+// For each pose, the ones that grow from its fingertips, from its thumb to its little finger.
+pub type Children = [[Pose; 5]; 18]
+
+// For each goal, the fewest dives to it from each pose.
+type Distances = [[Int; 18]; 18]
+
+// A maze never changes, so whatever a player learns of it stays true.
+pub type Maze { pub readonly number: MazeNumber, children: Children, distances: Distances }
+  claim are_true_distances(@children, @distances)
+  claim is_connected(@distances)
+  claim never_goes_back(@children)
+
+// Returns none if these passages break a rule, so nothing relies on how they were chosen.
+pub fn Maze.checked(number: MazeNumber, children: Children) -> Maze? {
+  distances = measure(children)
+  if are_true_distances(children, distances)
+      and is_connected(distances)
+      and never_goes_back(children) {
+    return Maze { number, children, distances }
+  }
+
+  none
 }
 
-// This takes nothing but a pose and a finger, so the same two always lead to the same pose.
-pub fn Pose.next(self, finger: Finger) -> Pose { children(self)[Int(finger)] }
+fn measure(children: Children) -> Distances {
+  var distances = [[no_way; 18]; 18]
+  for goal in Pose.all {
+    edit found = distances[Int(goal)]
+    found[Int(goal)] = 0
+    var dives = 0
+    while found.has(dives) {
+      for from, grown in children {
+        if found[from] == no_way and grown.any(it => found[Int(it)] == dives) {
+          found[from] = dives + 1
+        }
+      }
 
-// The passages between regions go one way.
-claim every pose: Pose {
-  every finger: Finger { Int(pose.next(finger).region) >= Int(pose.region) }
+      dives += 1
+    }
+  }
+
+  distances
 }
+
+fn are_true_distances(children: Children, distances: Distances) -> Bool {
+  Pose.all.all(goal => {
+    Pose.all.all(from => is_true_distance(children, distances[Int(goal)], from, goal))
+  })
+}
+
+// A pose is one dive farther from the goal than the nearest of its children is.
+fn is_true_distance(children: Children, away: [Int; 18], from: Pose, goal: Pose) -> Bool {
+  (here, grown) = (away[Int(from)], children[Int(from)])
+  if from == goal { return here == 0 }
+  if here == no_way {
+    return Finger.all.all(it => away[Int(grown[Int(it)])] == no_way)
+  }
+
+  0 < here < no_way
+    and Finger.all.all(it => away[Int(grown[Int(it)])] >= here - 1)
+    and Finger.all.any(it => away[Int(grown[Int(it)])] == here - 1)
+}
+
+// Dives lead from the first pose to every other, and from each to the rest of its region.
+fn is_connected(distances: Distances) -> Bool {
+  Pose.all.all(goal => {
+    away = distances[Int(goal)]
+    away[Int(first_pose)] < no_way
+      and Pose.all.all(from => from.region != goal.region or away[Int(from)] < no_way)
+  })
+}
+
+fn never_goes_back(children: Children) -> Bool {
+  Pose.all.all(from => children[Int(from)].all(to => Int(to.region) >= Int(from.region)))
+}
+
+// This takes nothing but a pose and a finger, so in one maze those always lead to the same pose.
+pub fn Maze.next(self, pose: Pose, finger: Finger) -> Pose {
+  // The passages between regions go one way.
+  claim Int(result.region) >= Int(pose.region)
+
+  @children[Int(pose)][Int(finger)]
+}
+
+pub fn Maze.distance(self, from: Pose, goal: Pose) -> Int { @distances[Int(goal)][Int(from)] }
 
 // One finger of one pose.
 pub data Passage { from: Pose, finger: Finger }
 pub Passage is Json
 
-pub fn Passage.to(self) -> Pose { @from.next(@finger) }
+pub fn Passage.to(self, maze: Maze) -> Pose { maze.next(@from, @finger) }
 
 pub const passage_count = Pose.all.size * Finger.all.size
 
 // The pose that a dive from `start` ends at.
-pub spec fn end_of(start: Pose, fingers: [Finger]) -> Pose {
+pub spec fn Maze.end_of(self, start: Pose, fingers: [Finger]) -> Pose {
   last = fingers.last() else return start
-  end_of(start, fingers[..fingers.size - 1]).next(last)
+  @next(@end_of(start, fingers[..fingers.size - 1]), last)
 }
 
 // The pose of the hand that these fingers lead to from the first hand.
-pub fn pose_after(fingers: [Finger]) -> Pose {
-  claim result == end_of(first_pose, fingers)
+pub fn Maze.pose_after(self, fingers: [Finger]) -> Pose {
+  claim result == @end_of(first_pose, fingers)
 
   var pose = first_pose
-  for finger in fingers { pose = pose.next(finger) }
+  for finger in fingers { pose = @next(pose, finger) }
   pose
 }
 
 // The passages that these fingers go through from the first hand.
-pub fn passages_along(fingers: [Finger]) -> List<Passage> {
+pub fn Maze.passages_along(self, fingers: [Finger]) -> List<Passage> {
   claim result.size == fingers.size
   claim every at in 0..fingers.size {
-    result[at] == Passage { from: end_of(first_pose, fingers[..at]), finger: fingers[at] }
+    result[at] == Passage { from: @end_of(first_pose, fingers[..at]), finger: fingers[at] }
   }
 
   var passages = List<Passage>(), from = first_pose
   for finger in fingers {
     passages.push(Passage { from, finger })
-    from = from.next(finger)
+    from = @next(from, finger)
   }
 
   passages

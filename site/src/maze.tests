@@ -1,12 +1,14 @@
+import ./mazes { original }
+
 expect passage_count == 90
-expect pose_after([]) == :high_five
-expect pose_after([:index, :middle, :ring]) == :horns
-expect pose_after([:ring, :middle, :index]) == :point
+expect original.pose_after([]) == :high_five
+expect original.pose_after([:index, :middle, :ring]) == :horns
+expect original.pose_after([:ring, :middle, :index]) == :point
 
 test "every pose repeats itself on one finger, and has at least two other ways on" {
   pose = each(Pose.all)
-  expect children(pose).count(child => child == pose) == 1
-  expect Set.of(children(pose)).size >= 3
+  expect original.children[Int(pose)].count(child => child == pose) == 1
+  expect Set.of(original.children[Int(pose)]).size >= 3
 }
 
 // The maze that players' saves were made in, by the names that a save uses. A save holds fingers
@@ -40,7 +42,7 @@ test "all ninety passages lead where they always have" {
     from = json.decode<Pose>("\"{names[0]}\"")
     for at, name in published_fingers {
       finger = json.decode<Finger>("\"{name}\"")
-      expect json.encode(from.next(finger)) == "\"{names[at + 1]}\""
+      expect json.encode(original.next(from, finger)) == "\"{names[at + 1]}\""
       expect finger.number() == at + 1
     }
   }
@@ -49,4 +51,21 @@ test "all ninety passages lead where they always have" {
 test "a pose is shown by the name that it's saved under" {
   pose = each(Pose.all)
   expect pose.label.lower_ascii().replace(" ", "_") == pose.name
+}
+
+test "passages that break a rule make no maze" {
+  (from, finger, to) = each(
+    (Pose.fist, Finger.thumb, Pose.peace),      // This goes back a region.
+    (Pose.good_luck, Finger.ring, Pose.peace),  // Nothing else leads to the Rock Show.
+    (Pose.shaka, Finger.middle, Pose.horns),    // Nothing else leads to Vulcan.
+  )
+  var children = copy original.children
+  children[Int(from)][Int(finger)] = to
+  expect Maze.checked(2, children) is none
+}
+
+test "a pose that can't reach the rest of its region makes no maze" {
+  var children = copy original.children
+  children[Int(Pose.pinch)] = [Pose.pinch; 5]
+  expect Maze.checked(2, children) is none
 }

@@ -6,6 +6,7 @@ import test_tabs { BrowserTab, css }
 import ./game { Game }
 import ./helpers { open_game, saved_game, take_fingers, whereabouts }
 import ./maze { Finger, Passage, Pose }
+import ./mazes { original }
 import ./treasures { Hiding, Treasure }
 
 data Model {
@@ -25,12 +26,14 @@ fn search(start: Pose, goal: Passage) -> List<Finger>? {
     if pose == goal.from { return fingers + [goal.finger] }
     if seen.has(pose) { continue }
     seen.add(pose)
-    for finger in Finger.all { waiting.push_back((pose.next(finger), fingers + [finger])) }
+    for finger in Finger.all {
+      waiting.push_back((original.next(pose, finger), fingers + [finger]))
+    }
   }
 }
 
 fn Model.pose(self) -> Pose {
-  @trail.last().map(it => it.from.next(it.finger)) else :high_five
+  @trail.last().map(it => original.next(it.from, it.finger)) else :high_five
 }
 
 fn Model.places(self) -> List<(Treasure, Passage)> {
@@ -67,7 +70,7 @@ fn Model.best_fingers(self) -> List<Finger> {
   if way.size == 1 { return way }
 
   place = @places()[Int(treasure)].1
-  Finger.all.filter(finger => search(@pose().next(finger), place)?.size == way.size - 1)
+  Finger.all.filter(finger => search(original.next(@pose(), finger), place)?.size == way.size - 1)
 }
 
 // Players follow the card by every shortest way at once, and par is when the last of them wins.
@@ -82,7 +85,7 @@ fn plain_par(hiding: Hiding) -> Int {
         var next = copy player
         next.dive(finger)
         history = (
-          next.trail.map(it => it.from.next(it.finger)),
+          next.trail.map(it => original.next(it.from, it.finger)),
           Treasure.all.map(it => next.found.has(it)),
         )
         if next.found.size < 3 { onward[history] = next }
@@ -97,7 +100,7 @@ fn plain_par(hiding: Hiding) -> Int {
 }
 
 test "par is the most that following the card takes, wherever the treasures are" (hiding: Hiding) {
-  expect game.par(hiding) == plain_par(hiding)
+  expect game.par(original, hiding) == plain_par(hiding)
 }
 
 test "following the card never ends over par, whichever shortest ways are taken" (
@@ -111,7 +114,7 @@ test "following the card never ends over par, whichever shortest ways are taken"
     model.dive(fingers[rng.below(fingers.size)])
   }
 
-  expect model.dives <= game.par(hiding)
+  expect model.dives <= game.par(original, hiding)
 }
 
 type Step = dive | dive_by_key | zoom_out | backspace | to_the_top | obey_card | reload
@@ -161,7 +164,8 @@ fn expect_agreement(tab: BrowserTab, model: Model) {
 fn expect_controls(tab: BrowserTab, model: Model) {
   (pose, depth) = (model.pose(), model.trail.size)
   expect whereabouts(tab) == "{pose.label} {pose.region.label} · depth {depth}"
-  expect tab.texts(css(".fingers .name")) == Finger.all.map(it => Text(pose.next(it).label))
+  expect tab.texts(css(".fingers .name"))
+    == Finger.all.map(it => Text(original.next(pose, it).label))
   for at in max(depth - 5, 0)..depth {
     passed = model.trail[at].from
     portrait = css(".trail [aria-label='{passed.label}, at depth {at}'] use")
@@ -191,10 +195,10 @@ fn expect_card(tab: BrowserTab, model: Model) {
 
 fn expect_map(tab: BrowserTab, model: Model) {
   var met = Set.of([Pose.high_five])
-  for noted in model.noted { met.add(noted.from.next(noted.finger)) }
+  for noted in model.noted { met.add(original.next(noted.from, noted.finger)) }
   expect tab.texts(css(".tally")) == ["{met.size} of 18 poses · {model.noted.size} of 90 passages"]
 
-  on_trail = Set.of(model.trail.map(it => (it.from, it.from.next(it.finger))))
+  on_trail = Set.of(model.trail.map(it => (it.from, original.next(it.from, it.finger))))
   expect tab.count(css(".highlight")) == on_trail.size
   for (from, to) in on_trail {
     expect tab.count(css("[data-from={from.name}][data-to={to.name}] .highlight")) == 1
@@ -204,7 +208,7 @@ fn expect_map(tab: BrowserTab, model: Model) {
 fn expect_one_way_marks(tab: BrowserTab, model: Model) {
   var lines = List<Text>()
   for noted in model.noted {
-    (from, to) = (noted.from, noted.from.next(noted.finger))
+    (from, to) = (noted.from, original.next(noted.from, noted.finger))
     if search(to, noted) is not none { continue }
 
     expect tab.count(css(".one-way[data-from={from.name}][data-to={to.name}]")) == 1
@@ -222,7 +226,7 @@ test "a full map marks just the passages after which no dives lead back" with te
   for from in Pose.all {
     for finger in Finger.all {
       way = search(:high_five, Passage { from, finger }) else panic("it can't be reached")
-      for taken in way { saved.dive(taken) }
+      for taken in way { saved.dive(original, taken) }
       saved.zoom_out_to(0)
       model.noted.add(Passage { from, finger })
     }
@@ -258,7 +262,7 @@ test "a hunt that starts seventy hands deep agrees with the plain one" with test
   set_time_limit(120s)
   var saved = Game(), model = Model { hiding: treasures.first_hiding }
   for _ in 0..70 {
-    saved.dive(:middle)
+    saved.dive(original, :middle)
     model.dive(:middle)
   }
 

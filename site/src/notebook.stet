@@ -5,9 +5,9 @@ import ./play
 import ./sketch { Arrow, spot_radius }
 
 live noted = play.current.notebook
-live met = sketch.poses_met(@noted)
-live arrows = sketch.arrows(@noted)
-live on_trail = Set.of(maze.passages_along(play.current.trail))
+live met = sketch.poses_met(play.maze, @noted)
+live arrows = sketch.arrows(play.maze, @noted)
+live on_trail = Set.of(play.maze.passages_along(play.current.trail))
 live sought = play.request.map(request => play.hiding.place(request.treasure).from)
 
 pub view Notebook() {
@@ -37,7 +37,7 @@ pub view Notebook() {
         }
       }
       <span class="your-trail">"Your trail"</span>
-      if @arrows.any(it => it.is_one_way()) {
+      if @arrows.any(it => it.is_one_way(play.maze)) {
         <span class="one-way">
           <svg viewBox="-3 -9 36 18" aria-hidden="true">
             <path d="M 0 0 H 30"/>
@@ -52,7 +52,7 @@ pub view Notebook() {
 
 fn describe(arrow: Arrow) -> Text {
   fingers = arrow.fingers.map(it => it.label).join(" or ")
-  warning = if arrow.is_one_way() { ", one way" } else { "" }
+  warning = if arrow.is_one_way(play.maze) { ", one way" } else { "" }
   "{arrow.from.label} to {arrow.to.label}, by the {fingers}{warning}"
 }
 
@@ -84,13 +84,13 @@ view Link(arrow: Arrow) {
 
   <g
     class="arrow"
-    class.one-way={arrow.is_one_way()}
+    class.one-way={arrow.is_one_way(play.maze)}
     data-from={arrow.from.name}
     data-to={arrow.to.name}
   >
     if @is_on_trail { <path class="highlight" d={arrow.curve().svg()}/> }
     <path class="shaft" pathLength="1" d={arrow.curve().svg()}/>
-    <path class="head" d={arrow.head()}/>
+    <path class="head" d={arrow.head(play.maze)}/>
     for position, finger in arrow.fingers key finger {
       <Bead finger={finger} at={arrow.bead(position)}/>
     }

@@ -5,6 +5,7 @@ import ./camera { Camera }
 import ./game { Game }
 import ./grip { Grip, Move }
 import ./maze { Finger }
+import ./mazes
 import ./sound
 import ./treasures
 
@@ -17,12 +18,13 @@ live earlier_save = storage.slot("game", first_visit)
 live saved =
   storage.slot("game", @earlier_save.value, area: :unsent, on.outside_change: overrule_gesture())
 
+pub live maze = mazes.original
 pub live current = @saved.value
-pub live pose = @current.pose()
+pub live pose = @current.pose(@maze)
 pub live depth = @current.trail.size
 pub live hiding = @current.hiding
-pub live worn = @current.worn_here()
-pub live request = @current.request()
+pub live worn = @current.worn_here(@maze)
+pub live request = @current.request(@maze)
 
 // A move takes effect at once and the camera catches up, so no move has to wait for another.
 pub var viewpoint = Camera(@saved.value.trail)
@@ -71,7 +73,8 @@ task watch_for_lost_save {
 pub fn dive(finger: Finger) {
   claim Game.dive(finger: finger) called
 
-  prize = change(it => it.dive(finger))
+  shown = @maze
+  prize = change(it => it.dive(shown, finger))
   sound.dive(finger)
   if prize is some(treasure) {
     toasts.show("You found the {treasure.name}!", kind: :success)

@@ -2,6 +2,7 @@ import json
 import random
 import test_tabs { BrowserTab, TabStorageArea, css, wait }
 import ./helpers { open_game, open_game_at, saved_game, take_fingers, whereabouts }
+import ./mazes { original }
 
 with test_tabs
 
@@ -134,7 +135,7 @@ test "she's told that a new game has started, until a good one is saved and open
 
 test "she's told that an older game has opened, and dismissing that changes nothing" {
   var older = Game()
-  for finger in [Finger.index, :middle] { older.dive(finger) }
+  for finger in [Finger.index, :middle] { older.dive(original, finger) }
   tab = open_with_saves(newer: "damaged", earlier: json.encode(older))
   expect whereabouts(tab) == "Good Luck Schoolyard · depth 2"
   expect notices(tab) == [older_game_notice]

@@ -2,12 +2,11 @@
 import icons { Icon }
 import ./artwork { Portrait }
 import ./game { Request }
-import ./maze
 import ./play
 import ./treasures { Treasure }
 import ./trinkets
 
-live par = game.par(play.hiding)
+live par = game.par(play.maze, play.hiding)
 
 pub view Quest() {
   <section class="quest" aria-label="The hunt" tabindex="-1">
@@ -47,7 +46,7 @@ view Wanted(request: Request) {
       <span class="bead">{@place.finger.number()}</span>
       <Icon name={icons.move_right}/>
     </span>
-    <Portrait pose={@place.to()} wearing={request.treasure}/>
+    <Portrait pose={@place.to(play.maze)} wearing={request.treasure}/>
   </div>
   <p class="distance">
     <mark>"{request.route.size.with_noun("dive", "dives")} away"</mark>
@@ -58,8 +57,8 @@ view Wanted(request: Request) {
 }
 
 view NothingInReach() {
-  live depth = play.current.way_back()
-  live pose = maze.pose_after(play.current.trail[..@depth])
+  live depth = play.current.way_back(play.maze)
+  live pose = play.maze.pose_after(play.current.trail[..@depth])
 
   <div>
     <h2>"Nothing left down here"</h2>

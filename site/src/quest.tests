@@ -2,6 +2,7 @@ import json
 import test_tabs { BrowserTab, css, role, wait }
 import ./helpers { let_camera_land, open_game, open_game_at, saved_game, take_fingers, whereabouts }
 import ./maze { Finger, Passage }
+import ./mazes { original }
 import ./treasures { Hiding }
 
 with test_tabs
@@ -103,7 +104,7 @@ test "a tab that missed the start of a new hunt doesn't erase it" {
   take_fingers(tab, to_thimble + on_to_puppet + on_to_ring)
   var elsewhere = saved_game(tab)
   elsewhere.hunt_again(treasures.first_hiding)
-  for finger in to_thimble { elsewhere.dive(finger) }
+  for finger in to_thimble { elsewhere.dive(original, finger) }
   tab.store(:unsent, "game", json.encode(elsewhere), is_heard: false)
 
   tab.click("Hide them again")

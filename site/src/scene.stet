@@ -3,7 +3,7 @@ import math { pi }
 import ./anatomy { digit, frame }
 import ./camera { Camera }
 import ./geometry { Placement, Point }
-import ./maze { Finger, Passage, Pose }
+import ./maze { Finger, Maze, Passage, Pose, first_pose }
 import ./numbering
 import ./treasures { Hiding, Treasure }
 
@@ -24,11 +24,12 @@ pub data Hand { pose: Pose, passage: Passage? = none, depth: Int = 0, lineage: I
 
 const lineages = 5.pow(12)
 
-fn Hand.child(self, finger: Finger) -> Hand {
-  claim result.pose == @pose.next(finger) and result.passage == Passage { from: @pose, finger }
+fn Hand.child(self, maze: Maze, finger: Finger) -> Hand {
+  claim result.pose == maze.next(@pose, finger)
+    and result.passage == Passage { from: @pose, finger }
 
   Hand {
-    pose: @pose.next(finger),
+    pose: maze.next(@pose, finger),
     passage: Passage { from: @pose, finger },
     depth: @depth + 1,
     lineage: (@lineage * 5 + Int(finger)) % lineages,
@@ -38,11 +39,11 @@ fn Hand.child(self, finger: Finger) -> Hand {
 pub fn Hand.id(self) -> Int { @depth * lineages + @lineage }
 
 // The stage walks the maze for itself, and has to end up where the game does.
-fn hand_after(fingers: [Finger]) -> Hand {
-  claim result.pose == maze.end_of(maze.first_pose, fingers) and result.depth == fingers.size
+fn hand_after(maze: Maze, fingers: [Finger]) -> Hand {
+  claim result.pose == maze.end_of(first_pose, fingers) and result.depth == fingers.size
 
-  var hand = Hand { pose: maze.first_pose }
-  for finger in fingers { hand = hand.child(finger) }
+  var hand = Hand { pose: first_pose }
+  for finger in fingers { hand = hand.child(maze, finger) }
   hand
 }
 
@@ -51,9 +52,9 @@ pub data Sprite { hand: Hand, placement: Placement, mist: F64 = 0.0 }
 
 // Returns the hands in the order to paint them. Each hand on the camera's rail comes after its
 // parent and its siblings, with a mist between, so that the ones left behind fade away.
-pub fn sprites(camera: Camera) -> List<Sprite> {
+pub fn sprites(maze: Maze, camera: Camera) -> List<Sprite> {
   first = max(camera.level() - ancestors_shown, 0)
-  var hand = hand_after(camera.rail[..first]), placement = place_on_stage(camera, first)
+  var hand = hand_after(maze, camera.rail[..first]), placement = place_on_stage(maze, camera, first)
   var painted = List<Sprite>()
   loop {
     behind = camera.depth - F64(hand.depth)
@@ -64,11 +65,11 @@ pub fn sprites(camera: Camera) -> List<Sprite> {
       sway: sway(camera),
     }
 
-    growth.paint(edit painted, Sprite { hand, placement, mist }, except: onward)
+    growth.paint(maze, edit painted, Sprite { hand, placement, mist }, except: onward)
 
     finger = onward else return painted
     placement = placement.nest(digit(hand.pose, finger).socket)
-    hand = hand.child(finger)
+    hand = hand.child(maze, finger)
   }
 }
 
@@ -80,12 +81,18 @@ fn sway(camera: Camera) -> F64 {
 
 data Growth { smallest: F64, sway: F64 }
 
-fn Growth.paint(self, edit painted: List<Sprite>, sprite: Sprite, except: Finger? = none) {
+fn Growth.paint(
+  self,
+  maze: Maze,
+  edit painted: List<Sprite>,
+  sprite: Sprite,
+  except: Finger? = none,
+) {
   painted.push(sprite)
   for finger in Finger.all {
     if except == finger { continue }
     placement = @sprout(sprite, finger) else continue
-    @paint(edit painted, Sprite { hand: sprite.hand.child(finger), placement })
+    @paint(maze, edit painted, Sprite { hand: sprite.hand.child(maze, finger), placement })
   }
 }
 
@@ -101,15 +108,15 @@ fn Growth.sprout(self, parent: Sprite, finger: Finger) -> Placement? {
 }
 
 // Places the hand at this depth of the rail, by working outward from the one that the camera is in.
-fn place_on_stage(camera: Camera, depth: Int) -> Placement {
+fn place_on_stage(maze: Maze, camera: Camera, depth: Int) -> Placement {
   var pose = maze.pose_after(camera.rail[..depth]), inner = Placement {}
   for finger in camera.rail[depth..camera.level()] {
     inner = inner.nest(digit(pose, finger).socket)
-    pose = pose.next(finger)
+    pose = maze.next(pose, finger)
   }
 
   window = match camera.rail.get(camera.level()) {
-    some(finger) => frame_between(pose, finger, camera.depth - camera.depth.floor())
+    some(finger) => frame_between(maze, pose, finger, camera.depth - camera.depth.floor())
     none => frame(pose)
   }
 
@@ -118,9 +125,9 @@ fn place_on_stage(camera: Camera, depth: Int) -> Placement {
 
 // The frame partway from a hand to the one on its finger. It shrinks at a steady rate, and pans in
 // step with its size, so that the smaller hand never leaves it.
-fn frame_between(pose: Pose, finger: Finger, share: F64) -> Placement {
+fn frame_between(maze: Maze, pose: Pose, finger: Finger, share: F64) -> Placement {
   from = frame(pose)
-  to = digit(pose, finger).socket.nest(frame(pose.next(finger)))
+  to = digit(pose, finger).socket.nest(frame(maze.next(pose, finger)))
   scale = from.scale * (to.scale / from.scale).pow(share)
   panned = (from.scale - scale) / (from.scale - to.scale)
   Placement {
@@ -136,10 +143,16 @@ pub fn at_rest(pose: Pose) -> Placement {
 }
 
 // How far a point of the stage is from a finger of the resting hand, its number or its little hand.
-pub fn distance_to_finger(pose: Pose, finger: Finger, point: Point, worn: Treasure?) -> F64 {
+pub fn distance_to_finger(
+  maze: Maze,
+  pose: Pose,
+  finger: Finger,
+  point: Point,
+  worn: Treasure?,
+) -> F64 {
   shape = digit(pose, finger)
   on_little_hand = at_rest(pose).nest(shape.socket).inverse().apply(point)
-  if anatomy.covers(pose.next(finger), on_little_hand) { return 0.0 }
+  if anatomy.covers(maze.next(pose, finger), on_little_hand) { return 0.0 }
 
   along = [
     shape.curve.at(0.6), shape.socket.apply(Point(0.0, -60.0)),
@@ -148,14 +161,14 @@ pub fn distance_to_finger(pose: Pose, finger: Finger, point: Point, worn: Treasu
   along.map(it => at_rest(pose).apply(it).distance_to(point)).min() else F64.infinity()
 }
 
-pub fn nearest_finger(pose: Pose, point: Point, worn: Treasure? = none) -> Finger {
-  Finger.all.min_by(finger => distance_to_finger(pose, finger, point, worn)) else :thumb
+pub fn nearest_finger(maze: Maze, pose: Pose, point: Point, worn: Treasure? = none) -> Finger {
+  Finger.all.min_by(finger => distance_to_finger(maze, pose, finger, point, worn)) else :thumb
 }
 
 // The same for the last hand that the camera has entered, as it's drawn at this moment.
-pub fn finger_under(camera: Camera, point: Point, hiding: Hiding) -> Finger {
-  hand = hand_after(camera.rail[..camera.level()])
+pub fn finger_under(maze: Maze, camera: Camera, point: Point, hiding: Hiding) -> Finger {
+  hand = hand_after(maze, camera.rail[..camera.level()])
   worn = if hand.passage is some(passage) { hiding.treasure_at(passage) } else { none }
-  on_hand = place_on_stage(camera, camera.level()).inverse().apply(point)
-  nearest_finger(hand.pose, at_rest(hand.pose).apply(on_hand), worn: worn)
+  on_hand = place_on_stage(maze, camera, camera.level()).inverse().apply(point)
+  nearest_finger(maze, hand.pose, at_rest(hand.pose).apply(on_hand), worn: worn)
 }

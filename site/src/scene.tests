@@ -1,7 +1,9 @@
 import ./geometry { toward }
+import ./mazes { original }
 
 fn sprite_of(camera: Camera, trail: [Finger]) -> Sprite {
-  sprites(camera).first_where(it => it.hand == hand_after(trail)) else panic("it isn't in sight")
+  sprites(original, camera).first_where(it => it.hand == hand_after(original, trail))
+    else panic("it isn't in sight")
 }
 
 fn are_close(a: Placement, b: Placement, tolerance: F64) -> Bool {
@@ -11,11 +13,11 @@ fn are_close(a: Placement, b: Placement, tolerance: F64) -> Bool {
 test "at rest, the hand is upright and its five children are on the stage" (trail: List<Finger>) {
   camera = Camera(trail)
   here = sprite_of(camera, trail)
-  expect here.hand.pose == maze.pose_after(trail) and here.placement.angle.abs() < 1e-9
+  expect here.hand.pose == original.pose_after(trail) and here.placement.angle.abs() < 1e-9
   for finger in Finger.all {
     child = sprite_of(camera, trail + [finger])
     tip = child.placement.apply(Point(0.0, -240.0))
-    expect child.hand.pose == here.hand.pose.next(finger)
+    expect child.hand.pose == original.next(here.hand.pose, finger)
     expect max(tip.x.abs(), tip.y.abs()) < stage_radius
   }
 }
@@ -45,13 +47,13 @@ test "there are never many hands to paint, and no two share an id" (
 ) {
   var camera = Camera(trail)
   camera.fly([], F64(moment) / 1000.0)
-  ids = sprites(camera).map(it => it.hand.id())
+  ids = sprites(original, camera).map(it => it.hand.id())
   expect ids.size < 400 and Set.of(ids).size == ids.size
 }
 
 test "the view a hundred thousand hands deep is just as it is ten deep" {
-  shallow = sprites(Camera(List.filled(10, Finger.middle)))
-  deep = sprites(Camera(List.filled(100_000, Finger.middle)))
+  shallow = sprites(original, Camera(List.filled(10, Finger.middle)))
+  deep = sprites(original, Camera(List.filled(100_000, Finger.middle)))
   expect deep.map(it => it.placement) == shallow.map(it => it.placement)
 }
 
@@ -59,14 +61,15 @@ test "pointing at the palm of any small hand picks the finger that it grows from
   for pose in Pose.all {
     for finger in Finger.all {
       palm = at_rest(pose).nest(digit(pose, finger).socket).apply(Point(0.0, -100.0))
-      expect nearest_finger(pose, palm) == finger
+      expect nearest_finger(original, pose, palm) == finger
     }
   }
 }
 
 test "a click on the thumb of Vulcan's last little hand doesn't take the hand beside it" {
   little_hand = at_rest(:vulcan).nest(digit(:vulcan, :little).socket)
-  expect nearest_finger(:vulcan, little_hand.apply(digit(:love_you, :thumb).curve.end)) == :little
+  expect nearest_finger(original, :vulcan, little_hand.apply(digit(:love_you, :thumb).curve.end))
+    == :little
 }
 
 // Whether the little hand on this finger is drawn at a point of the stage. The sizes are those of
@@ -76,7 +79,7 @@ fn is_drawn_at(pose: Pose, finger: Finger, point: Point) -> Bool {
   if spot.x.abs() <= 55.0 and -145.0 <= spot.y <= 14.0 { return true }
 
   Finger.all.any(its_finger => {
-    curve = digit(pose.next(finger), its_finger).curve
+    curve = digit(original.next(pose, finger), its_finger).curve
     List.filled_by(21, at => curve.at(F64(at) / 20.0)).any(it => it.distance_to(spot) <= 15.5)
   })
 }
@@ -88,7 +91,7 @@ test "pointing anywhere on a little hand picks it, unless another is drawn there
     for y in -200..=200 by 4 {
       point = Point(F64(x), F64(y))
       [only] = Finger.all.filter(it => is_drawn_at(pose, it, point)) else continue
-      expect nearest_finger(pose, point) == only
+      expect nearest_finger(original, pose, point) == only
     }
   }
 }
@@ -99,7 +102,7 @@ test "pointing anywhere on a finger's number picks that finger, whatever the han
     middle = at_rest(pose).apply(numbering.spot(pose, finger, worn))
     for point in [middle] + List.filled_by(12, hour => middle + toward(30.0 * F64(hour), 6.5)) {
       expect max(point.x.abs(), point.y.abs()) < stage_radius
-      expect nearest_finger(pose, point, worn: worn) == finger
+      expect nearest_finger(original, pose, point, worn: worn) == finger
     }
   }
 }

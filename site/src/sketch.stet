@@ -1,6 +1,6 @@
 // Lays out the notebook's map: a spot for each pose, and arrows for the passages that were taken.
 import ./geometry { Curve, Placement, Point, toward }
-import ./maze { Finger, Passage, Pose }
+import ./maze { Finger, Maze, Passage, Pose, first_pose }
 import ./routes
 
 pub const width = 460.0
@@ -37,25 +37,27 @@ pub fn spot(pose: Pose) -> Point {
 }
 
 // The first pose, and each one that a noted passage leads to.
-pub fn poses_met(notebook: [Passage]) -> List<Pose> {
-  claim result.has(maze.first_pose) and every noted in notebook { result.has(noted.to()) }
+pub fn poses_met(maze: Maze, notebook: [Passage]) -> List<Pose> {
+  claim result.has(first_pose) and every noted in notebook { result.has(noted.to(maze)) }
 
-  Pose.all.filter(pose => pose == maze.first_pose or notebook.any(it => it.to() == pose))
+  Pose.all.filter(pose => pose == first_pose or notebook.any(it => it.to(maze) == pose))
 }
 
 // The fingers that are known to lead from one pose to another.
-pub fn fingers_between(notebook: [Passage], from: Pose, to: Pose) -> List<Finger> {
+pub fn fingers_between(maze: Maze, notebook: [Passage], from: Pose, to: Pose) -> List<Finger> {
   claim every finger: Finger {
-    result.has(finger) == (notebook.has(Passage { from, finger }) and from.next(finger) == to)
+    result.has(finger) == (notebook.has(Passage { from, finger }) and maze.next(from, finger) == to)
   }
 
-  Finger.all.filter(finger => from.next(finger) == to and notebook.has(Passage { from, finger }))
+  Finger.all.filter(
+    finger => maze.next(from, finger) == to and notebook.has(Passage { from, finger })
+  )
 }
 
 pub data Arrow { from: Pose, to: Pose, fingers: List<Finger> }
 
-pub fn Arrow.is_one_way(self) -> Bool {
-  @fingers.any(finger => routes.is_one_way(Passage { from: @from, finger }))
+pub fn Arrow.is_one_way(self, maze: Maze) -> Bool {
+  @fingers.any(finger => routes.is_one_way(maze, Passage { from: @from, finger }))
 }
 
 spec fn is_drawn(passage: Passage, drawn: [Arrow]) -> Bool {
@@ -64,11 +66,12 @@ spec fn is_drawn(passage: Passage, drawn: [Arrow]) -> Bool {
   }
 }
 
-pub fn arrows(notebook: [Passage]) -> List<Arrow> {
+pub fn arrows(maze: Maze, notebook: [Passage]) -> List<Arrow> {
   // The map never shows a passage that wasn't taken, or one that leads somewhere else.
   claim every arrow in result {
     every finger in arrow.fingers {
-      notebook.has(Passage { from: arrow.from, finger }) and arrow.from.next(finger) == arrow.to
+      notebook.has(Passage { from: arrow.from, finger })
+        and maze.next(arrow.from, finger) == arrow.to
     }
   }
 
@@ -79,10 +82,10 @@ pub fn arrows(notebook: [Passage]) -> List<Arrow> {
   for row, from in Pose.all {
     for column, to in Pose.all {
       invariant every noted in notebook {
-        (Int(noted.from), Int(noted.to())) >= (row, column) or is_drawn(noted, found)
+        (Int(noted.from), Int(noted.to(maze))) >= (row, column) or is_drawn(noted, found)
       }
 
-      fingers = fingers_between(notebook, from, to)
+      fingers = fingers_between(maze, notebook, from, to)
       if not fingers.is_empty() { found.push(Arrow { from, to, fingers }) }
     }
   }
@@ -91,21 +94,23 @@ pub fn arrows(notebook: [Passage]) -> List<Arrow> {
 }
 
 // No dives, however many, lead back along an arrow that's marked as one way.
-pub proof fn no_way_back_if_marked(notebook: [Passage], arrow: Arrow, dives: [Finger]) {
-  require arrows(notebook).has(arrow) and arrow.is_one_way()
+pub proof fn no_way_back_if_marked(maze: Maze, notebook: [Passage], arrow: Arrow, dives: [Finger]) {
+  require arrows(maze, notebook).has(arrow) and arrow.is_one_way(maze)
   claim maze.end_of(arrow.to, dives) != arrow.from
 
   if maze.end_of(arrow.to, dives) == arrow.from {
-    routes.dive_bounds_distance(arrow.to, dives, arrow.from)
+    routes.dive_bounds_distance(maze, arrow.to, dives, arrow.from)
   }
 }
 
 // Every other arrow has a way back, by which its passage can be taken again.
-pub proof fn way_back_if_unmarked(notebook: [Passage], arrow: Arrow, finger: Finger) {
-  require arrows(notebook).has(arrow) and arrow.fingers.has(finger) and not arrow.is_one_way()
+pub proof fn way_back_if_unmarked(maze: Maze, notebook: [Passage], arrow: Arrow, finger: Finger) {
+  require arrows(maze, notebook).has(arrow)
+    and arrow.fingers.has(finger)
+    and not arrow.is_one_way(maze)
 
   spec passage = Passage { from: arrow.from, finger }
-  claim routes.leads_to(arrow.to, routes.route(arrow.to, passage), passage)
+  claim routes.leads_to(maze, arrow.to, routes.route(maze, arrow.to, passage), passage)
 }
 
 pub fn Arrow.curve(self) -> Curve {
@@ -139,7 +144,7 @@ pub fn Arrow.bead(self, position: Int) -> Point {
   @curve().placement_at(0.45).apply(Point(0.0, -from_middle * bead_spacing))
 }
 
-pub fn Arrow.head(self) -> Text {
-  tip = Placement { ..@curve().placement_at(1.0), scale: if @is_one_way() { 2.0 } else { 1.0 } }
+pub fn Arrow.head(self, maze: Maze) -> Text {
+  tip = Placement { ..@curve().placement_at(1.0), scale: if @is_one_way(maze) { 2.0 } else { 1.0 } }
   "M {tip.apply(Point(-3.5, 6.0)).svg()} L {tip.origin.svg()} L {tip.apply(Point(3.5, 6.0)).svg()}"
 }

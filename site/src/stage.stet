@@ -29,7 +29,9 @@ pub view Stage() {
       <stop offset="0.1" stop-color="#ffe28a" stop-opacity="0.95"/>
       <stop offset="1" stop-color="#ffb62e" stop-opacity="0"/>
     </radialGradient>
-    for sprite in scene.sprites(play.viewpoint) key sprite.hand.id() { <Hand sprite={sprite}/> }
+    for sprite in scene.sprites(play.maze, play.viewpoint) key sprite.hand.id() {
+      <Hand sprite={sprite}/>
+    }
     if play.has_arrived {
       for finger in Finger.all { <Signpost finger={finger}/> }
     }

@@ -3,6 +3,7 @@ import test_tabs { BoundingBox, BrowserTab, css }
 import ./game { Game }
 import ./helpers { let_camera_land, open_game, saved_game }
 import ./maze { Passage, Pose }
+import ./mazes { original }
 import ./treasures { Hiding, Treasure, first_hiding }
 
 with test_tabs
@@ -59,7 +60,7 @@ test "a number that makes room for a treasure stays by its finger, and nearer th
 test "a click or a scroll on a number that a treasure has moved takes that number's finger" {
   var game =
     Game(hiding: Hiding { ..first_hiding, thimble: Passage { from: :peace, finger: :middle } })
-  for finger in [Finger.index, :middle] { game.dive(finger) }
+  for finger in [Finger.index, :middle] { game.dive(original, finger) }
   tab = open_game()
   tab.store(:unsent, "game", json.encode(game))
   let_camera_land()

@@ -22,8 +22,8 @@ var hover: Point? = none
 pub live aim = finger_at(try @hover)
 
 fn finger_at(point: Point) -> Finger? {
-  finger = scene.nearest_finger(play.pose, point, worn: play.worn)
-  is_near = scene.distance_to_finger(play.pose, finger, point, play.worn) <= tap_reach
+  finger = scene.nearest_finger(play.maze, play.pose, point, worn: play.worn)
+  is_near = scene.distance_to_finger(play.maze, play.pose, finger, point, play.worn) <= tap_reach
   if is_near and play.camera_lag <= most_lag_for_a_tap { finger } else { none }
 }
 
@@ -69,6 +69,7 @@ pub action turn_wheel(event: PointerEvent) {
 }
 
 fn zoom(motion: Motion, event: PointerEvent) {
-  toward = scene.finger_under(play.viewpoint, on_stage(motion.x, motion.y, event), play.hiding)
+  toward =
+    scene.finger_under(play.maze, play.viewpoint, on_stage(motion.x, motion.y, event), play.hiding)
   play.slide_camera(motion.scale.ln() / zoom_per_level.ln(), toward)
 }
