@@ -54,22 +54,31 @@ pub const no_way = Pose.all.size
 // For each pose, the ones that grow from its fingertips, from its thumb to its little finger.
 pub type Children = [[Pose; 5]; 18]
 
+// A column and a row of the map's honeycomb. Each row uses every other column.
+pub type Cell = (Int, Int)
+pub type Cells = [Cell; 18]
+
 // For each goal, the fewest dives to it from each pose.
 type Distances = [[Int; 18]; 18]
 
 // A maze never changes, so whatever a player learns of it stays true.
-pub type Maze { pub readonly number: MazeNumber, children: Children, distances: Distances }
+pub type Maze {
+  pub readonly number: MazeNumber,
+  pub readonly cells: Cells,
+  children: Children,
+  distances: Distances,
+}
   claim are_true_distances(@children, @distances)
   claim is_connected(@distances)
   claim never_goes_back(@children)
 
 // Returns none if these passages break a rule, so nothing relies on how they were chosen.
-pub fn Maze.checked(number: MazeNumber, children: Children) -> Maze? {
+pub fn Maze.checked(number: MazeNumber, cells: Cells, children: Children) -> Maze? {
   distances = measure(children)
   if are_true_distances(children, distances)
       and is_connected(distances)
       and never_goes_back(children) {
-    return Maze { number, children, distances }
+    return Maze { number, cells, children, distances }
   }
 
   none

@@ -61,11 +61,11 @@ test "passages that break a rule make no maze" {
   )
   var children = copy original.children
   children[Int(from)][Int(finger)] = to
-  expect Maze.checked(2, children) is none
+  expect Maze.checked(2, original.cells, children) is none
 }
 
 test "a pose that can't reach the rest of its region makes no maze" {
   var children = copy original.children
   children[Int(Pose.pinch)] = [Pose.pinch; 5]
-  expect Maze.checked(2, children) is none
+  expect Maze.checked(2, original.cells, children) is none
 }

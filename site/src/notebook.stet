@@ -62,7 +62,7 @@ view Spot(pose: Pose) {
     class.met={@met.has(pose)}
     class.here={pose == play.pose}
     class.sought={@sought == pose}
-    transform="translate({sketch.spot(pose).svg()})"
+    transform="translate({sketch.spot(play.maze, pose).svg()})"
   >
     // An ellipse at an odd angle passes for a circle that was drawn by hand.
     <ellipse rx={spot_radius} ry={spot_radius - 2.5} transform="rotate({Int(pose) * 67})"/>
@@ -88,11 +88,11 @@ view Link(arrow: Arrow) {
     data-from={arrow.from.name}
     data-to={arrow.to.name}
   >
-    if @is_on_trail { <path class="highlight" d={arrow.curve().svg()}/> }
-    <path class="shaft" pathLength="1" d={arrow.curve().svg()}/>
+    if @is_on_trail { <path class="highlight" d={arrow.curve(play.maze).svg()}/> }
+    <path class="shaft" pathLength="1" d={arrow.curve(play.maze).svg()}/>
     <path class="head" d={arrow.head(play.maze)}/>
     for position, finger in arrow.fingers key finger {
-      <Bead finger={finger} at={arrow.bead(position)}/>
+      <Bead finger={finger} at={arrow.bead(play.maze, position)}/>
     }
   </g>
 }

@@ -9,30 +9,8 @@ pub const spot_radius = 31.0
 
 const bead_spacing = 13.5
 
-// The poses sit on a honeycomb, in which every passage joins two that are close together.
-table cell(pose: Pose) -> (Int, Int) {
-  :good_luck => (0, 0)
-  :peace     => (2, 0)
-  :point     => (4, 0)
-  :okay      => (6, 0)
-  :thumbs_up => (1, 1)
-  :high_five => (3, 1)
-  :promise   => (5, 1)
-  :horns     => (0, 2)
-  :fist      => (2, 2)
-  :three     => (4, 2)
-  :teacup    => (6, 2)
-  :love_you  => (1, 3)
-  :beckon    => (3, 3)
-  :four      => (5, 3)
-  :shaka     => (0, 4)
-  :vulcan    => (2, 4)
-  :pinch     => (4, 4)
-  :waiter    => (6, 4)
-}
-
-pub fn spot(pose: Pose) -> Point {
-  (column, row) = cell(pose)
+pub fn spot(maze: Maze, pose: Pose) -> Point {
+  (column, row) = maze.cells[Int(pose)]
   Point(47.0 + 61.0 * F64(column), 59.0 + 106.0 * F64(row))
 }
 
@@ -113,8 +91,8 @@ pub proof fn way_back_if_unmarked(maze: Maze, notebook: [Passage], arrow: Arrow,
   claim routes.leads_to(maze, arrow.to, routes.route(maze, arrow.to, passage), passage)
 }
 
-pub fn Arrow.curve(self) -> Curve {
-  (from, to) = (spot(@from), spot(@to))
+pub fn Arrow.curve(self, maze: Maze) -> Curve {
+  (from, to) = (spot(maze, @from), spot(maze, @to))
   rim = spot_radius + 3.0
   if @from == @to {
     return Curve {
@@ -139,12 +117,16 @@ fn bow(from: Point, to: Point) -> Point {
 }
 
 // Where the bead for the finger at this position in `fingers` is threaded on the arrow.
-pub fn Arrow.bead(self, position: Int) -> Point {
+pub fn Arrow.bead(self, maze: Maze, position: Int) -> Point {
   from_middle = F64(position) - F64(@fingers.size - 1) / 2.0
-  @curve().placement_at(0.45).apply(Point(0.0, -from_middle * bead_spacing))
+  @curve(maze).placement_at(0.45).apply(Point(0.0, -from_middle * bead_spacing))
 }
 
 pub fn Arrow.head(self, maze: Maze) -> Text {
-  tip = Placement { ..@curve().placement_at(1.0), scale: if @is_one_way(maze) { 2.0 } else { 1.0 } }
+  tip = Placement {
+    ..@curve(maze).placement_at(1.0),
+    scale: if @is_one_way(maze) { 2.0 } else { 1.0 },
+  }
+
   "M {tip.apply(Point(-3.5, 6.0)).svg()} L {tip.origin.svg()} L {tip.apply(Point(3.5, 6.0)).svg()}"
 }
