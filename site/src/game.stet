@@ -1,6 +1,6 @@
 // The rules of the hunt: where the player is, what she has noted, and what she's asked to find.
 import json { Json }
-import ./maze { Finger, Maze, Passage, Pose, first_pose }
+import ./maze { Finger, Maze, Passage, Pose, first_pose, maze_count }
 import ./routes { can_reach, leads_to }
 import ./treasures { Hiding, Treasure }
 
@@ -179,6 +179,23 @@ proof fn hope_never_returns(maze: Maze, game: Game, depth: Int) {
   claim every deeper in depth..=game.trail.size { not game.has_hope_at(maze, deeper) }
 
   if depth < game.trail.size { hope_never_returns(maze, game, depth + 1) }
+}
+
+const least_first_par = 10
+
+// Where a maze's first hunt hides the treasures, for everyone. game.tests holds these still.
+pub fn first_hunt(maze: Maze) -> Hiding {
+  claim maze.number == 1 or par(maze, result) >= 10
+
+  if maze.number == 1 { return treasures.first_hiding }
+
+  var seed: Int = maze.number
+  loop {
+    // This step keeps the mazes from sharing a seed.
+    seed += maze_count
+    hiding = treasures.hide(seed)
+    if par(maze, hiding) >= least_first_par { return hiding }
+  }
 }
 
 // The dives that it takes to follow each request by a shortest way, and to zoom out only when

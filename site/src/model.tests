@@ -1,15 +1,16 @@
 // A plain version of the hunt, written from README.md, for the page to agree with. Of the game's
-// code it uses only the maze's table, which maze.tests holds still.
+// code it uses only the mazes' tables and first hunts, which other tests hold still.
 import json
 import random
 import test_tabs { BrowserTab, css }
 import ./game { Game }
 import ./helpers { open_game, saved_game, take_fingers, whereabouts }
-import ./maze { Finger, Passage, Pose }
+import ./maze { Finger, Maze, MazeNumber, Passage, Pose }
 import ./mazes { original }
 import ./treasures { Hiding, Treasure }
 
 data Model {
+  maze: Maze = original,
   hiding: Hiding,
   trail: List<Passage> = [],
   noted: Set<Passage> = Set(),
@@ -18,7 +19,7 @@ data Model {
 }
 
 // Searches breadth first for the fewest fingers that end by going through `goal`.
-fn search(start: Pose, goal: Passage) -> List<Finger>? {
+fn Model.search(self, start: Pose, goal: Passage) -> List<Finger>? {
   var waiting = Deque<(Pose, List<Finger>)>(), seen = Set<Pose>()
   waiting.push_back((start, []))
   loop {
@@ -27,13 +28,13 @@ fn search(start: Pose, goal: Passage) -> List<Finger>? {
     if seen.has(pose) { continue }
     seen.add(pose)
     for finger in Finger.all {
-      waiting.push_back((original.next(pose, finger), fingers + [finger]))
+      waiting.push_back((@maze.next(pose, finger), fingers + [finger]))
     }
   }
 }
 
 fn Model.pose(self) -> Pose {
-  @trail.last().map(it => original.next(it.from, it.finger)) else :high_five
+  @trail.last().map(it => @maze.next(it.from, it.finger)) else :high_five
 }
 
 fn Model.places(self) -> List<(Treasure, Passage)> {
@@ -42,7 +43,7 @@ fn Model.places(self) -> List<(Treasure, Passage)> {
 
 fn Model.request(self) -> (Treasure, List<Finger>)? {
   for (treasure, place) in @places() {
-    if not @found.has(treasure) and search(@pose(), place) is some(way) { return (treasure, way) }
+    if not @found.has(treasure) and @search(@pose(), place) is some(way) { return (treasure, way) }
   }
 
   none
@@ -70,12 +71,12 @@ fn Model.best_fingers(self) -> List<Finger> {
   if way.size == 1 { return way }
 
   place = @places()[Int(treasure)].1
-  Finger.all.filter(finger => search(original.next(@pose(), finger), place)?.size == way.size - 1)
+  Finger.all.filter(finger => @search(@maze.next(@pose(), finger), place)?.size == way.size - 1)
 }
 
 // Players follow the card by every shortest way at once, and par is when the last of them wins.
-fn plain_par(hiding: Hiding) -> Int {
-  var hunting: List<Model> = [Model { hiding }], dives = 0
+fn plain_par(maze: Maze, hiding: Hiding) -> Int {
+  var hunting: List<Model> = [Model { maze, hiding }], dives = 0
   while not hunting.is_empty() {
     // Those who have come through the same poses with the same finds go on as one.
     var onward = Map<(List<Pose>, List<Bool>), Model>()
@@ -85,7 +86,7 @@ fn plain_par(hiding: Hiding) -> Int {
         var next = copy player
         next.dive(finger)
         history = (
-          next.trail.map(it => original.next(it.from, it.finger)),
+          next.trail.map(it => maze.next(it.from, it.finger)),
           Treasure.all.map(it => next.found.has(it)),
         )
         if next.found.size < 3 { onward[history] = next }
@@ -99,22 +100,36 @@ fn plain_par(hiding: Hiding) -> Int {
   dives
 }
 
-test "par is the most that following the card takes, wherever the treasures are" (hiding: Hiding) {
-  expect game.par(original, hiding) == plain_par(hiding)
+test "par is the most that following the card takes, wherever the treasures are" (
+  number: MazeNumber,
+  hiding: Hiding,
+) {
+  maze = mazes.numbered(each(1, number))
+  expect game.par(maze, hiding) == plain_par(maze, hiding)
+}
+
+test "in every maze, each way of following the card wins the first hunt within its par" {
+  set_time_limit(120s)
+  for number in 1..=999 {
+    maze = mazes.numbered(number)
+    hiding = game.first_hunt(maze)
+    expect game.par(maze, hiding) == plain_par(maze, hiding)
+  }
 }
 
 test "following the card never ends over par, whichever shortest ways are taken" (
+  number: MazeNumber,
   hiding: Hiding,
   seed: Int,
 ) {
-  var rng = random.new(seed), model = Model { hiding }
+  var rng = random.new(seed), model = Model { maze: mazes.numbered(each(1, number)), hiding }
   while model.found.size < 3 {
     model.back_to_a_request()
     fingers = model.best_fingers()
     model.dive(fingers[rng.below(fingers.size)])
   }
 
-  expect model.dives <= game.par(original, hiding)
+  expect model.dives <= game.par(model.maze, hiding)
 }
 
 type Step = dive | dive_by_key | zoom_out | backspace | to_the_top | obey_card | reload
@@ -165,7 +180,7 @@ fn expect_controls(tab: BrowserTab, model: Model) {
   (pose, depth) = (model.pose(), model.trail.size)
   expect whereabouts(tab) == "{pose.label} {pose.region.label} · depth {depth}"
   expect tab.texts(css(".fingers .name"))
-    == Finger.all.map(it => Text(original.next(pose, it).label))
+    == Finger.all.map(it => Text(model.maze.next(pose, it).label))
   for at in max(depth - 5, 0)..depth {
     passed = model.trail[at].from
     portrait = css(".trail [aria-label='{passed.label}, at depth {at}'] use")
@@ -174,8 +189,9 @@ fn expect_controls(tab: BrowserTab, model: Model) {
 }
 
 fn expect_card(tab: BrowserTab, model: Model) {
-  expect tab.texts(css(".score"))
-    == ["{model.dives.with_noun("dive", "dives")} taken · par {plain_par(model.hiding)}"]
+  expect tab.texts(css(".score")) == [
+    "{model.dives.with_noun("dive", "dives")} taken · par {plain_par(model.maze, model.hiding)}",
+  ]
 
   (treasure, way) = model.request() else {
     title = if model.found.size < 3 { "Nothing left down here" } else { "You found all three!" }
@@ -195,10 +211,10 @@ fn expect_card(tab: BrowserTab, model: Model) {
 
 fn expect_map(tab: BrowserTab, model: Model) {
   var met = Set.of([Pose.high_five])
-  for noted in model.noted { met.add(original.next(noted.from, noted.finger)) }
+  for noted in model.noted { met.add(model.maze.next(noted.from, noted.finger)) }
   expect tab.texts(css(".tally")) == ["{met.size} of 18 poses · {model.noted.size} of 90 passages"]
 
-  on_trail = Set.of(model.trail.map(it => (it.from, original.next(it.from, it.finger))))
+  on_trail = Set.of(model.trail.map(it => (it.from, model.maze.next(it.from, it.finger))))
   expect tab.count(css(".highlight")) == on_trail.size
   for (from, to) in on_trail {
     expect tab.count(css("[data-from={from.name}][data-to={to.name}] .highlight")) == 1
@@ -208,8 +224,8 @@ fn expect_map(tab: BrowserTab, model: Model) {
 fn expect_one_way_marks(tab: BrowserTab, model: Model) {
   var lines = List<Text>()
   for noted in model.noted {
-    (from, to) = (noted.from, original.next(noted.from, noted.finger))
-    if search(to, noted) is not none { continue }
+    (from, to) = (noted.from, model.maze.next(noted.from, noted.finger))
+    if model.search(to, noted) is not none { continue }
 
     expect tab.count(css(".one-way[data-from={from.name}][data-to={to.name}]")) == 1
     lines.push("{from.label} to {to.label}, by the {noted.finger.label}, one way")
@@ -225,7 +241,7 @@ test "a full map marks just the passages after which no dives lead back" with te
   var saved = Game(), model = Model { hiding: treasures.first_hiding }
   for from in Pose.all {
     for finger in Finger.all {
-      way = search(:high_five, Passage { from, finger }) else panic("it can't be reached")
+      way = model.search(:high_five, Passage { from, finger }) else panic("it can't be reached")
       for taken in way { saved.dive(original, taken) }
       saved.zoom_out_to(0)
       model.noted.add(Passage { from, finger })

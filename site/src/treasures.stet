@@ -13,7 +13,7 @@ pub data Hiding { thimble: Passage, puppet: Passage, ring: Passage }
 
 pub Hiding is Json
 
-// The first hunt is a tour of the three regions, in their order.
+// Maze 1's first hunt is a tour of the three regions, in their order.
 pub const first_hiding = Hiding {
   thimble: Passage { from: :good_luck, finger: :little },
   puppet: Passage { from: :shaka, finger: :ring },
@@ -41,7 +41,8 @@ pub fn Hiding.treasure_at(self, passage: Passage) -> Treasure? {
   Treasure.all.first_where(treasure => @place(treasure) == passage)
 }
 
-// Hides one treasure in each region, and none on the first hand's own fingers.
+// Hides one treasure in each region, and none on the first hand's own fingers. The mazes' first
+// hunts depend on what each seed gives.
 pub fn hide(seed: Int) -> Hiding {
   var rng = random.new(seed)
   var places = List<Passage>()
