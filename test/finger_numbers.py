@@ -31,12 +31,17 @@ def faults_on_stage(browser):
             yield f"{one['text']} crowds {other['text']}"
 
 
+def current_game(save):
+    return dict(save["mazes"])[save["current"]]["game"]
+
+
 def put_on(browser, treasure, hiding):
-    game = json.loads(browser.evaluate(SAVE))
+    save = json.loads(browser.evaluate(SAVE))
+    game = current_game(save)
     game["hiding"] = {**hiding, treasure: game["notebook"][-1]}
 
     # The page hears a frame's write as another tab's, which is far quicker than a reload.
-    browser.evaluate(f"frames[0].{SAVE} = {json.dumps(json.dumps(game))}")
+    browser.evaluate(f"frames[0].{SAVE} = {json.dumps(json.dumps(save))}")
     worn = f".mist:not(:has(~ .mist)) + .hand [href='#trinket-{treasure}']"
     assert becomes_true(lambda: browser.texts(worn)), f"the hand isn't wearing the {treasure}"
 
@@ -51,7 +56,7 @@ with Browser() as browser:
         assert becomes_true(lambda: browser.texts(".signpost")), "the camera didn't land"
         [pose] = browser.texts(".whereabouts strong")
         poses.add(pose)
-        hiding = json.loads(browser.evaluate(SAVE))["hiding"]
+        hiding = current_game(json.loads(browser.evaluate(SAVE)))["hiding"]
         for treasure in [None, "thimble", "puppet", "ring"]:
             if treasure:
                 put_on(browser, treasure, hiding)

@@ -3,6 +3,7 @@ import widgets/dialog
 import widgets/toasts
 import widgets/tooltips
 import ./artwork
+import ./atlas { Atlas }
 import ./controls
 import ./game
 import ./help
@@ -13,9 +14,10 @@ import ./quest
 import ./sound
 import ./stage
 
-// No control starts over, which erases the notebook, until the player has said yes.
-claim before play.start_over() { dialog.confirm returned true }
-claim never uses game.Game.new except [play.start_over, game.par]
+// No control starts over, which erases a notebook, until the player has said yes.
+claim before play.start_over(_) { dialog.confirm returned true }
+claim never uses Atlas.erase except [play.start_over]
+claim never uses game.Game.new except [Atlas.progress_in, game.par]
 
 view Page() {
   <main class="game light" on.keydown={keys.press(event)}>

@@ -212,8 +212,7 @@ fn most_dives_left(maze: Maze, game: Game) -> Int {
 
   if game.is_won() { return 0 }
   request = game.request(maze) else {
-    var zoomed_out = copy game
-    zoomed_out.zoom_out_to(game.way_back(maze))
+    zoomed_out = Game { ..game, trail: game.trail[..game.way_back(maze)] }
     return most_dives_left(maze, zoomed_out)
   }
 

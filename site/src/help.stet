@@ -13,14 +13,17 @@ action ask_to_start_over() {
   skip if running
 
   @is_open = false
-  detail = "You'll lose the map and this hunt. The maze itself never changes."
+
+  // Another tab may change mazes before she answers.
+  number = play.maze_number
+  detail = "You'll lose its map, its hunt and its record, and keep your other mazes. The maze itself never changes."
   if await dialog.confirm(
-    "Erase your notebook?",
+    "Erase your notebook for Maze {number}?",
     detail: detail,
     accept: "Erase",
     is_destructive: true,
   ) {
-    play.start_over()
+    play.start_over(number)
   }
 }
 

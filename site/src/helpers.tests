@@ -1,8 +1,10 @@
 // Steps and questions that the page tests share.
 import json
 import test_tabs { BrowserTab, css, open_blank_tab, wait }
+import ./atlas { Atlas }
 import ./game { Game }
 import ./maze { Finger }
+import ./mazes
 import ./treasures
 
 // Few frames keep the tests quick, and so does silence, since sound needs a real browser.
@@ -24,9 +26,18 @@ pub fn open_game_at(trail: List<Finger>) -> BrowserTab {
   tab
 }
 
+// A save in which she has gone to this maze, and done nothing else.
+pub fn save_in_maze(number: Int) -> Text { "\{\"current\":{number},\"mazes\":[]\}" }
+
+// The game that's saved for the current maze.
 pub fn saved_game(tab: BrowserTab) -> Game {
   text = tab.stored(:unsent, "game") else return Game()
-  json.try_decode<Game>(text) else panic("the page saved a game that can't be read")
+  saved = atlas.read_save(text) else panic("the page saved a game that can't be read")
+  saved.progress_in(mazes.numbered(saved.current)).game
+}
+
+pub fn press_keys(tab: BrowserTab, keys: Str) {
+  for key in keys.chars { tab.press("{key}") }
 }
 
 pub fn take_fingers(tab: BrowserTab, fingers: [Finger]) {

@@ -1,5 +1,5 @@
 import test_tabs { BrowserTab, css }
-import ./helpers { open_game, take_fingers }
+import ./helpers { open_game, press_keys, take_fingers }
 
 with test_tabs
 
@@ -58,10 +58,6 @@ test "an arrow is drawn between its poses, with its head at the one that it lead
 fn coordinates(tab: BrowserTab, path: Str) -> List<Int> {
   outline = tab.attribute(css(path), "d") else ""
   outline.words().list().filter_map(word => word.to_float()?.round().to_int())
-}
-
-fn press_keys(tab: BrowserTab, keys: Str) {
-  for key in keys.chars { tab.press("{key}") }
 }
 
 fn one_way_lines(tab: BrowserTab) -> List<Text> {

@@ -1,11 +1,13 @@
 // The game in progress, which is saved after every move, and the camera that follows it.
 import storage
 import widgets/toasts
+import ./atlas { Atlas, read_save }
 import ./camera { Camera }
 import ./game { Game }
 import ./grip { Grip, Move }
-import ./maze { Finger }
+import ./maze { Finger, MazeNumber }
 import ./mazes
+import ./progress { Progress }
 import ./sound
 import ./treasures
 
@@ -15,11 +17,17 @@ const first_visit = Game()
 live earlier_save = storage.slot("game", first_visit)
 
 // This area outlasts a crash, where the usual one can lose a minute of play.
-live saved =
-  storage.slot("game", @earlier_save.value, area: :unsent, on.outside_change: overrule_gesture())
+live saved = storage.slot(
+  "game",
+  Atlas(@earlier_save.value),
+  from_text: read_save,
+  area: :unsent,
+  on.outside_change: follow_change(),
+)
 
-pub live maze = mazes.original
-pub live current = @saved.value
+pub live maze_number = @saved.value.current
+pub live maze = mazes.numbered(@maze_number)
+pub live current = @saved.value.progress_in(@maze).game
 pub live pose = @current.pose(@maze)
 pub live depth = @current.trail.size
 pub live hiding = @current.hiding
@@ -27,17 +35,29 @@ pub live worn = @current.worn_here(@maze)
 pub live request = @current.request(@maze)
 
 // A move takes effect at once and the camera catches up, so no move has to wait for another.
-pub var viewpoint = Camera(@saved.value.trail)
+pub var viewpoint = Camera(@current.trail)
+var maze_in_view = @maze_number
 pub live camera_lag = @viewpoint.distance_to(@current.trail)
 pub live has_arrived = @viewpoint.is_at(@current.trail)
 
-fn change<R: Owned>(make_change: pure fn(edit Game) -> R) -> R {
-  overrule_gesture()
-
+fn change<R: Owned>(make_change: pure fn(edit Atlas) -> R) -> R {
   // This tab may have missed the damage to a save, which the change is about to set aside.
   @saved.read_again()
   tell_of_lost_save()
-  @saved.change(make_change)
+  outcome = @saved.change(make_change)
+  follow_change()
+  outcome
+}
+
+// A move goes to the maze that she saw as she made it, even if another tab has just left that.
+fn change_here<R: Owned>(make_change: pure fn(edit Progress) -> R) -> R {
+  shown = @maze
+  change(it => {
+    var progress = it.progress_in(shown)
+    outcome = make_change(edit progress)
+    it.keep(shown, progress)
+    outcome
+  })
 }
 
 // An earlier version's save counts only if there's no newer one. A tab that read a save before it
@@ -74,7 +94,7 @@ pub fn dive(finger: Finger) {
   claim Game.dive(finger: finger) called
 
   shown = @maze
-  prize = change(it => it.dive(shown, finger))
+  prize = change_here(it => it.dive(shown, finger))
   sound.dive(finger)
   if prize is some(treasure) {
     toasts.show("You found the {treasure.name}!", kind: :success)
@@ -88,26 +108,29 @@ pub fn zoom_out() {
   claim never uses Game.zoom_out_to except [Game.zoom_out]
 
   if @current.trail.last() is some(finger) { sound.retrace(finger) }
-  change(it => it.zoom_out())
+  change_here(it => it.game.zoom_out())
 }
 
 pub fn zoom_out_to(level: Int) {
   claim Game.zoom_out_to(depth: level) called
 
   if @current.trail.get(level) is some(finger) { sound.retrace(finger) }
-  change(it => it.zoom_out_to(level))
+  change_here(it => it.game.zoom_out_to(level))
 }
 
 pub fn hunt_again() {
   places = treasures.hide(Random.below(1 << 32))
 
   // Another tab may already have started the next hunt.
-  change(it => if it.is_won() { it.hunt_again(places) })
+  change_here(it => if it.game.is_won() { it.game.hunt_again(places) })
 }
 
-pub fn start_over() {
-  @earlier_save.set(Game())
-  change(it => { it = Game() })
+pub fn start_over(number: MazeNumber) {
+  claim Atlas.erase(number: number) called
+  claim before Atlas.erase(_, erased) { erased == number }
+
+  if number == 1 { @earlier_save.set(first_visit) }
+  change(it => it.erase(number))
 }
 
 var held: Grip? = none
@@ -130,8 +153,15 @@ pub fn release_camera() {
 // Lets go without finishing the move, so that the camera flies back.
 pub fn drop_camera() { @held = none }
 
-fn overrule_gesture() {
+// Any change overrules a gesture. No trail joins two mazes, so the camera cuts from one to the
+// next.
+fn follow_change() {
   if edit @held is some(grip) { grip.give_way() }
+  if @maze_in_view == @maze_number { return }
+
+  @maze_in_view = @maze_number
+  @viewpoint = Camera(@current.trail)
+  drop_camera()
 }
 
 fn make(move: Move) {

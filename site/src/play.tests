@@ -1,7 +1,7 @@
 import json
 import random
 import test_tabs { BrowserTab, TabStorageArea, css, wait }
-import ./helpers { open_game, open_game_at, saved_game, take_fingers, whereabouts }
+import ./helpers { open_game, open_game_at, save_in_maze, saved_game, take_fingers, whereabouts }
 import ./mazes { original }
 
 with test_tabs
@@ -233,4 +233,32 @@ test "the notice covers none of the game, on a phone or a desktop" {
       expect part.y >= notice.y + notice.height or part.x >= notice.x + notice.width
     }
   }
+}
+
+test "a save whose current maze is out of range opens a new game in Maze 1, with the notice" {
+  tab = open_with_saves(newer: save_in_maze(each(1000, 0)))
+  expect notices(tab) == [new_game_notice]
+  tab.click("Take the index finger to Peace")
+  expect tab.texts(css(".score")) == ["1 dive taken · par 14"]
+}
+
+test "a save in another maze opens there, and starting over there spares an earlier version's game" {
+  tab = open_with_saves(newer: save_in_maze(999), earlier: old_save)
+  last = mazes.numbered(999)
+  expect notices(tab).is_empty()
+  expect tab.texts(css(".fingers .name"))
+    == Finger.all.map(it => Text(last.next(:high_five, it).label))
+  tab.press("1")
+  for control in ["How to play", "Start over", "Erase"] { tab.click(control) }
+  expect saved_game(tab) == Game(hiding: game.first_hunt(last))
+  expect tab.stored(:local, "game") == old_save
+}
+
+test "a move in a tab that missed a change of maze is made in the maze that it showed" {
+  tab = open_game()
+  tab.store(:unsent, "game", save_in_maze(5), is_heard: false)
+  tab.press("2")
+  expect whereabouts(tab) == "High Five Schoolyard · depth 0"
+  kept = read_save(tab.stored(:unsent, "game") else "") else panic("it can't be read")
+  expect kept.summaries().map(it => "{it.number}: {it.noted}") == ["1: 1", "5: 0"]
 }
