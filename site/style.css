@@ -4,6 +4,7 @@
 @import "./styles/world.css";
 @import "./styles/quest.css";
 @import "./styles/notebook.css";
+@import "./styles/chooser.css";
 @import "./styles/small-screens.css";
 
 @palette { color: #b4432f; gray: warm }

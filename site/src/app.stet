@@ -4,6 +4,7 @@ import widgets/toasts
 import widgets/tooltips
 import ./artwork
 import ./atlas { Atlas }
+import ./chooser
 import ./controls
 import ./game
 import ./help
@@ -39,6 +40,7 @@ view Page() {
     </section>
     <quest.Quest/>
     <notebook.Notebook/>
+    <chooser.Dialog/>
     <help.Dialogs/>
     <toasts.ToastList/>
     <tooltips.Tooltips/>

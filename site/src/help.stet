@@ -3,6 +3,7 @@ import icons { Icon }
 import widgets/dialog
 import widgets/shortcuts
 import ./keys
+import ./maze { maze_count }
 import ./play
 
 var is_open = false
@@ -60,8 +61,8 @@ pub view Dialogs() {
 view Rules() {
   <p>
     <b>"Dive. "</b>
-    "Click a little hand, or scroll or pinch toward it. The same finger of the same pose always "
-    "leads to the same next pose, and your notebook sketches each passage that you take."
+    "Click a little hand, or scroll or pinch toward it. Within a maze, the same finger of the same "
+    "pose always leads to the same next pose, and your notebook sketches each passage that you take."
   </p>
   <p>
     <b>"Hunt. "</b>
@@ -72,5 +73,11 @@ view Rules() {
     <b>"Retrace. "</b>
     "Some passages only go one way, but you can always zoom out through the fingers that you took. "
     "That costs no dives."
+  </p>
+  <p>
+    <b>"Change mazes. "</b>
+    "There are {maze_count}, and the button by the notebook's heading opens any of them. Each keeps its own "
+    "trail, notebook, hunt and record. A number gives everyone the same passages and first hunt, so "
+    "you can compare scores with a friend."
   </p>
 }

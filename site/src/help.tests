@@ -50,3 +50,9 @@ test "starting over asks first" {
   tab.click(answer)
   expect tab.texts(css(".tally")) == [tally]
 }
+
+test "the help explains mazes" {
+  tab = open_game()
+  tab.press("?")
+  expect tab.has_text(role(:dialog), "Change mazes. There are 999")
+}

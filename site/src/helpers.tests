@@ -47,3 +47,26 @@ pub fn take_fingers(tab: BrowserTab, fingers: [Finger]) {
 pub fn let_camera_land() { wait(3s) }
 
 pub fn whereabouts(tab: BrowserTab) -> Text { tab.texts(css(".whereabouts")).join("") }
+
+// This wins Maze 1's first hunt in 12 dives, against a par of 14.
+pub fn play_quick_win(tab: BrowserTab) {
+  for key in "2 3 5 backspace 4 1 1 4 backspace 3 2 1 2 4".words() { tab.press(key) }
+}
+
+const maze_button = css(".notebook header button")
+
+pub fn maze_shown(tab: BrowserTab) -> Text { tab.texts(maze_button).join("") }
+pub fn open_chooser(tab: BrowserTab) { tab.click(maze_button) }
+
+pub fn go_to_maze(tab: BrowserTab, number: Int) {
+  open_chooser(tab)
+  tab.type("Maze number", "{number}")
+  tab.click("Go")
+}
+
+pub fn maze_rows(tab: BrowserTab) -> List<Text> {
+  open_chooser(tab)
+  rows = tab.texts(css(".chooser li"))
+  tab.click("Close")
+  rows
+}

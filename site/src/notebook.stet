@@ -1,5 +1,6 @@
 // The notebook, which sketches the maze as the player discovers it.
 import ./artwork { Bead }
+import ./chooser
 import ./maze { Passage, Pose, Region }
 import ./play
 import ./sketch { Arrow, spot_radius }
@@ -14,6 +15,7 @@ pub view Notebook() {
   <section class="notebook" aria-label="Notebook">
     <header>
       <h2>"Notebook"</h2>
+      <chooser.Button/>
       <p class="tally">
         "{@met.size} of {Pose.all.size} poses · {@noted.size} of {maze.passage_count} passages"
       </p>

@@ -1,7 +1,7 @@
 // The game in progress, which is saved after every move, and the camera that follows it.
 import storage
 import widgets/toasts
-import ./atlas { Atlas, read_save }
+import ./atlas { Atlas, Summary, read_save }
 import ./camera { Camera }
 import ./game { Game }
 import ./grip { Grip, Move }
@@ -33,6 +33,8 @@ pub live depth = @current.trail.size
 pub live hiding = @current.hiding
 pub live worn = @current.worn_here(@maze)
 pub live request = @current.request(@maze)
+
+pub fn summaries() -> List<Summary> { @saved.value.summaries() }
 
 // A move takes effect at once and the camera catches up, so no move has to wait for another.
 pub var viewpoint = Camera(@current.trail)
@@ -131,6 +133,16 @@ pub fn start_over(number: MazeNumber) {
 
   if number == 1 { @earlier_save.set(first_visit) }
   change(it => it.erase(number))
+}
+
+pub fn go_to(number: MazeNumber) {
+  // It makes no move in any maze, and plays no note.
+  claim never uses Atlas.keep
+  claim never uses sound.dive
+  claim never uses sound.retrace
+
+  @saved.read_again()
+  if number != @maze_number { change(it => it.open(number)) }
 }
 
 var held: Grip? = none

@@ -5,7 +5,8 @@
 .your-trail { --wash: var(--gold) }
 
 .notebook { grid-area: notebook; position: relative; display: flex; flex-direction: column; padding: 0.2rem 1.25rem 0.7rem }
-.notebook header { display: flex; align-items: baseline; justify-content: space-between }
+.notebook header { display: flex; flex-wrap: wrap; align-items: baseline; gap: 0 0.6rem }
+.notebook header button { margin-inline-end: auto }
 .notebook p { margin: 0; color: var(--pencil); font-size: 0.8rem }
 
 .map { flex: 1; width: 100%; min-height: 0; stroke-linecap: round; stroke-linejoin: round }
