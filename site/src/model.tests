@@ -160,7 +160,7 @@ fn obey_card(tab: BrowserTab, edit model: Model) {
     return
   }
 
-  tab.click(css(".errand button"))
+  tab.click(css(".errand .primary"))
   if model.found.size < 3 {
     model.back_to_a_request()
   } else {

@@ -33,6 +33,7 @@ pub live depth = @current.trail.size
 pub live hiding = @current.hiding
 pub live worn = @current.worn_here(@maze)
 pub live request = @current.request(@maze)
+pub live next_maze = @saved.value.next_maze()
 
 pub fn summaries() -> List<Summary> { @saved.value.summaries() }
 
@@ -143,6 +144,11 @@ pub fn go_to(number: MazeNumber) {
 
   @saved.read_again()
   if number != @maze_number { change(it => it.open(number)) }
+}
+
+pub fn go_to_next_maze() {
+  @saved.read_again()
+  if @next_maze is some(number) { go_to(number) }
 }
 
 var held: Grip? = none

@@ -73,7 +73,12 @@ view Won() {
   <div>
     <h2>"You found all three!"</h2>
     <p>{verdict(play.current.dives - @par)}</p>
-    <button class="primary" on.click={play.hunt_again()}>"Hide them again"</button>
+    <div class="row">
+      <button class="primary" on.click={play.hunt_again()}>"Hide them again"</button>
+      if play.next_maze is not none {
+        <button on.click={play.go_to_next_maze()}>"Next maze"</button>
+      }
+    </div>
   </div>
 }
 

@@ -1,6 +1,10 @@
 import json
 import test_tabs { BrowserTab, css, role, wait }
-import ./helpers { let_camera_land, open_game, open_game_at, saved_game, take_fingers, whereabouts }
+import ./atlas { Atlas }
+import ./helpers {
+  go_to_maze, let_camera_land, maze_shown, open_game, open_game_at, play_quick_win, saved_game,
+  take_fingers, whereabouts,
+}
 import ./maze { Finger, Passage }
 import ./mazes { original }
 import ./treasures { Hiding }
@@ -171,4 +175,37 @@ fn get_warmer(tab: BrowserTab) {
   }
 
   panic("no finger leads toward the requested treasure")
+}
+
+test "Next maze opens the lowest with an empty notebook, and leaves the won hunt as it is" {
+  set_time_limit(120s)
+  tab = open_game()
+  go_to_maze(tab, 2)
+  tab.press("1")
+  for number in [3, 1] { go_to_maze(tab, number) }
+  expect not tab.is_visible("Next maze")
+  play_quick_win(tab)
+  tab.click("Next maze")
+  expect maze_shown(tab) == "Maze 3"
+  go_to_maze(tab, 1)
+  expect whereabouts(tab) == "Four Tea Party · depth 10"
+    and errand(tab)[0] == "You found all three!"
+}
+
+test "Next maze is absent once every maze has a noted passage" {
+  set_time_limit(120s)
+  var won = game.Game()
+  for finger in to_thimble + on_to_puppet + on_to_ring { won.dive(original, finger) }
+  var played = Atlas(won)
+  for number in 2..=998 {
+    played.keep(mazes.numbered(number), played.progress_in(original))
+  }
+
+  tab = open_game()
+  tab.store(:unsent, "game", json.encode(played))
+  tab.click("Next maze")
+  expect maze_shown(tab) == "Maze 999"
+  tab.press("1")
+  go_to_maze(tab, 1)
+  expect tab.texts(css(".errand button")) == ["Hide them again"]
 }
