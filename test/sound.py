@@ -75,3 +75,23 @@ with Browser() as browser:
     expect_notes(browser, "23411", [[]] * 5)
     browser.click("[aria-label=Sound]")
     expect_notes(browser, ["4"], [[587.33] + [2 * hertz for hertz in HERTZ.values()]])
+
+# Changing mazes plays nothing, whether she types a number or picks a row.
+with Browser() as browser:
+
+    def type_235():
+        browser.click(".notebook header button")
+        assert becomes_true(lambda: browser.texts(".chooser input:focus")), "there's no field"
+        for key in "235":
+            browser.press(key, text=key)
+        browser.click(".chooser form button")
+
+    def pick_first_row():
+        assert browser.texts(".notebook header button") == ["Maze 235"]
+        browser.click(".notebook header button")
+        assert becomes_true(lambda: browser.texts(".chooser li")), "there are no rows"
+        browser.click(".chooser li button")
+
+    start_recording(browser)
+    thimble = [659.26] + [2 * hertz for hertz in HERTZ.values()]
+    expect_notes(browser, [*"235", type_235, pick_first_row], [[440], [493.88], thimble, [], []])

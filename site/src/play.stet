@@ -156,11 +156,12 @@ var held: Grip? = none
 pub fn slide_camera(levels: F64, aim: Finger) {
   if levels == 0.0 or @camera_lag >= 1.0 { return }
 
+  shown = @maze_number
   var grip = @held else Grip()
   if grip.slide(edit @viewpoint, @current.trail, levels, aim) is some(move) { make(move) }
 
   // This comes last, so that the gesture isn't overruled by its own move.
-  @held = grip
+  if @maze_number == shown { @held = grip }
 }
 
 pub fn release_camera() {
@@ -183,6 +184,11 @@ fn follow_change() {
 }
 
 fn make(move: Move) {
+  // The gesture is dropped even if this tab has yet to hear that another has changed mazes.
+  shown = @maze_number
+  @saved.read_again()
+  if @maze_number != shown { return }
+
   match move {
     :dive(finger) => dive(finger)
     :zoom_out => zoom_out()

@@ -18,6 +18,17 @@ var pointers = gestures.Pointers.new()
 var taps = gestures.Taps.new()
 var hover: Point? = none
 
+// Whether the scroll that's under way began in another maze.
+var is_scroll_dropped = false
+
+// The rest of a gesture mustn't make a move in a maze that it wasn't meant for.
+task drop_gesture {
+  restart on play.maze_number
+
+  @pointers = gestures.Pointers.new()
+  @is_scroll_dropped = turn_wheel.running
+}
+
 // The finger that a click would take.
 pub live aim = finger_at(try @hover)
 
@@ -63,8 +74,9 @@ pub fn leave() { @hover = none }
 pub action turn_wheel(event: PointerEvent) {
   restart if running
 
-  zoom(gestures.wheel(event, always_zooms: true), event)
+  if not @is_scroll_dropped { zoom(gestures.wheel(event, always_zooms: true), event) }
   await sleep(160ms)
+  @is_scroll_dropped = false
   play.release_camera()
 }
 

@@ -1,5 +1,8 @@
 import test_tabs { BrowserTab, css, wait }
-import ./helpers { let_camera_land, open_game, open_game_at, saved_game, take_fingers, whereabouts }
+import ./helpers {
+  go_to_maze, let_camera_land, maze_rows, maze_shown, open_game, open_game_at, press_keys,
+  save_in_maze, saved_game, take_fingers, whereabouts,
+}
 import ./maze { Finger }
 
 with test_tabs
@@ -218,4 +221,59 @@ test "a pinch just after a step out dives into the hand that it's over" {
   spread_two_fingers_over_peace(tab)
   let_go(tab)
   expect saved_game(tab).trail == [:index]
+}
+
+fn is_new_to_maze_5(tab: BrowserTab) -> Bool {
+  maze_shown(tab) == "Maze 5"
+    and whereabouts(tab) == at_the_top
+    and tab.texts(css(".score"))[0].starts_with("0 dives")
+    and tab.count(css(".signpost")) == 5
+}
+
+test "a pinch is dropped when another tab changes mazes, however far it then spreads" {
+  set_time_limit(120s)
+  (first, second) = (open_game(), open_game())
+  press_keys(first, "23")
+  let_camera_land()
+  spread_two_fingers_over_peace(first)
+  expect first.count(css(".signpost")) == 0
+  go_to_maze(second, 5)
+  for x in [0.0, 100.0, 190.0] { first.finger_move(stage, x, -90.0, finger: 2) }
+  let_go(first)
+  expect is_new_to_maze_5(first) and is_new_to_maze_5(second)
+
+  go_to_maze(first, 1)
+  expect whereabouts(first) == "Good Luck Schoolyard · depth 2" and saved_game(first).dives == 2
+
+  // The next pinch is a new one.
+  spread_two_fingers_over_peace(first)
+  let_go(first)
+  expect saved_game(first).dives == 3
+}
+
+test "a pinch is dropped in a tab that missed the change of maze" {
+  set_time_limit(120s)
+  tab = open_game()
+  spread_two_fingers_over_peace(tab)
+  tab.store(:unsent, "game", save_in_maze(5), is_heard: false)
+  for x in each([-69.0, -68.0], [100.0, 190.0]) { tab.finger_move(stage, x, -90.0, finger: 2) }
+  let_go(tab)
+  expect is_new_to_maze_5(tab) and maze_rows(tab) == ["Maze 5 · 0 of 90 passages"]
+}
+
+test "the rest of a scroll is dropped when the maze changes, and the next one dives" {
+  set_time_limit(120s)
+  tab = open_game()
+  tab.scroll_by(stage, 0.0, -100.0)
+  tab.store(:unsent, "game", save_in_maze(5))
+  for _ in 0..4 {
+    wait(100ms)
+    tab.scroll_by(stage, 0.0, -300.0)
+  }
+
+  let_camera_land()
+  expect is_new_to_maze_5(tab) and maze_rows(tab) == ["Maze 5 · 0 of 90 passages"]
+  tab.scroll_by(stage, 0.0, -100.0)
+  wait(1s)
+  expect saved_game(tab).dives == 1
 }

@@ -100,9 +100,9 @@ class Browser:
             f"[...document.querySelectorAll({json.dumps(selector)})].map(it => it.textContent)"
         )
 
-    def press(self, key):
-        for kind in ["keyDown", "keyUp"]:
-            self.call("Input.dispatchKeyEvent", type=kind, key=key)
+    def press(self, key, text=""):
+        self.call("Input.dispatchKeyEvent", type="keyDown", key=key, text=text)
+        self.call("Input.dispatchKeyEvent", type="keyUp", key=key)
 
     def click(self, selector):
         point = self.middle_of(selector)
