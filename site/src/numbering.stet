@@ -25,19 +25,26 @@ table usual_place(is_curled: Bool, wears: Treasure?) -> (F64, F64) {
   true  | _              => (-0.3, 0.0)
 }
 
-// In these, the usual place is taken by another finger, a little hand, the palm or the treasure.
+// In these, the usual place is taken by another finger, the palm, the treasure, or a little hand
+// that some maze grows.
 table crowded_place(pose: Pose, finger: Finger, worn: Treasure?) -> (F64, F64)? {
-  :good_luck         | :index or :middle | none or some(:ring) => (0.92, 0.0)
-  :good_luck         | :index            | some(:thimble)      => (0.98, 5.0)
-  :good_luck         | :index            | some(:puppet)       => (0.1, -32.0)
-  :good_luck         | :middle           | some(:puppet)       => (0.95, -2.0)
-  :thumbs_up         | :thumb            | some(:thimble)      => (0.58, 0.0)
-  :point             | :middle           | some(:puppet)       => (0.45, 0.0)
-  :promise           | :ring             | some(:puppet)       => (0.85, -4.0)
-  :promise or :shaka | :little           | some(:puppet)       => (0.25, 35.0)
-  :okay or :teacup   | :index            | some(:puppet)       => (0.1, 0.0)
-  :pinch or :beckon  | :index            | some(:puppet)       => (0.13, 0.0)
-  :fist              | :thumb            | _                   => (0.55, 0.0)
-  :vulcan            | :middle           | some(:puppet)       => (0.4, 3.0)
-  _                  | _                 | _                   => none
+  :good_luck         | :index or :middle | none or some(:ring)           => (0.92, 0.0)
+  :good_luck         | :index            | some(:thimble)                => (0.15, -3.5)
+  :good_luck         | :index            | some(:puppet)                 => (0.1, -32.0)
+  :good_luck         | :middle           | some(:puppet)                 => (0.95, -2.0)
+  :thumbs_up         | :thumb            | some(:thimble)                => (0.58, 0.0)
+  :point or :waiter  | :middle           | some(:puppet)                 => (0.45, 0.0)
+  :promise           | :ring             | some(:puppet)                 => (0.85, -4.0)
+  :promise or :shaka | :little           | some(:puppet)                 => (0.25, 35.0)
+  :okay or :teacup   | :index            | some(:puppet)                 => (0.1, 0.0)
+  :pinch or :beckon  | :index            | some(:puppet)                 => (0.13, 0.0)
+  :fist              | :thumb            | _                             => (0.55, 0.0)
+  :fist              | :middle           | some(:puppet)                 => (0.05, -3.0)
+  :fist              | :ring             | some(:thimble)                => (0.45, -1.0)
+  :promise           | :thumb            | _                             => (0.65, 0.0)
+  :shaka             | :thumb            | _                             => (0.82, 0.0)
+  :shaka             | :little           | some(:ring)                   => (0.9, 0.0)
+  :teacup            | :index            | some(:thimble) or some(:ring) => (0.14, 0.0)
+  :vulcan            | :middle           | some(:puppet)                 => (0.47, 3.0)
+  _                  | _                 | _                             => none
 }

@@ -9,6 +9,7 @@
   :root { --page-width: 22rem }
   h1, h2 { font-size: 1.25rem }
   .world > header { padding: 0.3rem 0.5rem 0 0.75rem }
+  .signpost .drawn-bead > * { scale: 1.3 }
   .trail { margin: 0 0.75rem }
   .trail ol, .trail li { flex-direction: row }
   .trail button { width: 1.75rem; height: 1.75rem }
@@ -31,9 +32,13 @@
   .game { grid-template: "world" "quest" "notebook" / minmax(0, 1fr); height: auto }
   .world {
     position: relative;
-    grid-template: "header" auto "trail" auto "stage" minmax(0, 1fr) "fingers" auto / minmax(0, 1fr);
+
+    /* On any shorter stage, the hand's numbers would be under 12 pixels across. */
+    grid-template: "header" auto "trail" auto "stage" minmax(288px, 1fr) "fingers" auto / minmax(0, 1fr);
     height: max(100svh - 12.5rem, min(28rem, 100svh));
+    min-height: min-content;
   }
+  .stage { contain: size }
   .trail { grid-area: trail }
   .toasts { --toasts-inset: 0 auto auto 0 }
   .toasts:has([data-kind="warning"]) { --toasts-inset: 0 0.5rem auto }
