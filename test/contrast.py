@@ -74,3 +74,8 @@ for scheme in ["light", "dark"]:
         browser.evaluate("document.querySelector('[aria-label=Sound]').click()")
         check(browser, f"no sound, {scheme}")
         check_one_way_arrows(browser)
+
+        browser.evaluate("document.querySelector('.help .primary').click()")
+        browser.evaluate("document.querySelector('.notebook header button').click()")
+        check(browser, f"the mazes, {scheme}")
+        assert browser.texts(".chooser li"), "the mazes' dialog didn't open"

@@ -6,7 +6,8 @@
 
 .notebook { grid-area: notebook; position: relative; display: flex; flex-direction: column; padding: 0.2rem 1.25rem 0.7rem }
 .notebook header { display: flex; flex-wrap: wrap; align-items: baseline; gap: 0 0.6rem }
-.notebook header button { margin-inline-end: auto }
+.notebook header button { align-self: center; margin-inline-end: auto; border: 1px solid var(--pencil); background: #fffdf7; font-weight: 600 }
+.notebook header button:hover { background: var(--gold) }
 .notebook p { margin: 0; color: var(--pencil); font-size: 0.8rem }
 
 .map { flex: 1; width: 100%; min-height: 0; stroke-linecap: round; stroke-linejoin: round }
