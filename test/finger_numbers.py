@@ -50,9 +50,9 @@ with Browser() as browser:
     no_motion = {"name": "prefers-reduced-motion", "value": "reduce"}
     browser.call("Emulation.setEmulatedMedia", features=[no_motion])
 
-    # The numbers are largest in a narrow window, and have the same middles on any screen.
-    narrow = {"width": 780, "height": 800, "deviceScaleFactor": 1, "mobile": False}
-    browser.call("Emulation.setDeviceMetricsOverride", **narrow)
+    # The numbers take up the most of the hand on a phone, and have the same middles on any screen.
+    phone = {"width": 320, "height": 568, "deviceScaleFactor": 1, "mobile": False}
+    browser.call("Emulation.setDeviceMetricsOverride", **phone)
     browser.evaluate("document.head.append(document.createElement('iframe'))")
     poses, faults = set(), []
     for key in TOUR:

@@ -167,3 +167,13 @@ test "the dialog fits a small phone" {
   expect box.x >= 0.0 and box.x + box.width <= 320.0
   expect not tab.overflows_horizontally(css(".chooser, .chooser ul, .chooser li button"))
 }
+
+test "she can change mazes and come back, even when nothing can be saved" {
+  tab = open_game()
+  tab.set_storage_full(true)
+  tab.press("2")
+  go_to_maze(tab, 5)
+  expect maze_shown(tab) == "Maze 5"
+  go_to_maze(tab, 1)
+  expect whereabouts(tab) == "Peace Schoolyard · depth 1"
+}

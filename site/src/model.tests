@@ -3,10 +3,12 @@
 import json
 import random
 import test_tabs { BrowserTab, css }
+import ./atlas { Atlas }
 import ./game { Game }
-import ./helpers { open_game, saved_game, take_fingers, whereabouts }
+import ./helpers { go_to_maze, maze_rows, open_game, saved_game, take_fingers, whereabouts }
 import ./maze { Finger, Maze, MazeNumber, Passage, Pose }
 import ./mazes { original }
+import ./progress { Progress }
 import ./treasures { Hiding, Treasure }
 
 data Model {
@@ -16,6 +18,13 @@ data Model {
   noted: Set<Passage> = Set(),
   found: Set<Treasure> = Set(),
   dives: Int = 0,
+  // Each won hunt's hiding places and dives.
+  wins: List<(Hiding, Int)> = [],
+}
+
+fn first_look_at(number: MazeNumber) -> Model {
+  maze = mazes.numbered(number)
+  Model { maze, hiding: game.first_hunt(maze) }
 }
 
 // Searches breadth first for the fewest fingers that end by going through `goal`.
@@ -51,12 +60,15 @@ fn Model.request(self) -> (Treasure, List<Finger>)? {
 
 fn Model.dive(edit self, finger: Finger) {
   passage = Passage { from: @pose(), finger }
-  if @found.size < 3 { @dives += 1 }
+  was_hunting = @found.size < 3
+  if was_hunting { @dives += 1 }
   @trail.push(passage)
   @noted.add(passage)
   for (treasure, place) in @places() {
     if place == passage { @found.add(treasure) }
   }
+
+  if was_hunting and @found.size == 3 { @wins.push((@hiding, @dives)) }
 }
 
 fn Model.back_to_a_request(edit self) {
@@ -164,7 +176,12 @@ fn obey_card(tab: BrowserTab, edit model: Model) {
   if model.found.size < 3 {
     model.back_to_a_request()
   } else {
-    model = Model { hiding: saved_game(tab).hiding, noted: model.noted }
+    model = Model {
+      maze: model.maze,
+      hiding: saved_game(tab).hiding,
+      noted: model.noted,
+      wins: model.wins,
+    }
   }
 }
 
@@ -238,18 +255,23 @@ fn expect_one_way_marks(tab: BrowserTab, model: Model) {
 }
 
 test "a full map marks just the passages after which no dives lead back" with test_tabs {
-  var saved = Game(), model = Model { hiding: treasures.first_hiding }
+  set_time_limit(120s)
+  var model = first_look_at(each(1, 2, 235, 999)), saved = Game(hiding: model.hiding)
   for from in Pose.all {
     for finger in Finger.all {
       way = model.search(:high_five, Passage { from, finger }) else panic("it can't be reached")
-      for taken in way { saved.dive(original, taken) }
+      for taken in way { saved.dive(model.maze, taken) }
       saved.zoom_out_to(0)
       model.noted.add(Passage { from, finger })
     }
   }
 
+  var played = Atlas(Game())
+  played.keep(model.maze, Progress { game: saved })
+  played.open(model.maze.number)
   tab = open_game()
-  tab.store(:unsent, "game", json.encode(saved))
+  tab.store(:unsent, "game", json.encode(played))
+  expect tab.count(css(".spot.met")) == 18 and tab.count(css(".map .drawn-bead")) == 90
   expect_map(tab, model)
   expect_one_way_marks(tab, model)
 }
@@ -289,4 +311,50 @@ test "a hunt that starts seventy hands deep agrees with the plain one" with test
     obey_card(tab, edit model)
     expect_agreement(tab, model)
   }
+}
+
+fn Model.row(self) -> Text {
+  row = "Maze {@maze.number} · {@noted.size} of 90 passages"
+  best = @wins.map(((hiding, dives)) => dives - plain_par(@maze, hiding)).min() else return row
+  hunts = if @wins.size == 1 { "1 hunt" } else { "{@wins.size} hunts" }
+  score = if best < 0 { "{-best} under" } else if best > 0 { "{best} over" } else { "on" }
+  "{row} · {hunts} won · best {score} par"
+}
+
+// The camera is at rest on the current hand, whose fingers grow this maze's poses.
+fn expect_stage(tab: BrowserTab, model: Model) {
+  expect tab.count(css(".signpost")) == 5
+  for finger in Finger.all {
+    hand = ".hand[data-finger={finger.name}][data-depth='{model.trail.size + 1}']"
+    expect tab.attribute(css("{hand}:not(:has(~ .mist)) > use[href^='#pose-']"), "href")
+      == "#pose-{model.maze.next(model.pose(), finger).name}"
+  }
+}
+
+test "two tabs that move between three mazes agree with three plain hunts" with test_tabs {
+  set_time_limit(240s)
+  var rng = random.new(each(0..2))
+  var models = [first_look_at(1), first_look_at(42), first_look_at(999)]
+  tabs = [open_game(), open_game()]
+  for visit, at in [1, 2, 0, 2, 1, 0, 1, 2] {
+    go_to_maze(tabs[rng.below(2)], models[at].maze.number)
+    for tab in tabs {
+      expect_stage(tab, models[at])
+      expect_agreement(tab, models[at])
+    }
+
+    if visit == 5 {
+      for control in ["How to play", "Start over", "Erase"] { tabs[0].click(control) }
+      models[at] = first_look_at(models[at].maze.number)
+    }
+
+    for step in [Step.obey_card, Step.all[rng.below(Step.all.size)], :obey_card] {
+      take_step(tabs[rng.below(2)], edit models[at], step, Finger.all[rng.below(5)])
+    }
+
+    expect_agreement(tabs[0], models[at])
+    expect maze_rows(tabs[1]) == models.filter(it => it.noted.size > 0).map(it => it.row())
+  }
+
+  expect models.any(it => not it.wins.is_empty())
 }

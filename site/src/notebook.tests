@@ -1,5 +1,5 @@
 import test_tabs { BrowserTab, css }
-import ./helpers { open_game, press_keys, take_fingers }
+import ./helpers { go_to_maze, open_game, press_keys, take_fingers }
 
 with test_tabs
 
@@ -88,4 +88,19 @@ test "of ten arrows through all three regions, just three are one way" {
     "Okay to Teacup, by the little finger, one way",
     "Vulcan to Beckon, by the index finger, one way",
   ]
+}
+
+test "another maze's poses sit elsewhere, and stay put as its map fills" {
+  tab = open_game()
+  in_maze_1 = spots(tab)
+  go_to_maze(tab, 235)
+  at_first = spots(tab)
+  press_keys(tab, "1155")
+  expect at_first != in_maze_1 and spots(tab) == at_first
+  expect one_way_lines(tab)
+    == ["Okay to Shaka, by the thumb, one way", "Shaka to Pinch, by the little finger, one way"]
+}
+
+fn spots(tab: BrowserTab) -> List<Text?> {
+  List.filled_by(18, at => tab.attribute(css(".spot:nth-child({at + 1})"), "transform"))
 }

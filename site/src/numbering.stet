@@ -32,6 +32,7 @@ table crowded_place(pose: Pose, finger: Finger, worn: Treasure?) -> (F64, F64)? 
   :good_luck         | :index            | some(:thimble)                => (0.15, -3.5)
   :good_luck         | :index            | some(:puppet)                 => (0.1, -32.0)
   :good_luck         | :middle           | some(:puppet)                 => (0.95, -2.0)
+  :good_luck         | :middle           | some(:thimble)                => (0.25, 0.0)
   :thumbs_up         | :thumb            | some(:thimble)                => (0.58, 0.0)
   :point or :waiter  | :middle           | some(:puppet)                 => (0.45, 0.0)
   :promise           | :ring             | some(:puppet)                 => (0.85, -4.0)

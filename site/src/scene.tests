@@ -1,4 +1,5 @@
 import ./geometry { toward }
+import ./maze { MazeNumber, maze_count }
 import ./mazes { original }
 
 fn sprite_of(camera: Camera, trail: [Finger]) -> Sprite {
@@ -42,12 +43,13 @@ test "a dive starts and ends without a jump" (trail: List<Finger>, finger: Finge
 }
 
 test "there are never many hands to paint, and no two share an id" (
+  number: MazeNumber,
   trail: List<Finger>,
   moment: u8,
 ) {
   var camera = Camera(trail)
   camera.fly([], F64(moment) / 1000.0)
-  ids = sprites(original, camera).map(it => it.hand.id())
+  ids = sprites(mazes.numbered(each(1, number)), camera).map(it => it.hand.id())
   expect ids.size < 400 and Set.of(ids).size == ids.size
 }
 
@@ -57,11 +59,13 @@ test "the view a hundred thousand hands deep is just as it is ten deep" {
   expect deep.map(it => it.placement) == shallow.map(it => it.placement)
 }
 
-test "pointing at the palm of any small hand picks the finger that it grows from" {
+test "pointing at the palm of any small hand picks the finger that it grows from, in every maze" {
+  set_time_limit(120s)
+  all_mazes = List.filled_by(maze_count, at => mazes.numbered(at + 1))
   for pose in Pose.all {
     for finger in Finger.all {
       palm = at_rest(pose).nest(digit(pose, finger).socket).apply(Point(0.0, -100.0))
-      expect nearest_finger(original, pose, palm) == finger
+      for maze in all_mazes { expect nearest_finger(maze, pose, palm) == finger }
     }
   }
 }
@@ -98,9 +102,12 @@ test "pointing anywhere on a little hand picks it, unless another is drawn there
 
 test "pointing anywhere on a finger's number picks that finger, whatever the hand wears" {
   (pose, finger) = (each(Pose.all), each(Finger.all))
+
+  // The numbers are larger on a small screen.
+  radius = each(6.5, 8.45)
   for worn in [none] + Treasure.all.map(it => some(it)) {
     middle = at_rest(pose).apply(numbering.spot(pose, finger, worn))
-    for point in [middle] + List.filled_by(12, hour => middle + toward(30.0 * F64(hour), 6.5)) {
+    for point in [middle] + List.filled_by(12, hour => middle + toward(30.0 * F64(hour), radius)) {
       expect max(point.x.abs(), point.y.abs()) < stage_radius
       expect nearest_finger(original, pose, point, worn: worn) == finger
     }
