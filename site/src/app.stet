@@ -9,8 +9,11 @@ import ./controls
 import ./game
 import ./help
 import ./keys
+import ./maze { Maze }
+import ./mazes
 import ./notebook
 import ./play
+import ./progress { Progress }
 import ./quest
 import ./sound
 import ./stage
@@ -19,6 +22,10 @@ import ./stage
 claim before play.start_over(_) { dialog.confirm returned true }
 claim never uses Atlas.erase except [play.start_over]
 claim never uses game.Game.new except [Atlas.progress_in, game.par]
+
+// Every maze comes from its number alone, and no dive goes around the record.
+claim never uses Maze.checked except [mazes.numbered]
+claim never uses game.Game.dive except [Progress.dive, game.par]
 
 view Page() {
   <main class="game light" on.keydown={keys.press(event)}>

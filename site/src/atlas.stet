@@ -66,8 +66,22 @@ pub data Summary { key number: MazeNumber, noted: Size, record: Record? }
 
 // Each maze that has a noted passage, and the current one, in number order.
 pub fn Atlas.summaries(self) -> List<Summary> {
+  claim every number: MazeNumber {
+    (any row in result { row.number == number }) == (@noted_in(number) > 0 or number == @current)
+  }
+
+  claim every at in 1..result.size { result[at - 1].number < result[at].number }
+  claim every row in result {
+    row.noted == @noted_in(row.number) and row.record == @mazes.get(row.number)?.record
+  }
+
   var listed = List<Summary>()
   for number in 1..=maze_count {
+    invariant every earlier: MazeNumber {
+      (any row in listed { row.number == earlier })
+        == (earlier < number and (@noted_in(earlier) > 0 or earlier == @current))
+    }
+
     noted = @noted_in(number)
     if noted > 0 or number == @current {
       listed.push(Summary { number, noted, record: @mazes.get(number)?.record })

@@ -1,6 +1,6 @@
 // The rules of the hunt: where the player is, what she has noted, and what she's asked to find.
 import json { Json }
-import ./maze { Finger, Maze, Passage, Pose, first_pose, maze_count }
+import ./maze { Finger, Maze, Passage, Pose, finger_bounds_distance, first_pose, maze_count }
 import ./routes { can_reach, leads_to }
 import ./treasures { Hiding, Treasure }
 
@@ -178,7 +178,17 @@ proof fn hope_never_returns(maze: Maze, game: Game, depth: Int) {
   decreases game.trail.size - depth
   claim every deeper in depth..=game.trail.size { not game.has_hope_at(maze, deeper) }
 
-  if depth < game.trail.size { hope_never_returns(maze, game, depth + 1) }
+  if depth < game.trail.size {
+    spec pose = maze.end_of(first_pose, game.trail[..depth])
+    prove every goal: Passage {
+      can_reach(maze, pose, goal) or not can_reach(maze, maze.next(pose, game.trail[depth]), goal)
+    } by {
+      finger_bounds_distance(maze, pose, game.trail[depth], goal.from)
+    }
+
+    prove maze.end_of(first_pose, game.trail[..depth + 1]) == maze.next(pose, game.trail[depth])
+    hope_never_returns(maze, game, depth + 1)
+  }
 }
 
 const least_first_par = 10
@@ -287,6 +297,32 @@ pub fn round_trip(maze: Maze, start: Game, fingers: [Finger], steps_out: Size) -
   }
 
   game
+}
+
+// Every hunt in every maze can be won, wherever the player has got to. The page never calls this.
+pub fn play_to_a_win(maze: Maze, start: Game) -> Game {
+  claim result.is_won() and result.hiding == start.hiding
+  claim terminates
+
+  var game = start
+  fetch(maze, edit game, :thimble)
+  fetch(maze, edit game, :puppet)
+  fetch(maze, edit game, :ring)
+  game
+}
+
+fn fetch(maze: Maze, edit game: Game, treasure: Treasure) {
+  claim game.found.has(treasure) and game.hiding == old game.hiding
+  claim every found: Treasure { game.found.has(found) or not old game.found.has(found) }
+
+  game.zoom_out_to(0)
+  route = routes.route(maze, first_pose, game.hiding.place(treasure))
+  for at, finger in route {
+    invariant game.trail == route[..at] and game.hiding == old game.hiding
+    invariant at < route.size or game.found.has(treasure)
+
+    game.dive(maze, finger)
+  }
 }
 
 // The game never falls silent while some dive would still find a treasure, and no dive to the

@@ -97,3 +97,7 @@ test "every maze's first hunt is where it always has been" {
   expect codec.hex(sha256.sha256(json.encode(hunts)))
     == "b455e228dfa1658bd0b08626650ea5059a5746785085fbb08809abc5b4f54cd5"
 }
+
+test "any hunt in any maze can be won" (number: maze.MazeNumber, hiding: Hiding) {
+  expect play_to_a_win(mazes.numbered(number), Game(hiding: hiding)).is_won()
+}

@@ -68,7 +68,11 @@ pub type Maze {
   children: Children,
   distances: Distances,
 }
-  claim are_true_distances(@children, @distances)
+  claim every goal: Pose {
+    every from: Pose {
+      is_true_distance(@children, @distances[Int(goal)], from, goal)
+    }
+  }
   claim is_connected(@distances)
   claim never_goes_back(@children)
 
@@ -145,6 +149,19 @@ pub fn Maze.next(self, pose: Pose, finger: Finger) -> Pose {
 }
 
 pub fn Maze.distance(self, from: Pose, goal: Pose) -> Int { @distances[Int(goal)][Int(from)] }
+
+// No finger comes more than one dive nearer to a goal, or brings back one that's out of reach.
+pub proof fn finger_bounds_distance(maze: Maze, from: Pose, finger: Finger, goal: Pose) {
+  claim if maze.distance(maze.next(from, finger), goal) < no_way {
+    maze.distance(from, goal) < no_way
+      and maze.distance(from, goal) <= maze.distance(maze.next(from, finger), goal) + 1
+  }
+
+  spec away = maze.distances[Int(goal)]
+  prove is_true_distance(maze.children, away, from, goal)
+  prove is_true_distance(maze.children, away, maze.next(from, finger), goal)
+  prove Finger.all[Int(finger)] == finger
+}
 
 // One finger of one pose.
 pub data Passage { from: Pose, finger: Finger }

@@ -130,7 +130,6 @@ pub fn hunt_again() {
 
 pub fn start_over(number: MazeNumber) {
   claim Atlas.erase(number: number) called
-  claim before Atlas.erase(_, erased) { erased == number }
 
   if number == 1 { @earlier_save.set(first_visit) }
   change(it => it.erase(number))

@@ -15,6 +15,7 @@ pub Progress is Json
 
 // Dives as the game does, and records the win if that finds the third treasure.
 pub fn Progress.dive(edit self, maze: Maze, finger: Finger) -> ignorable Treasure? {
+  claim @game.trail == old @game.trail + [finger]
   claim if @game.is_won() and not old @game.is_won() {
     @record == with_win(old @record, over_par(maze, @game))
   } else {

@@ -1,5 +1,5 @@
 // What can be reached by zooming in, and by which fingers.
-import ./maze { Finger, Maze, Passage, Pose, no_way }
+import ./maze { Finger, Maze, Passage, Pose, finger_bounds_distance, no_way }
 
 fn finger_toward(maze: Maze, from: Pose, goal: Pose) -> Finger? {
   claim if 0 < maze.distance(from, goal) < no_way { result is not none }
@@ -61,6 +61,12 @@ pub fn best_fingers(maze: Maze, from: Pose, goal: Passage) -> List<Finger> {
   )
 }
 
+// In any maze, dives lead from High Five to every passage, and from any pose to its region's.
+pub proof fn nothing_is_cut_off(maze: Maze, from: Pose, goal: Passage) {
+  require from == :high_five or from.region == goal.from.region
+  claim leads_to(maze, from, route(maze, from, goal), goal)
+}
+
 // No dive reaches a passage that `can_reach` denies, and none is shorter than `route`'s.
 pub proof fn no_better_route(maze: Maze, from: Pose, fingers: [Finger], goal: Passage) {
   require leads_to(maze, from, fingers, goal)
@@ -74,7 +80,8 @@ pub proof fn dive_bounds_distance(maze: Maze, from: Pose, fingers: [Finger], goa
   claim maze.distance(from, goal) < no_way
   claim maze.distance(from, goal) <= fingers.size + maze.distance(maze.end_of(from, fingers), goal)
 
-  if fingers.size > 0 {
+  if fingers.last() is some(last) {
+    finger_bounds_distance(maze, maze.end_of(from, fingers[..fingers.size - 1]), last, goal)
     dive_bounds_distance(maze, from, fingers[..fingers.size - 1], goal)
   }
 }
