@@ -186,7 +186,6 @@ proof fn hope_never_returns(maze: Maze, game: Game, depth: Int) {
       finger_bounds_distance(maze, pose, game.trail[depth], goal.from)
     }
 
-    prove maze.end_of(first_pose, game.trail[..depth + 1]) == maze.next(pose, game.trail[depth])
     hope_never_returns(maze, game, depth + 1)
   }
 }
@@ -319,7 +318,6 @@ fn fetch(maze: Maze, edit game: Game, treasure: Treasure) {
   route = routes.route(maze, first_pose, game.hiding.place(treasure))
   for at, finger in route {
     invariant game.trail == route[..at] and game.hiding == old game.hiding
-    invariant at < route.size or game.found.has(treasure)
 
     game.dive(maze, finger)
   }

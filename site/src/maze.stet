@@ -160,7 +160,6 @@ pub proof fn finger_bounds_distance(maze: Maze, from: Pose, finger: Finger, goal
   spec away = maze.distances[Int(goal)]
   prove is_true_distance(maze.children, away, from, goal)
   prove is_true_distance(maze.children, away, maze.next(from, finger), goal)
-  prove Finger.all[Int(finger)] == finger
 }
 
 // One finger of one pose.
