@@ -77,12 +77,19 @@ can't be read.
 - A tab that read its save before it was damaged gives no notice, since nothing is lost: it plays
   on, and its next move saves the game again.
 - An earlier version's save that's blank, as Start over leaves it, is called a new game.
-- The browser has room to save a trail of about half a million hands, and a dive that deep takes
-  most of a second.
+- The browser has room to save about half a million hands of trail, which the mazes share, and a
+  dive then takes most of a second. Full notebooks for all 999 mazes take two thirds of that room,
+  and make a move take about a quarter of a second.
+- As in Maze 1, each pose repeats itself on one finger, and each region leads on to the next. Only
+  Maze 1's first hunt is sure to tour the regions in their order.
+- If another tab changes mazes while Start over is asking, a yes erases the maze that it named. A
+  move in a tab that hasn't yet heard of the change is made in the maze that the tab showed.
+- Earlier versions can't read this one's save. A move in a tab that still runs one replaces the save
+  with its own game, and sets the mazes aside under "game.unread", which the page doesn't read.
 
 ## The rules, and what's proved
 
-These are proved of the game's rules, in maze.stet, routes.stet, treasures.stet and game.stet.
+These are proved of the game's rules, for every maze.
 
 1. **In a given maze, the same finger of the same pose always leads to the same next pose.** At any
    depth, a dive ends at the pose that the maze's table gives for that pose and finger.
@@ -101,6 +108,11 @@ These are proved of the game's rules, in maze.stet, routes.stet, treasures.stet 
    out never changes the count.
 7. **A new hunt keeps the notebook,** and starts at the first hand with no finds, no dives, and the
    treasures in the places that were picked for it. It only replaces a hunt that has been won.
+8. **Every hunt can be won,** from wherever the player has got to, by zooming out and diving.
+9. **Saving a move in one maze, or erasing it, changes no other,** and changing mazes changes none.
+   A maze that has progress kept for it opens with just that.
+10. **A win is recorded once,** at the dive that finds the third treasure, and the best is the
+    lower of its score and the best before it. Working out that score is only tested.
 
 ### Where the proofs stop
 
@@ -109,10 +121,11 @@ rules and the views is proved, and the rest is tested.
 
 | | Proved | Only tested |
 |-|-|-|
-| The maze | No passage leads to an earlier region | All 90 passages lead where they did in the first version, whose saves depend on that |
+| The mazes | The page makes a maze from its number alone. It can't have one that fails the check below | For all 999: that making one ends; that its passages and first hunt haven't changed, on which saves and scores depend; its two to five one-way passages; that no two are alike; its hiding places; its map's layout |
+| Changing mazes | `play.go_to` saves no move, and asks for no finger's note. The list has just the mazes with a noted passage and the current one, in order, each with its own count and record. The next maze is the lowest with an empty notebook, if there is one | Reading the number; the rows' words; which maze a move is saved to; the camera's cut; dropping a gesture; that a new hunt keeps the record |
 | Dives and jumps | `play.dive` and `play.zoom_out_to` give the rules the finger or the depth that was asked for | That they make no other move; which finger a click, a pinch or a scroll asks for |
 | Zoom out | `play.zoom_out` takes the rules' one step back, and never jumps to a depth | That it takes only one, and that the controls call it: the button and Backspace 70,000 hands deep, the wheel and a pinch 1,000 deep |
-| Start over | No control reaches it before a yes in a dialog, and nothing else but par calls `Game.new` | That a yes erases the notebook, and that other controls keep it |
+| Start over | No control reaches it before a yes in a dialog, and nothing else calls `Atlas.erase`. Only par and `Atlas.progress_in`, which opens a maze, call `Game.new` | That a yes erases just the maze that was named, and that other controls keep its notebook |
 | The stage | The helpers that work out a hand's pose follow the maze | Which hands are drawn, where, and what they wear; the camera's flight, and its view 100,000 hands deep |
 | The map | Its list of arrows has every noted passage and no other, each to the right pose. The poses met include every one that a noted passage leads to. An arrow counts as one way just when no dives lead back | Drawing them, their one-way marks and the legend; that no other pose counts as met; the trail and the cross |
 | The card | The request, its distance and the way out, as above. Working out par always ends | Its words and pictures; picking the hiding places; the figure for par |
@@ -123,33 +136,45 @@ isn't proved free of panics. Working out the request and the way out is.
 
 Saving, the notice of a lost save, sharing a game between tabs, the sound and the layout are only
 tested too. play.tests opens the page with each pairing of a missing, good or unreadable save and an
-earlier version's. model.tests plays hunts in two tabs, and compares what they show with a plain
-version of the game after each step. The scripts in test/ drive Chromium:
+earlier version's. model.tests plays hunts in two tabs and three mazes, and compares what they show
+with a plain version of the game. The scripts in test/ drive Chromium:
 
 - crash.py kills the browser, and checks that the game comes back with no notice of a lost save.
   That relies on Stet recovering the save before it answers a read of files, which it doesn't promise.
 - contrast.py measures the contrast of the text and the buttons.
 - finger_numbers.py checks what's painted under each number, in every pose with every treasure.
+  That's in Maze 1, and numbering.tests covers the little hands that other mazes grow.
+- full_atlas.py plays on from a save that has every passage of every maze.
 - sound.py records what the page sends to the speakers. With the sound off that's nothing, and with
-  it on, each dive and each step out is its finger's note. The recording stands in for a real device.
+  it on, each dive and each step out is its finger's note, and changing mazes is silent. The
+  recording stands in for a real device.
 
-**Checked at run time:** a save that can't be read, lists a passage or a find twice, or puts two
-treasures on one hand is set aside. A new game then starts, or else the one that an earlier version
-of the page left.
+**Checked at run time:** a save that can't be read, names a maze out of range, lists a passage or a
+find twice, or puts two treasures on one hand is set aside. A new game then starts, or else the one
+that an earlier version of the page left.
+
+Each maze is checked as it's made: none of its passages leads to an earlier region, and dives lead
+from High Five to every pose, and from each to the rest of its region. Passages are drawn again
+until they pass. So are a new maze's first hiding places, until par is at least 10.
 
 ## The code
 
 | In site/src | |
 |-|-|
-| The rules | maze, routes, treasures, game |
+| The rules | maze, mazes, routes, treasures, game, progress, atlas |
 | Shapes, layout and motion, as plain functions | geometry, anatomy, numbering, camera, grip, scene, sketch |
 | State and input | play, steering, keys, sound |
-| Views | app, stage, controls, quest, notebook, help, artwork, trinkets |
+| Views | app, stage, controls, quest, notebook, chooser, help, artwork, trinkets |
 
 The zoom is endless because nothing stores a magnification. The game holds a list of fingers, the
 camera holds a place along that list, and each frame is drawn from three hands above it.
 
+No maze is stored. mazes.stet seeds a generator with the number, seats the poses on the map's
+honeycomb, and joins only neighbors, which keeps the map clear. Tests hold a digest of all the
+passages and first hunts, so if one of those fails, mend the code and leave the digest.
+
 The page uses Stet's look, icons, dialog, toasts, tooltips, shortcuts and extra/gestures. It leaves
 extra/zoomable, which is for a picture that has edges and a largest scale. It also leaves
 extra/tree_view, since the maze has loops, and extra/panes, since the map has one shape and moves
-below the stage on a phone.
+below the stage on a phone. The mazes' rows are buttons of one sentence each, with no columns to sort,
+so they leave extra/data_table.
