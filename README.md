@@ -32,8 +32,8 @@ been tried in Chromium.
   notebook, so try for par: the dives that it takes to follow each request by a shortest way.
   Where shortest ways tie, par allows for the unluckiest.
 - **Change mazes** at any time, with the button by the notebook's heading: type a number from 1 to
-  999, or pick a maze that you've begun. After a win, "Next maze" opens the lowest-numbered one whose
-  notebook is empty.
+  999, or pick a maze that you've begun. After a win, "Next maze" opens the lowest-numbered one
+  whose notebook is empty.
 
 Each finger plays a note, unless you turn the sound off. The game is saved in the browser, where it
 outlasts a crash, and its tabs share one game. If your latest save can't be read, a notice says
@@ -54,8 +54,8 @@ Each maze has its own trail, notebook, hunt and record, and nothing done in one 
 Changing mazes costs no dive, plays no note, and drops an unfinished pinch or scroll. Tabs share the
 choice. The record counts each win at the dive that finds the third treasure, and keeps the lowest
 of dives minus that hunt's par. An earlier version's hunt that's already won is one win. Start over
-erases one maze with its record, and returns to its first hunt. A save that names a maze out of range
-can't be read.
+erases one maze with its record, and returns to its first hunt. A save that names a maze out of
+range can't be read.
 
 ## Where the brief was silent
 
@@ -176,5 +176,5 @@ passages and first hunts, so if one of those fails, mend the code and leave the 
 The page uses Stet's look, icons, dialog, toasts, tooltips, shortcuts and extra/gestures. It leaves
 extra/zoomable, which is for a picture that has edges and a largest scale. It also leaves
 extra/tree_view, since the maze has loops, and extra/panes, since the map has one shape and moves
-below the stage on a phone. The mazes' rows are buttons of one sentence each, with no columns to sort,
-so they leave extra/data_table.
+below the stage on a phone. The mazes' rows are buttons of one sentence each, with no columns to
+sort, so they leave extra/data_table.

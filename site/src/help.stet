@@ -17,7 +17,7 @@ action ask_to_start_over() {
 
   // Another tab may change mazes before she answers.
   number = play.maze_number
-  detail = "You'll lose its map, its hunt and its record, and keep your other mazes. The maze itself never changes."
+  detail = "You'll lose this maze's map, hunt and record. The maze itself never changes."
   if await dialog.confirm(
     "Erase your notebook for Maze {number}?",
     detail: detail,
@@ -61,8 +61,9 @@ pub view Dialogs() {
 view Rules() {
   <p>
     <b>"Dive. "</b>
-    "Click a little hand, or scroll or pinch toward it. Within a maze, the same finger of the same "
-    "pose always leads to the same next pose, and your notebook sketches each passage that you take."
+    "Click a little hand, or scroll or pinch toward it. Within a maze, the same finger of the "
+    "same pose always leads to the same next pose, and your notebook sketches each passage that "
+    "you take."
   </p>
   <p>
     <b>"Hunt. "</b>
@@ -76,8 +77,8 @@ view Rules() {
   </p>
   <p>
     <b>"Change mazes. "</b>
-    "There are {maze_count}, and the button by the notebook's heading opens any of them. Each keeps its own "
-    "trail, notebook, hunt and record. A number gives everyone the same passages and first hunt, so "
-    "you can compare scores with a friend."
+    "There are {maze_count}, and the button by the notebook's heading opens any of them. Each "
+    "keeps its own trail, notebook, hunt and record. A number gives everyone the same passages "
+    "and first hunt, so you can compare scores with a friend."
   </p>
 }

@@ -242,7 +242,7 @@ test "a save whose current maze is out of range opens a new game in Maze 1, with
   expect tab.texts(css(".score")) == ["1 dive taken · par 14"]
 }
 
-test "a save in another maze opens there, and starting over there spares an earlier version's game" {
+test "a save in another maze opens there, and Start over there spares an earlier version's game" {
   tab = open_with_saves(newer: save_in_maze(999), earlier: old_save)
   last = mazes.numbered(999)
   expect notices(tab).is_empty()

@@ -6,9 +6,12 @@
 
 .notebook { grid-area: notebook; position: relative; display: flex; flex-direction: column; padding: 0.2rem 1.25rem 0.7rem }
 .notebook header { display: flex; flex-wrap: wrap; align-items: baseline; gap: 0 0.6rem }
-.notebook header button { align-self: center; margin-inline-end: auto; border: 1px solid var(--pencil); background: #fffdf7; font-weight: 600 }
+.notebook header button { align-self: center; border: 1px solid var(--pencil); background: #fffdf7; font-weight: 600 }
 .notebook header button:hover { background: var(--gold) }
 .notebook p { margin: 0; color: var(--pencil); font-size: 0.8rem }
+
+/* This has room for its longest text, so it doesn't wrap and move the map partway through a game. */
+.tally { flex: 1 0 13.5rem; text-align: end }
 
 .map { flex: 1; width: 100%; min-height: 0; stroke-linecap: round; stroke-linejoin: round }
 
