@@ -13,10 +13,12 @@ been tried in Chromium.
 
 ## What the owner has decided
 
-- **Par counts the unluckiest of the shortest ways,** so following the card always makes par.
+- **Par counts the unluckiest of the shortest ways,** so following the card always makes par if
+  she picks nothing. Par goes by the usual order, thimble, puppet and ring, whatever she picks.
 - **It's enough that tabs take turns.** The browser has no lock on its storage, so if two tabs move
   within a few hundredths of a second, one move may be lost. Nobody plays that fast.
 - **The player must be told when her save can't be read.**
+- **Earlier versions needn't read a newer save.** The warning below is enough.
 
 ## How to play
 
@@ -26,11 +28,14 @@ been tried in Chromium.
   the trail. The key 0 goes all the way.
 - **Hunt** for the treasure on the card, which says how many dives away it is. The map has a red
   cross on the pose to look for, and the hand that wears it glints.
+- **Pick a treasure** on the card's shelf to hunt it next. Picking another replaces it, and picking
+  it again clears it. A pick lasts until you find that treasure, and a found one can't be picked.
+  It costs no dive, plays no note, and changes no trail, notebook, find, par or record.
 - **Watch for a heavy arrow** on the map. It's a passage that you've taken, after which no dives lead
   back to the pose that you left. The legend and a screen reader call it one way.
 - **Find all three,** and you can hide them again. The maze stays the same and you keep your
-  notebook, so try for par: the dives that it takes to follow each request by a shortest way.
-  Where shortest ways tie, par allows for the unluckiest.
+  notebook, so try for par: the dives that it takes to follow each request by a shortest way, with
+  nothing picked. Where shortest ways tie, par allows for the unluckiest.
 - **Change mazes** at any time, with the button by the notebook's heading: type a number from 1 to
   999, or pick a maze that you've begun. After a win, "Next maze" opens the lowest-numbered one
   whose notebook is empty.
@@ -48,9 +53,12 @@ the original, and any earlier version's save opens there. In every maze:
   and from each pose to the rest of its region, but never to an earlier region.
 - Two to five passages are one way. No other maze has just the same poses leading to each other.
 - Each region hides one treasure, never on High Five's fingers. The first hunt's par is at least 10.
-- Poses stay put on the map, no arrow runs over one, and no finger's number hides another.
+- Poses stay put on the map, no arrow runs over one, and no finger's number hides another. Neither
+  the trail nor an arrow covers a pose's name.
 
-Each maze has its own trail, notebook, hunt and record, and nothing done in one changes another.
+Each maze has its own trail, notebook, hunt, pick and record, and nothing done in one changes
+another. Tabs share each pick. A new hunt has none, and nor has an earlier version's save.
+
 Changing mazes costs no dive, plays no note, and drops an unfinished pinch or scroll. Tabs share the
 choice. The record counts each win at the dive that finds the third treasure, and keeps the lowest
 of dives minus that hunt's par. An earlier version's hunt that's already won is one win. Start over
@@ -61,6 +69,9 @@ range can't be read.
 
 - "Can be reached" means by zooming in alone. If you pass the point of no return for a treasure, the
   card asks for another, or else says how far to zoom out.
+- That goes for a pick too, since the brief only allows a request that can be reached. The card says
+  that there's no way to it here, and asks for the others in the usual order. The pick stays marked,
+  and is asked for again once you zoom out far enough.
 - A treasure belongs to one finger of one pose, so it turns up wherever that passage does. Diving
   into its hand finds it, even if it wasn't the one requested.
 - Curled fingers grow hands too, which hang over the palm.
