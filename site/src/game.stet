@@ -13,9 +13,12 @@ pub type Game {
   pub readonly found: List<Treasure> = [],
   // The dives of this hunt, up to the one that won it.
   pub readonly dives: Size = 0,
+  // The treasure that she has chosen to hunt next. It's kept even while it's out of reach.
+  pub readonly pick: Treasure? = none,
 }
   claim has_no_repeats(@notebook)
   claim has_no_repeats(@found)
+  claim if @pick is some(picked) { not @found.has(picked) }
 
 pub Game is Json
 
@@ -77,8 +80,15 @@ pub fn Game.dive(edit self, maze: Maze, finger: Finger) -> ignorable Treasure? {
 
   worn = try @hiding.treasure_at(passage)
   if @found.has(worn) { return none }
+  if @pick == worn { @pick = none }
   @found.push(worn)
   worn
+}
+
+// Picks a missing treasure to hunt next, or clears the pick if it's that one already.
+pub fn Game.toggle_pick(edit self, treasure: Treasure) {
+  if @found.has(treasure) { return }
+  @pick = if @pick == treasure { none } else { treasure }
 }
 
 // Zooms out to the hand that is `depth` dives below the first. It can't go deeper, or past the top.
@@ -103,7 +113,7 @@ pub fn Game.hunt_again(edit self, hiding: Hiding) {
   claim @notebook == old @notebook and @trail.is_empty() and @found.is_empty()
   claim @hiding == hiding and @dives == 0
 
-  self = Game { hiding, notebook: @notebook }
+  self = Game { hiding, notebook: @notebook, pick: none }
 }
 
 // Whether a missing treasure can be reached from the hand at this depth of the trail.
@@ -135,16 +145,21 @@ pub fn Game.request(self, maze: Maze) -> Request? {
   Request { treasure, route: routes.route(maze, pose, @hiding.place(treasure)) }
 }
 
-// The missing treasures that would have been requested before this one.
+// The missing treasures that would have been requested before this one. Her pick comes first.
 pub fn Game.passed_over(self, requested: Treasure) -> List<Treasure> {
   claim every treasure: Treasure {
-    result.has(treasure) == (Int(treasure) < Int(requested) and not @found.has(treasure))
+    result.has(treasure)
+      == (@pick != requested
+        and (@pick == treasure or Int(treasure) < Int(requested))
+        and not @found.has(treasure))
   }
 
-  Treasure.all[..Int(requested)].filter(it => not @found.has(it))
+  if @pick == requested { return [] }
+  Treasure.all.filter(it => (@pick == it or Int(it) < Int(requested)) and not @found.has(it))
 }
 
 fn Game.treasure_in_reach(self, maze: Maze, from: Pose) -> Treasure? {
+  if @pick is some(picked) and can_reach(maze, from, @hiding.place(picked)) { return picked }
   Treasure.all.first_where(it => not @found.has(it) and can_reach(maze, from, @hiding.place(it)))
 }
 
@@ -207,8 +222,8 @@ pub fn first_hunt(maze: Maze) -> Hiding {
   }
 }
 
-// The dives that it takes to follow each request by a shortest way, and to zoom out only when
-// nothing is requested. Where ways tie, one may pass a second treasure, so this counts the
+// The dives that it takes to pick nothing, follow each request by a shortest way, and zoom out only
+// when nothing is requested. Where ways tie, one may pass a second treasure, so this counts the
 // unluckiest. A player who knows the maze can sometimes do better.
 pub fn par(maze: Maze, hiding: Hiding) -> Int {
   claim terminates

@@ -40,6 +40,46 @@ test "with nothing in reach, the way back is to just above the one-way passage" 
   expect game.way_back(original) == 2
 }
 
+test "a pick is requested, until another replaces it or it's picked again" {
+  var game = Game()
+  for picked in [Treasure.ring, :puppet] {
+    game.toggle_pick(picked)
+    expect game.request(original)?.treasure == picked and game.passed_over(picked).is_empty()
+  }
+
+  game.toggle_pick(:puppet)
+  expect game == Game()
+}
+
+test "a pick outlasts another find, ends with its own, and is never a found treasure" {
+  var game = Game()
+  game.toggle_pick(:ring)
+  for finger in [Finger.index, :middle, :little] { game.dive(original, finger) }
+  game.toggle_pick(:thimble)
+  game.zoom_out_to(0)
+  expect game.found == [:thimble] and game.pick == :ring
+
+  for finger in to_tea_party + [:index, :index, :ring] { game.dive(original, finger) }
+  expect game.found == [:thimble, :ring] and game.pick is none
+}
+
+test "a pick that's out of reach is passed over, and zooming out brings it back" {
+  var game = played(to_tea_party)
+  game.toggle_pick(:puppet)
+  expect game.request(original)?.treasure == :ring
+  expect game.passed_over(:ring) == [:thimble, :puppet]
+  game.zoom_out()
+  expect game.request(original)?.treasure == :puppet
+}
+
+test "a saved pick reads back, unless it's of a treasure that's been found" {
+  var game = played([:index, :middle, :little])
+  game.toggle_pick(:ring)
+  text = json.encode(game)
+  expect json.try_decode<Game>(text) == game
+  expect json.try_decode<Game>(text.replace(`"pick":"ring"`, `"pick":"thimble"`)) is none
+}
+
 test "zooming out of the first hand changes nothing" {
   var game = Game()
   game.zoom_out()

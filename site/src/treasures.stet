@@ -3,7 +3,7 @@ import json { Json }
 import random
 import ./maze { Finger, Passage, Pose, Region }
 
-// They are requested in this order, so the ring is the last prize.
+// Unless she picks one, they are requested in this order, so the ring is the last prize.
 pub type Treasure = thimble | puppet | ring
 pub Treasure is Json
 
