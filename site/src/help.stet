@@ -71,6 +71,12 @@ view Rules() {
     "watch for a glint. Par is the dives it takes to follow every request by a shortest way."
   </p>
   <p>
+    <b>"Pick. "</b>
+    "Press a missing treasure on the card to hunt it next, or press it again to clear your pick. "
+    "The card asks for it whenever it can be reached. Par goes by the usual order, so following "
+    "the card is only sure to make par if you pick nothing."
+  </p>
+  <p>
     <b>"Retrace. "</b>
     "Some passages only go one way, but you can always zoom out through the fingers that you took. "
     "That costs no dives."

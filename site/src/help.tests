@@ -56,3 +56,10 @@ test "the help explains mazes" {
   tab.press("?")
   expect tab.has_text(role(:dialog), "Change mazes. There are 999")
 }
+
+test "the help explains picking, and what it means for par" {
+  tab = open_game()
+  tab.press("?")
+  expect tab.has_text(role(:dialog), "Pick. Press a missing treasure on the card to hunt it next")
+  expect tab.has_text(role(:dialog), "only sure to make par if you pick nothing")
+}

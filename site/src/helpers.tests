@@ -5,7 +5,7 @@ import ./atlas { Atlas }
 import ./game { Game }
 import ./maze { Finger }
 import ./mazes
-import ./treasures
+import ./treasures { Treasure }
 
 // Few frames keep the tests quick, and so does silence, since sound needs a real browser.
 pub fn open_game(has_sound: Bool = false) -> BrowserTab {
@@ -47,6 +47,12 @@ pub fn take_fingers(tab: BrowserTab, fingers: [Finger]) {
 pub fn let_camera_land() { wait(3s) }
 
 pub fn whereabouts(tab: BrowserTab) -> Text { tab.texts(css(".whereabouts")).join("") }
+
+// The shelf's buttons that a screen reader calls pressed.
+pub fn picks(tab: BrowserTab) -> List<Text> {
+  names = Treasure.all.map(it => Text(it.name))
+  names.filter(name => tab.count(css(".shelf [aria-label='Hunt the {name}'][aria-pressed=true]")) > 0)
+}
 
 // This wins Maze 1's first hunt in 12 dives, against a par of 14.
 pub fn play_quick_win(tab: BrowserTab) {

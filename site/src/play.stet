@@ -9,7 +9,7 @@ import ./maze { Finger, MazeNumber }
 import ./mazes
 import ./progress { Progress }
 import ./sound
-import ./treasures
+import ./treasures { Treasure }
 
 const first_visit = Game()
 
@@ -120,6 +120,8 @@ pub fn zoom_out_to(level: Int) {
   if @current.trail.get(level) is some(finger) { sound.retrace(finger) }
   change_here(it => it.game.zoom_out_to(level))
 }
+
+pub fn toggle_pick(treasure: Treasure) { change_here(it => it.game.toggle_pick(treasure)) }
 
 pub fn hunt_again() {
   places = treasures.hide(Random.below(1 << 32))

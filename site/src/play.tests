@@ -1,7 +1,9 @@
 import json
 import random
 import test_tabs { BrowserTab, TabStorageArea, css, wait }
-import ./helpers { open_game, open_game_at, save_in_maze, saved_game, take_fingers, whereabouts }
+import ./helpers {
+  open_game, open_game_at, picks, save_in_maze, saved_game, take_fingers, whereabouts,
+}
 import ./mazes { original }
 
 with test_tabs
@@ -80,6 +82,22 @@ test "an old save opens at the same hand, with the same map and hunt" {
     == ["Find the puppet", "3 dives away", "7 dives taken · par 14"]
 }
 
+// The last version that had no picks wrote this, apart from the line breaks.
+const save_before_picks = `{"current":1,"mazes":[[1,{"game":{"trail":["index","middle","little"],`
+  + `"notebook":[{"from":"high_five","finger":"index"},{"from":"peace","finger":"middle"},`
+  + `{"from":"good_luck","finger":"little"}],`
+  + `"hiding":{"thimble":{"from":"good_luck","finger":"little"},`
+  + `"puppet":{"from":"shaka","finger":"ring"},"ring":{"from":"waiter","finger":"ring"}},`
+  + `"found":["thimble"],"dives":3}}]]}`
+
+test "a save from before picks opens with none, and she can pick there" {
+  tab = open_with_saves(newer: save_before_picks)
+  expect notices(tab).is_empty() and picks(tab).is_empty()
+  expect tab.texts(css(".errand h2, mark")) == ["Find the puppet", "5 dives away"]
+  tab.click("Hunt the ring")
+  expect tab.texts(css(".errand h2, mark")) == ["Find the ring", "7 dives away"]
+}
+
 test "a game goes on from where an earlier version saved it, and never slips back there" {
   tab = open_game()
   tab.store(:local, "game", old_save)
@@ -100,6 +118,7 @@ test "a save that breaks a rule is set aside, and a new game starts" {
     (`"found":["thimble"]`, `"found":["thimble","thimble"]`),
     (`{"from":"fist","finger":"thumb"}`, `{"from":"horns","finger":"middle"}`),
     (`"from":"waiter"`, `"from":"shaka"`),
+    (`"dives":7`, `"dives":7,"pick":"thimble"`),
   )
   tab = open_game()
   tab.store(:unsent, "game", old_save.replace(good, bad))

@@ -96,11 +96,33 @@ expect verdict(-2) == "2 under par. That's sleight of hand."
 view Shelf() {
   <div class="shelf">
     for treasure in Treasure.all {
-      is_found = play.current.found.has(treasure)
-      label = "The {treasure.name} is {if is_found { "found" } else { "missing" }}"
-      <span role="img" tabindex="0" aria-label={label} data-tip={label} class.found={is_found}>
-        <trinkets.Loose treasure={treasure}/>
-      </span>
+      if play.current.found.has(treasure) {
+        <Found treasure={treasure}/>
+      } else {
+        <Missing treasure={treasure}/>
+      }
     }
   </div>
+}
+
+view Found(treasure: Treasure) {
+  live label = "The {treasure.name} is found"
+
+  <span class="found" role="img" tabindex="0" aria-label={@label} data-tip={@label}>
+    <trinkets.Loose treasure={treasure}/>
+  </span>
+}
+
+view Missing(treasure: Treasure) {
+  live label = "Hunt the {treasure.name}"
+
+  <button
+    class="plain"
+    aria-label={@label}
+    aria-pressed={play.current.pick == treasure}
+    data-tip={@label}
+    on.click={play.toggle_pick(treasure)}
+  >
+    <trinkets.Loose treasure={treasure}/>
+  </button>
 }

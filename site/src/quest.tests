@@ -1,9 +1,9 @@
 import json
-import test_tabs { BrowserTab, css, role, wait }
+import test_tabs { BrowserTab, css, open_blank_tab, role, wait }
 import ./atlas { Atlas }
 import ./helpers {
-  go_to_maze, let_camera_land, maze_shown, open_game, open_game_at, play_quick_win, saved_game,
-  take_fingers, whereabouts,
+  go_to_maze, let_camera_land, maze_rows, maze_shown, open_game, open_game_at, picks,
+  play_quick_win, press_keys, saved_game, take_fingers, whereabouts,
 }
 import ./maze { Finger, Passage }
 import ./mazes { original }
@@ -55,7 +55,7 @@ test "the keyboard can ask what's on the shelf" {
   tab.focus("High Five, at depth 0")
   tab.press("tab")
   wait(1s)
-  expect tab.texts(role(:tooltip)) == ["The thimble is missing"]
+  expect tab.texts(role(:tooltip)) == ["Hunt the thimble"]
 }
 
 test "the puppet and the ring are worn where their clues say" {
@@ -208,4 +208,166 @@ test "Next maze is absent once every maze has a noted passage" {
   tab.press("1")
   go_to_maze(tab, 1)
   expect tab.texts(css(".errand button")) == ["Hide them again"]
+}
+
+fn request_shown(tab: BrowserTab) -> Text { tab.texts(css(".errand h2, mark")).join(", ") }
+fn crossed(tab: BrowserTab) -> List<Text> { tab.texts(css(".spot:has(.cross) .name")) }
+
+test "a pick moves the card and the cross for nothing, until it's replaced or cleared" {
+  tab = open_game()
+  tab.click("Hunt the ring")
+  expect errand(tab) == [
+    "Find the ring",
+    "Look for Waiter. The hand on its ring finger is wearing it.",
+    "6 dives away",
+  ]
+  expect tab.attribute(css(".rebus > :first-child use"), "href") == "#pose-waiter"
+  expect tab.count(css(".rebus [href='#pose-four'] + [href='#trinket-ring']")) == 1
+  expect crossed(tab) == ["Waiter"] and picks(tab) == ["ring"]
+  expect tab.texts(css(".score, .tally"))
+    == ["0 dives taken · par 14", "1 of 18 poses · 0 of 90 passages"]
+
+  tab.click("Hunt the puppet")
+  expect errand(tab)[1..]
+    == ["Look for Shaka. The hand on its ring finger is wearing it.", "6 dives away"]
+  expect crossed(tab) == ["Shaka"] and picks(tab) == ["puppet"]
+
+  tab.click("Hunt the puppet")
+  expect request_shown(tab) == "Find the thimble, 3 dives away" and picks(tab).is_empty()
+  expect tab.attribute("Hunt the puppet", "aria-pressed") == "false"
+}
+
+test "picking Maze 7's ring first wins three under par" {
+  set_time_limit(120s)
+  tab = open_game()
+  go_to_maze(tab, 7)
+  expect request_shown(tab) == "Find the thimble, 5 dives away"
+  tab.click("Hunt the ring")
+  expect errand(tab)[1..]
+    == ["Look for Promise. The hand on its little finger is wearing it.", "2 dives away"]
+
+  // The button goes while it has the focus, and the keys have to go on working.
+  press_keys(tab, "15")
+  expect request_shown(tab) == "Find the thimble, 4 dives away" and picks(tab).is_empty()
+  expect not tab.is_visible("Hunt the ring")
+  if each(false, true) {
+    before = (tab.texts(css("main")), tab.stored(:unsent, "game"))
+    tab.click("The ring is found")
+    expect (tab.texts(css("main")), tab.stored(:unsent, "game")) == before
+  }
+
+  press_keys(tab, "1222515")
+  expect errand(tab)[0] == "You found all three!"
+  expect tab.texts(css(".score")) == ["9 dives taken · par 12"]
+  expect maze_rows(tab) == ["Maze 7 · 9 of 90 passages · 1 hunt won · best 3 under par"]
+
+  tab.click("Hide them again")
+  expect picks(tab).is_empty()
+  for name in ["thimble", "puppet", "ring"] {
+    tab.click("Hunt the {name}")
+    expect errand(tab)[0] == "Find the {name}" and picks(tab) == [name]
+  }
+}
+
+test "a pick outlasts another find, zooming out and a reload" {
+  tab = open_game()
+  tab.click("Hunt the ring")
+  press_keys(tab, "235")
+  expect tab.name_of(css(".shelf .found")) == "The thimble is found"
+  expect request_shown(tab) == "Find the ring, 7 dives away"
+  tab.press("backspace")
+  for _ in 0..2 {
+    expect whereabouts(tab).starts_with("Good Luck") and picks(tab) == ["ring"]
+    expect request_shown(tab) == "Find the ring, 8 dives away"
+    tab.reload()
+  }
+
+  tab.press("0")
+  expect request_shown(tab) == "Find the ring, 6 dives away"
+  expect tab.texts(css(".score")) == ["3 dives taken · par 14"]
+}
+
+test "a pick that's out of reach stays marked, and is only asked for once it can be reached" {
+  tab = open_game()
+  tab.click("Hunt the puppet")
+  press_keys(tab, "525")
+  expect errand(tab)[0] == "Find the ring" and crossed(tab) == ["Waiter"]
+  expect errand(tab)[2] == "3 dives away No way to the thimble or puppet here."
+  expect picks(tab) == ["puppet"]
+
+  press_keys(tab, "224")
+  expect errand(tab)[0] == "Nothing left down here" and picks(tab) == ["puppet"]
+  tab.click("Zoom out 4 hands to Okay")
+  expect request_shown(tab) == "Find the puppet, 7 dives away"
+}
+
+test "the card says that there's no way to a pick, even one that it would have asked for later" {
+  tab = open_game()
+  go_to_maze(tab, 7)
+  tab.click("Hunt the ring")
+  press_keys(tab, "1122")
+  expect errand(tab)[0] == "Find the thimble"
+  expect errand(tab)[2] == "1 dive away No way to the ring here."
+}
+
+test "each maze keeps its own pick, and Start over clears just one" {
+  set_time_limit(120s)
+  tab = open_game()
+  tab.click("Hunt the puppet")
+  go_to_maze(tab, 7)
+  expect request_shown(tab) == "Find the thimble, 5 dives away" and picks(tab).is_empty()
+  tab.click("Hunt the ring")
+  go_to_maze(tab, 1)
+  expect request_shown(tab) == "Find the puppet, 6 dives away"
+  go_to_maze(tab, 7)
+  expect request_shown(tab) == "Find the ring, 2 dives away"
+
+  for control in ["How to play", "Start over", "Erase"] { tab.click(control) }
+  expect errand(tab)[0] == "Find the thimble" and picks(tab).is_empty()
+  go_to_maze(tab, 1)
+  expect errand(tab)[0] == "Find the puppet"
+}
+
+test "the keyboard picks for both tabs, and its keys still dive" {
+  (first, second) = (open_game(), open_game())
+  ring = role(:button, "Hunt the ring")
+  for _ in 0..20 {
+    if not first.is_focused(ring) { first.press("tab") }
+  }
+
+  first.press(each("enter", "space"))
+  expect first.is_focused(ring)
+  for tab in [first, second] {
+    expect errand(tab)[0] == "Find the ring" and picks(tab) == ["ring"]
+  }
+
+  press_keys(first, "41")
+  for tab in [first, second] {
+    expect whereabouts(tab) == "Promise Schoolyard · depth 2"
+    expect request_shown(tab) == "Find the ring, 5 dives away"
+  }
+}
+
+test "a tap picks, and another clears" {
+  tab = open_blank_tab()
+  tab.add_touch_screen()
+  tab.visit("/")
+  tab.resize(360, 740)
+  tab.tap("Hunt the ring")
+  expect errand(tab)[0] == "Find the ring" and picks(tab) == ["ring"]
+  card = tab.bounding_box(css(".quest"))
+  expect card.y + card.height <= 740.0
+  tab.tap("Hunt the ring")
+  expect errand(tab)[0] == "Find the thimble" and picks(tab).is_empty()
+}
+
+test "a tab that missed a find can't pick that treasure, or undo the find" {
+  tab = open_game()
+  var elsewhere = game.Game()
+  elsewhere.toggle_pick(:ring)
+  for finger in to_thimble { elsewhere.dive(original, finger) }
+  tab.store(:unsent, "game", json.encode(Atlas(elsewhere)), is_heard: false)
+
+  tab.click("Hunt the thimble")
+  expect saved_game(tab) == elsewhere and errand(tab)[0] == "Find the ring"
 }

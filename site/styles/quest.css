@@ -34,9 +34,17 @@
 .rebus > span { display: grid; justify-items: center; color: var(--finger) }
 
 .shelf { display: flex; gap: 0.4rem }
-.shelf span { display: grid; width: 2.2rem; height: 2.2rem; padding: 0.2rem; border-radius: 50% }
-.shelf svg { filter: grayscale(1); opacity: 0.35 }
-.shelf .found { background: #ffe9a6; animation: pop 0.6s }
-.shelf .found svg { filter: none; opacity: 1 }
+.shelf > * { display: grid; flex: none; width: 2.2rem; height: 2.2rem; padding: 0.2rem }
+.shelf .found { border-radius: 50%; background: #ffe9a6; animation: pop 0.6s }
+
+/* A missing treasure is a raised key, like the fingers' buttons. */
+.shelf button { padding: 0.1rem; border: 1px solid var(--pencil); border-radius: 0.5rem; background: var(--paper); box-shadow: 0 2px 0 var(--pencil); cursor: pointer }
+.shelf button:hover { background: white }
+.shelf button:active, .shelf button[aria-pressed="true"] { translate: 0 2px; box-shadow: none }
+.shelf button svg { width: 100%; height: 100%; filter: grayscale(1); opacity: 0.6 }
+
+/* Her pick stays down, in the red of the map's cross. It's dark and heavy, so it stands out without its color. */
+.shelf button[aria-pressed="true"] { padding: 0; border: 3px solid var(--ink); background: #c92c24; color: white }
+.shelf button[aria-pressed="true"] svg { filter: grayscale(1) brightness(1.25); opacity: 1 }
 
 @keyframes pop { 40% { scale: 1.5 } }
