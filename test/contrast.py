@@ -4,7 +4,7 @@ from the others."""
 import json
 import time
 
-from support.browser import Browser
+from support.browser import Browser, becomes_true
 
 # WCAG's least ratio for an icon or a control.
 LEAST_CONTRAST = 3
@@ -61,6 +61,8 @@ for scheme in ["light", "dark"]:
     with Browser() as browser:
         preference = {"name": "prefers-color-scheme", "value": scheme}
         browser.call("Emulation.setEmulatedMedia", features=[preference])
+        browser.click("[aria-label='Hunt the ring']")
+        assert becomes_true(lambda: browser.texts(".shelf [aria-pressed=true]")), "nothing's picked"
         for screen, keys in [
             ("the Schoolyard", ""),
             ("the Rock Show", "23534"),

@@ -1,5 +1,5 @@
 #!/usr/bin/env python3
-"""With all 90 passages noted in all 999 mazes, the game still opens, changes mazes and saves."""
+"""With 90 passages noted in all 999 mazes, the game still opens, changes mazes, picks and saves."""
 import json
 
 from support.browser import SAVE, Browser, becomes_true
@@ -11,7 +11,7 @@ POSES = """high_five thumbs_up peace good_luck point promise okay horns fist lov
 notebook = [{"from": pose, "finger": finger} for pose in POSES for finger in FINGERS]
 hiding = {"thimble": notebook[19], "puppet": notebook[53], "ring": notebook[78]}
 progress = {
-    "game": {"trail": FINGERS * 4, "notebook": notebook, "hiding": hiding},
+    "game": {"trail": FINGERS * 4, "notebook": notebook, "hiding": hiding, "pick": "puppet"},
     "record": {"wins": 12, "best": 3},
 }
 save = {"current": 1, "mazes": [[number, progress] for number in range(1, 1000)]}
@@ -28,6 +28,8 @@ with Browser() as browser:
     browser.click(".chooser li:last-child button")
     assert becomes_true(lambda: not browser.texts(".chooser")), "the dialog didn't close"
     browser.press("1")
+    browser.click("[aria-label='Hunt the ring']")
     browser.reload()
     assert browser.texts(".notebook header button") == ["Maze 999"]
     assert browser.texts(".whereabouts")[0].endswith("depth 21"), "the dive wasn't saved"
+    assert browser.texts("[aria-label='Hunt the ring'][aria-pressed=true]"), "the pick wasn't saved"

@@ -10,6 +10,9 @@ HERTZ = {"thumb": 392, "index": 440, "middle": 493.88, "ring": 587.33, "little":
 # A note's strength is a share of the most that the speakers can give.
 FAINTEST_HEARD = 0.002
 
+# Each move changes one of these.
+SHOWN = ".whereabouts, .errand h2"
+
 RECORDER = (Path(__file__).parent / "support/recorder.js").read_text()
 
 
@@ -25,12 +28,12 @@ def expect_notes(browser, moves, wanted):
     for number, move in enumerate(moves):
         assert becomes_true(lambda: browser.texts(".signpost")), "the camera didn't land"
         browser.evaluate(f"recorder.move = {number}")
-        before = browser.texts(".whereabouts")
+        before = browser.texts(SHOWN)
         if callable(move):
             move()
         else:
             browser.press(move)
-        assert becomes_true(lambda: browser.texts(".whereabouts") != before), f"{move} did nothing"
+        assert becomes_true(lambda: browser.texts(SHOWN) != before), f"{move} did nothing"
 
     takes = browser.evaluate("recorder.playBack()")
     played = [[round(note["hertz"], 3) for note in take["notes"]] for take in takes]
@@ -95,3 +98,10 @@ with Browser() as browser:
     start_recording(browser)
     thimble = [659.26] + [2 * hertz for hertz in HERTZ.values()]
     expect_notes(browser, [*"235", type_235, pick_first_row], [[440], [493.88], thimble, [], []])
+
+# Nor does making a pick, replacing it or clearing it.
+with Browser() as browser:
+    ring = partial(browser.click, "[aria-label='Hunt the ring']")
+    puppet = partial(browser.click, "[aria-label='Hunt the puppet']")
+    start_recording(browser)
+    expect_notes(browser, [ring, puppet, puppet, "2", ring], [[], [], [], [440], []])

@@ -1,11 +1,11 @@
 // A plain version of the hunt, written from README.md, for the page to agree with. Of the game's
 // code it uses only the mazes' tables and first hunts, which other tests hold still.
 import json
-import random
+import random { Rng }
 import test_tabs { BrowserTab, css }
 import ./atlas { Atlas }
 import ./game { Game }
-import ./helpers { go_to_maze, maze_rows, open_game, saved_game, take_fingers, whereabouts }
+import ./helpers { go_to_maze, maze_rows, open_game, picks, saved_game, take_fingers, whereabouts }
 import ./maze { Finger, Maze, MazeNumber, Passage, Pose }
 import ./mazes { original }
 import ./progress { Progress }
@@ -18,6 +18,7 @@ data Model {
   noted: Set<Passage> = Set(),
   found: Set<Treasure> = Set(),
   dives: Int = 0,
+  pick: Treasure? = none,
   // Each won hunt's hiding places and dives.
   wins: List<(Hiding, Int)> = [],
 }
@@ -50,12 +51,28 @@ fn Model.places(self) -> List<(Treasure, Passage)> {
   [(:thimble, @hiding.thimble), (:puppet, @hiding.puppet), (:ring, @hiding.ring)]
 }
 
+// The missing treasures, with her pick first.
+fn Model.wanted(self) -> List<(Treasure, Passage)> {
+  @places().filter(it => not @found.has(it.0)).sorted_by(it => @pick != it.0)
+}
+
 fn Model.request(self) -> (Treasure, List<Finger>)? {
-  for (treasure, place) in @places() {
-    if not @found.has(treasure) and @search(@pose(), place) is some(way) { return (treasure, way) }
+  for (treasure, place) in @wanted() {
+    if @search(@pose(), place) is some(way) { return (treasure, way) }
   }
 
   none
+}
+
+// The treasures that are wanted sooner than this one, in the shelf's order.
+fn Model.wanted_before(self, requested: Treasure) -> List<Treasure> {
+  order = @wanted().map(it => it.0)
+  sooner = order[..(order.find(requested) else panic("it has been found"))]
+  Treasure.all.filter(it => sooner.has(it))
+}
+
+fn Model.press_on_shelf(edit self, treasure: Treasure) {
+  if @pick == treasure { @pick = none } else if not @found.has(treasure) { @pick = treasure }
 }
 
 fn Model.dive(edit self, finger: Finger) {
@@ -68,6 +85,7 @@ fn Model.dive(edit self, finger: Finger) {
     if place == passage { @found.add(treasure) }
   }
 
+  if @pick is some(picked) and @found.has(picked) { @pick = none }
   if was_hunting and @found.size == 3 { @wins.push((@hiding, @dives)) }
 }
 
@@ -144,9 +162,48 @@ test "following the card never ends over par, whichever shortest ways are taken"
   expect model.dives <= game.par(model.maze, hiding)
 }
 
-type Step = dive | dive_by_key | zoom_out | backspace | to_the_top | obey_card | reload
+type Play = dive(Finger) | zoom_out | pick(Treasure) | follow_request
 
-fn take_step(tab: BrowserTab, edit model: Model, step: Step, finger: Finger) {
+test "whatever she picks, the rules agree with the plain hunt, in any maze" (
+  number: MazeNumber,
+  hiding: Hiding,
+  plays: List<Play>,
+) {
+  maze = mazes.numbered(number)
+  var model = Model { maze, hiding }, played = Game(hiding: hiding)
+  for play in plays {
+    var fingers = List<Finger>()
+    match play {
+      :dive(finger) => fingers = [finger]
+      :follow_request => fingers = model.request()?.1 else []
+      :zoom_out => {
+        _ = model.trail.pop()
+        played.zoom_out()
+      }
+      :pick(treasure) => {
+        model.press_on_shelf(treasure)
+        played.toggle_pick(treasure)
+      }
+    }
+
+    for finger in fingers {
+      model.dive(finger)
+      played.dive(maze, finger)
+    }
+
+    expect played.pick == model.pick and played.dives == model.dives
+    expect played.request(maze).map(it => (it.treasure, it.route.size))
+      == model.request().map(it => (it.0, it.1.size))
+    if model.request() is some((treasure, _)) {
+      expect played.passed_over(treasure) == model.wanted_before(treasure)
+    }
+  }
+}
+
+type Step = dive | dive_by_key | zoom_out | backspace | to_the_top | obey_card | reload | pick
+
+fn take_step(tab: BrowserTab, edit model: Model, step: Step, edit rng: Rng) {
+  (finger, shelf_place) = (Finger.all[rng.below(5)], rng.below(3))
   match step {
     :dive => take_fingers(tab, [finger])
     :dive_by_key => tab.press("{Int(finger) + 1}")
@@ -155,12 +212,14 @@ fn take_step(tab: BrowserTab, edit model: Model, step: Step, finger: Finger) {
     :to_the_top => tab.press("0")
     :obey_card => obey_card(tab, edit model)
     :reload => tab.reload()
+    :pick => tab.click(css(".shelf > :nth-child({shelf_place + 1})"))
   }
 
   match step {
     :dive | :dive_by_key => model.dive(finger)
     :zoom_out | :backspace => _ = model.trail.pop()
     :to_the_top => model.trail.clear()
+    :pick => model.press_on_shelf(Treasure.all[shelf_place])
     :obey_card | :reload => {}
   }
 }
@@ -210,6 +269,9 @@ fn expect_card(tab: BrowserTab, model: Model) {
     "{model.dives.with_noun("dive", "dives")} taken · par {plain_par(model.maze, model.hiding)}",
   ]
 
+  expect picks(tab) == Treasure.all.filter(it => model.pick == it).map(it => Text(it.name))
+  expect tab.count(css(".shelf button")) == 3 - model.found.size
+
   (treasure, way) = model.request() else {
     title = if model.found.size < 3 { "Nothing left down here" } else { "You found all three!" }
     expect tab.texts(css(".errand h2")) == [title] and tab.count(css(".cross")) == 0
@@ -222,6 +284,9 @@ fn expect_card(tab: BrowserTab, model: Model) {
     "Look for {place.from.label}. The hand on its {place.finger.label} is wearing it.",
     "{way.size.with_noun("dive", "dives")} away",
   ]
+  out_of_reach = model.wanted_before(treasure).map(it => it.name).join(" or ")
+  expect tab.texts(css(".distance small")).join("")
+    == if out_of_reach.is_empty() { "" } else { "No way to the {out_of_reach} here." }
   expect tab.count(css(".rebus [href='#trinket-{treasure.name}']")) == 1
   expect tab.texts(css(".spot:has(.cross) .name")) == [place.from.label]
 }
@@ -288,7 +353,7 @@ test "two tabs that take turns both agree with the plain hunt" with test_tabs {
   var steps = Step.all.flat_map(step => List.filled(3, step)) + List.filled(5, Step.obey_card)
   rng.shuffle(edit steps)
   for step in steps {
-    take_step(tabs[rng.below(2)], edit model, step, Finger.all[rng.below(5)])
+    take_step(tabs[rng.below(2)], edit model, step, edit rng)
     for tab in tabs { expect_agreement(tab, model) }
     if model.found.size == 3 { has_won = true }
   }
@@ -348,8 +413,8 @@ test "two tabs that move between three mazes agree with three plain hunts" with 
       models[at] = first_look_at(models[at].maze.number)
     }
 
-    for step in [Step.obey_card, Step.all[rng.below(Step.all.size)], :obey_card] {
-      take_step(tabs[rng.below(2)], edit models[at], step, Finger.all[rng.below(5)])
+    for step in [Step.obey_card, Step.all[rng.below(Step.all.size)], :obey_card, :pick] {
+      take_step(tabs[rng.below(2)], edit models[at], step, edit rng)
     }
 
     expect_agreement(tabs[0], models[at])
