@@ -70,7 +70,7 @@ view Spot(pose: Pose) {
     <ellipse rx={spot_radius} ry={spot_radius - 2.5} transform="rotate({Int(pose) * 67})"/>
     if @met.has(pose) or @sought == pose {
       <use href="#pose-{pose.name}" transform="translate(2 15) scale(0.185)"/>
-      <text class="name" y="26">{pose.label}</text>
+      <text class="name" y={sketch.name_baseline}>{pose.label}</text>
     } else {
       <text class="unknown" y="6">"?"</text>
     }

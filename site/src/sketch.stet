@@ -7,6 +7,13 @@ pub const width = 460.0
 pub const height = 520.0
 pub const spot_radius = 31.0
 
+// A pose's name is written across the foot of its spot, this far below the middle.
+pub const name_baseline = 26.0
+
+// This leaves room for the letters' tails and their halo, and for half the width of the trail.
+const below_name = name_baseline + 10.0
+
+const rim = spot_radius + 3.0
 const bead_spacing = 13.5
 
 pub fn spot(maze: Maze, pose: Pose) -> Point {
@@ -93,7 +100,6 @@ pub proof fn way_back_if_unmarked(maze: Maze, notebook: [Passage], arrow: Arrow,
 
 pub fn Arrow.curve(self, maze: Maze) -> Curve {
   (from, to) = (spot(maze, @from), spot(maze, @to))
-  rim = spot_radius + 3.0
   if @from == @to {
     return Curve {
       start: from + toward(-20.0, rim),
@@ -103,11 +109,13 @@ pub fn Arrow.curve(self, maze: Maze) -> Curve {
   }
 
   bend = (from + to) / 2.0 + bow(from, to)
-  Curve {
-    start: from + (bend - from).with_length(rim),
-    bend,
-    end: to + (bend - to).with_length(rim),
-  }
+  Curve { start: from + clearance(bend - from), bend, end: to + clearance(bend - to) }
+}
+
+// How far an arrow on this side of a spot stays from its middle: at the rim, or under the name.
+fn clearance(side: Point) -> Point {
+  is_below = side.y > side.x.abs()
+  if is_below { side * (below_name / side.y) } else { side.with_length(rim) }
 }
 
 // An arrow bows to its left, clear of one that comes back. Along the map's side, it bows outward.
