@@ -29,7 +29,7 @@ fn has_no_repeats<T: Equal>(items: [T]) -> Bool {
 }
 
 pub fn Game.new(hiding: Hiding = treasures.first_hiding) -> Game {
-  claim result.hiding == hiding and result.dives == 0
+  claim result.hiding == hiding and result.dives == 0 and result.pick is none
   claim result.trail.is_empty() and result.notebook.is_empty() and result.found.is_empty()
 
   Game { hiding }
@@ -70,6 +70,9 @@ pub fn Game.dive(edit self, maze: Maze, finger: Finger) -> ignorable Treasure? {
       and @found.has(treasure) == (old @found.has(treasure) or result == treasure)
   }
 
+  // A pick lasts until the dive that finds it.
+  claim @pick == if result == old @pick { none } else { old @pick }
+
   // Every dive counts once, up to and including the one that wins.
   claim @dives == if old @is_won() { old @dives } else { old @dives + 1 }
 
@@ -87,6 +90,13 @@ pub fn Game.dive(edit self, maze: Maze, finger: Finger) -> ignorable Treasure? {
 
 // Picks a missing treasure to hunt next, or clears the pick if it's that one already.
 pub fn Game.toggle_pick(edit self, treasure: Treasure) {
+  claim if @found.has(treasure) { @pick == old @pick }
+  claim if old @pick == treasure { @pick is none }
+  claim if old @pick != treasure and not @found.has(treasure) { @pick == treasure }
+
+  // It costs no dive, and changes no trail, notebook, find or hiding place, and so no par.
+  claim identical(self, Game { ..old self, pick: @pick })
+
   if @found.has(treasure) { return }
   @pick = if @pick == treasure { none } else { treasure }
 }
@@ -95,7 +105,7 @@ pub fn Game.toggle_pick(edit self, treasure: Treasure) {
 pub fn Game.zoom_out_to(edit self, depth: Int) {
   claim @trail == old @trail[..depth.clamp(0, old @trail.size)]
   claim @notebook == old @notebook and @found == old @found
-  claim @hiding == old @hiding and @dives == old @dives
+  claim @hiding == old @hiding and @dives == old @dives and @pick == old @pick
 
   @trail.truncate(depth.clamp(0, @trail.size))
 }
@@ -111,7 +121,7 @@ pub fn Game.zoom_out(edit self) {
 pub fn Game.hunt_again(edit self, hiding: Hiding) {
   proved require @is_won()
   claim @notebook == old @notebook and @trail.is_empty() and @found.is_empty()
-  claim @hiding == hiding and @dives == 0
+  claim @hiding == hiding and @dives == 0 and @pick is none
 
   self = Game { hiding, notebook: @notebook, pick: none }
 }
@@ -135,6 +145,10 @@ pub fn Game.request(self, maze: Maze) -> Request? {
   }
 
   claim (result is not none) == @has_hope_at(maze, @trail.size)
+  claim if @pick is some(picked) {
+    (result?.treasure == picked) == can_reach(maze, @pose(maze), @hiding.place(picked))
+  }
+
   claim never panics
 
   // Nobody is ever stranded: at the top, there's a request until the hunt is won.
@@ -232,6 +246,7 @@ pub fn par(maze: Maze, hiding: Hiding) -> Int {
 }
 
 fn most_dives_left(maze: Maze, game: Game) -> Int {
+  proved require game.pick is none
   decreases (game.missing_count(), game.dives_away(maze))
 
   if game.is_won() { return 0 }
@@ -272,7 +287,7 @@ proof fn best_finger_makes_progress(
 ) {
   spec taken = Passage { from: game.pose(maze), finger }
 
-  require game.request(maze)?.treasure == sought
+  require game.request(maze)?.treasure == sought and game.pick is none and deeper.pick is none
   require routes.best_fingers(maze, game.pose(maze), game.hiding.place(sought)).has(finger)
   require deeper.pose(maze) == taken.to(maze) and deeper.hiding == game.hiding
   require every treasure: Treasure {

@@ -51,7 +51,9 @@ pub fn whereabouts(tab: BrowserTab) -> Text { tab.texts(css(".whereabouts")).joi
 // The shelf's buttons that a screen reader calls pressed.
 pub fn picks(tab: BrowserTab) -> List<Text> {
   names = Treasure.all.map(it => Text(it.name))
-  names.filter(name => tab.count(css(".shelf [aria-label='Hunt the {name}'][aria-pressed=true]")) > 0)
+  names.filter(
+    name => tab.count(css(".shelf [aria-label='Hunt the {name}'][aria-pressed=true]")) > 0
+  )
 }
 
 // This wins Maze 1's first hunt in 12 dives, against a par of 14.

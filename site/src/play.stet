@@ -121,7 +121,18 @@ pub fn zoom_out_to(level: Int) {
   change_here(it => it.game.zoom_out_to(level))
 }
 
-pub fn toggle_pick(treasure: Treasure) { change_here(it => it.game.toggle_pick(treasure)) }
+pub fn toggle_pick(treasure: Treasure) {
+  claim Game.toggle_pick(treasure: treasure) called
+
+  // It makes no move, and plays no note.
+  claim never uses Game.dive except [game.par]
+  claim never uses Game.zoom_out_to
+  claim never uses sound.dive
+  claim never uses sound.retrace
+  claim never uses sound.fanfare
+
+  change_here(it => it.game.toggle_pick(treasure))
+}
 
 pub fn hunt_again() {
   places = treasures.hide(Random.below(1 << 32))
