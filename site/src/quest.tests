@@ -259,7 +259,8 @@ test "picking Maze 7's ring first wins three under par" {
   press_keys(tab, "1222515")
   expect errand(tab)[0] == "You found all three!"
   expect tab.texts(css(".score")) == ["9 dives taken · par 12"]
-  expect maze_rows(tab) == ["Maze 7 · 9 of 90 passages · 1 hunt won · best 3 under par"]
+  row = "Maze 7 · 9 of 90 passages · 1 hunt won · best 3 under par"
+  expect maze_rows(tab) == [row]
 
   tab.click("Hide them again")
   expect picks(tab).is_empty()
@@ -267,6 +268,8 @@ test "picking Maze 7's ring first wins three under par" {
     tab.click("Hunt the {name}")
     expect errand(tab)[0] == "Find the {name}" and picks(tab) == [name]
   }
+
+  expect maze_rows(tab) == [row]
 }
 
 test "a pick outlasts another find, zooming out and a reload" {

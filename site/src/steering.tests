@@ -213,6 +213,17 @@ test "any moves that are made during a pinch stand, in this tab or another" {
   expect saved_game(tab) == moved
 }
 
+test "a pick in the middle of a pinch stands, and letting go makes no dive" {
+  set_time_limit(120s)
+  (tab, other) = (open_game(), open_game())
+  spread_two_fingers_over_peace(tab)
+  other.click("Hunt the ring")
+  let_go(tab)
+  let_camera_land()
+  expect saved_game(tab).pick == :ring and saved_game(tab).dives == 0
+  expect tab.count(css(".signpost")) == 5
+}
+
 test "a pinch just after a step out dives into the hand that it's over" {
   set_time_limit(120s)
   tab = open_game_at([:little])
