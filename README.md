@@ -80,6 +80,7 @@ range can't be read.
   that finger. On a screen that's 320 pixels wide, each is at least 12 across.
 - There's a first hand, and nothing above it. Zooming out costs no dives, and refunds none.
 - A move that's made by a button or a key during a pinch or a scroll stands when that's let go.
+  After a pick too, letting go makes no move.
 - Just after a step out, zooming in goes back to the hand that was left. Once the camera is halfway
   out, it goes to the hand under the pointer.
 - A double click on the stage is one dive.
@@ -95,8 +96,10 @@ range can't be read.
   Maze 1's first hunt is sure to tour the regions in their order.
 - If another tab changes mazes while Start over is asking, a yes erases the maze that it named. A
   move in a tab that hasn't yet heard of the change is made in the maze that the tab showed.
-- Earlier versions can't read this one's save. A move in a tab that still runs one replaces the save
-  with its own game, and sets the mazes aside under "game.unread", which the page doesn't read.
+- Versions from before the mazes can't read this one's save. A move in a tab that still runs one
+  replaces the save with its own game, and sets the mazes aside under "game.unread", which the page
+  doesn't read. The version just before this one reads it, and its next move drops every pick.
+- A pick alone doesn't begin a maze, so it adds no row to the list, and "Next maze" may open it.
 
 ## The rules, and what's proved
 
@@ -109,21 +112,26 @@ These are proved of the game's rules, for every maze.
    loses nothing that was found or noted.
 3. **A treasure is requested only if it can be reached from the current hand.** Each request has a
    route that ends at its treasure, and no shorter one exists. There's a request whenever a missing
-   treasure can be reached, and there's always one at the first hand until the hunt is won. A
-   missing treasure is passed over for a later one only if no dive leads to it.
+   treasure can be reached, and there's always one at the first hand until the hunt is won. A found
+   treasure is never requested. Her pick comes first and then the usual order, and a missing
+   treasure is passed over for a later one only if no dive leads to it.
 4. **The card's way out works.** When nothing is requested and the hunt isn't won, it goes back at
    least one hand, to the nearest one on the trail that has a request.
 5. **A dive notes the passage that it took, and no other,** and finds a treasure just when that
    hand wears one that's missing. Neither is ever listed twice.
 6. **Each dive counts once,** up to and including the one that finds the third treasure. Zooming
    out never changes the count.
-7. **A new hunt keeps the notebook,** and starts at the first hand with no finds, no dives, and the
-   treasures in the places that were picked for it. It only replaces a hunt that has been won.
+7. **A new hunt keeps the notebook,** and starts at the first hand with no finds, dives or pick,
+   and the treasures in the places that were drawn for it. It only replaces a hunt that's been won.
 8. **Every hunt can be won,** from wherever the player has got to, by zooming out and diving.
 9. **Saving a move in one maze, or erasing it, changes no other,** and changing mazes changes none.
    A maze that has progress kept for it opens with just that.
 10. **A win is recorded once,** at the dive that finds the third treasure, and the best is the
     lower of its score and the best before it. Working out that score is only tested.
+11. **Picking changes only the pick,** and no trail, notebook, find, hiding place or count of dives.
+    It picks a missing treasure, clears the one that's picked, and does nothing for a found one.
+12. **A pick lasts through dives and zooming out,** and ends at the dive that finds it. It's
+    requested just when it can be reached. Par is worked out with nothing picked.
 
 ### Where the proofs stop
 
@@ -135,11 +143,12 @@ rules and the views is proved, and the rest is tested.
 | The mazes | The page makes a maze from its number alone. It can't have one that fails the check below | For all 999: that making one ends; that its passages and first hunt haven't changed, on which saves and scores depend; its two to five one-way passages; that no two are alike; its hiding places; its map's layout |
 | Changing mazes | `play.go_to` saves no move, and asks for no finger's note. The list has just the mazes with a noted passage and the current one, in order, each with its own count and record. The next maze is the lowest with an empty notebook, if there is one | Reading the number; the rows' words; which maze a move is saved to; the camera's cut; dropping a gesture; that a new hunt keeps the record |
 | Dives and jumps | `play.dive` and `play.zoom_out_to` give the rules the finger or the depth that was asked for | That they make no other move; which finger a click, a pinch or a scroll asks for |
+| Picking | `play.toggle_pick` gives the rules the treasure that was asked for. It asks for no finger's note or fanfare, and makes no dive or step out | That it picks only once and leaves the record alone; which treasure a button picks; the shelf's mark |
 | Zoom out | `play.zoom_out` takes the rules' one step back, and never jumps to a depth | That it takes only one, and that the controls call it: the button and Backspace 70,000 hands deep, the wheel and a pinch 1,000 deep |
 | Start over | No control reaches it before a yes in a dialog, and nothing else calls `Atlas.erase`. Only par and `Atlas.progress_in`, which opens a maze, call `Game.new` | That a yes erases just the maze that was named, and that other controls keep its notebook |
 | The stage | The helpers that work out a hand's pose follow the maze | Which hands are drawn, where, and what they wear; the camera's flight, and its view 100,000 hands deep |
-| The map | Its list of arrows has every noted passage and no other, each to the right pose. The poses met include every one that a noted passage leads to. An arrow counts as one way just when no dives lead back | Drawing them, their one-way marks and the legend; that no other pose counts as met; the trail and the cross |
-| The card | The request, its distance and the way out, as above. Working out par always ends | Its words and pictures; picking the hiding places; the figure for par |
+| The map | Its list of arrows has every noted passage and no other, each to the right pose. The poses met include every one that a noted passage leads to. An arrow counts as one way just when no dives lead back | Drawing them, their one-way marks and the legend; that no other pose counts as met; the trail and the cross; that names stay clear |
+| The card | The request, its distance and the way out, as above. Working out par always ends | Its words and pictures; drawing the hiding places; the figure for par |
 
 The claims about dives, jumps, Zoom out and Start over assume that the page runs as Stet's
 experimental model of pages says. Most claims cover only calls that return, so the page as a whole
@@ -147,8 +156,8 @@ isn't proved free of panics. Working out the request and the way out is.
 
 Saving, the notice of a lost save, sharing a game between tabs, the sound and the layout are only
 tested too. play.tests opens the page with each pairing of a missing, good or unreadable save and an
-earlier version's. model.tests plays hunts in two tabs and three mazes, and compares what they show
-with a plain version of the game. The scripts in test/ drive Chromium:
+earlier version's. model.tests plays hunts with picks in two tabs and three mazes, and compares what
+they show with a plain version of the game. The scripts in test/ drive Chromium:
 
 - crash.py kills the browser, and checks that the game comes back with no notice of a lost save.
   That relies on Stet recovering the save before it answers a read of files, which it doesn't promise.
@@ -156,13 +165,15 @@ with a plain version of the game. The scripts in test/ drive Chromium:
 - finger_numbers.py checks what's painted under each number, in every pose with every treasure.
   That's in Maze 1, and numbering.tests covers the little hands that other mazes grow.
 - full_atlas.py plays on from a save that has every passage of every maze.
+- map_names.py checks that nothing is painted over a name on four full maps, in this browser's font.
+  sketch.tests checks all 999 against a box that has room for a wider one.
 - sound.py records what the page sends to the speakers. With the sound off that's nothing, and with
-  it on, each dive and each step out is its finger's note, and changing mazes is silent. The
-  recording stands in for a real device.
+  it on, each dive and each step out is its finger's note, and changing mazes and picking are
+  silent. The recording stands in for a real device.
 
 **Checked at run time:** a save that can't be read, names a maze out of range, lists a passage or a
-find twice, or puts two treasures on one hand is set aside. A new game then starts, or else the one
-that an earlier version of the page left.
+find twice, puts two treasures on one hand, or picks a found one is set aside. A new game then
+starts, or else the one that an earlier version of the page left.
 
 Each maze is checked as it's made: none of its passages leads to an earlier region, and dives lead
 from High Five to every pose, and from each to the rest of its region. Passages are drawn again
