@@ -103,56 +103,61 @@ range can't be read.
 
 ## The rules, and what's proved
 
-These are proved of the game's rules, for every maze.
+These are proved of the game's rules, for every maze. That the page follows them, in what it draws,
+what its controls do and what it saves, is mostly only tested, as the next section says.
 
-1. **In a given maze, the same finger of the same pose always leads to the same next pose.** At any
-   depth, a dive ends at the pose that the maze's table gives for that pose and finger.
+1. **In a given maze, the same finger of the same pose always leads to the same next pose,** at any
+   depth.
 2. **Zooming out retraces the exact list of fingers taken, however deep the dive.** Each dive adds
    its finger to the end of the trail, and each step back takes off just the last one. Zooming out
    loses nothing that was found or noted.
-3. **A treasure is requested only if it can be reached from the current hand.** Each request has a
-   route that ends at its treasure, and no shorter one exists. There's a request whenever a missing
-   treasure can be reached, and there's always one at the first hand until the hunt is won. A found
-   treasure is never requested. Her pick comes first and then the usual order, and a missing
-   treasure is passed over for a later one only if no dive leads to it.
+3. **A treasure is requested only if it can be reached from the current hand,** and its distance is
+   that of a shortest way. The request is for the first missing treasure that can be reached: her
+   pick, and then the usual order. At the first hand there's always one, until the hunt is won.
 4. **The card's way out works.** When nothing is requested and the hunt isn't won, it goes back at
    least one hand, to the nearest one on the trail that has a request.
 5. **A dive notes the passage that it took, and no other,** and finds a treasure just when that
-   hand wears one that's missing. Neither is ever listed twice.
+   hand wears one that's missing. No passage or find is ever listed twice.
 6. **Each dive counts once,** up to and including the one that finds the third treasure. Zooming
    out never changes the count.
 7. **A new hunt keeps the notebook,** and starts at the first hand with no finds, dives or pick,
-   and the treasures in the places that were drawn for it. It only replaces a hunt that's been won.
+   and the treasures in their new places. It only replaces a hunt that's been won.
 8. **Every hunt can be won,** from wherever the player has got to, by zooming out and diving.
-9. **Saving a move in one maze, or erasing it, changes no other,** and changing mazes changes none.
-   A maze that has progress kept for it opens with just that.
-10. **A win is recorded once,** at the dive that finds the third treasure, and the best is the
-    lower of its score and the best before it. Working out that score is only tested.
-11. **Picking changes only the pick,** and no trail, notebook, find, hiding place or count of dives.
-    It picks a missing treasure, clears the one that's picked, and does nothing for a found one.
-12. **A pick lasts through dives and zooming out,** and ends at the dive that finds it. It's
-    requested just when it can be reached. Par is worked out with nothing picked.
+9. **Each maze keeps its own progress.** Updating or erasing one maze's progress changes no
+   other's, and a maze opens with just what was kept for it. That a move updates the maze that she's
+   in is only tested.
+10. **A win is recorded once,** at the dive that finds the third treasure, and no other dive changes
+    the record. Her best becomes the lower of that hunt's score and her best so far. Working out the
+    score is only tested. So is that zooming out, picking and a new hunt leave the record alone.
+11. **Picking costs no dive, and changes no trail, notebook, find or hiding place.** It picks a
+    missing treasure, clears the one that's already picked, and does nothing for a found one.
+12. **A pick lasts through dives and zooming out,** and ends at the dive that finds it. Par is
+    worked out with nothing picked.
+
+Rules 3, 4 and 8 rely on a check that's run on each maze as it's made, described below. It's proved
+that the page never has a maze that fails it.
 
 ### Where the proofs stop
 
-No proof says what a view draws, or which move a control asks for. A little of the code between the
-rules and the views is proved, and the rest is tested.
+No proof says what the page draws, which move a control asks for, or that it asks for only one.
+REVIEWS.md has a bug of that kind: a double click on a maze in the list can also dive. A little of
+the code between the rules and the screen is proved, and the rest is tested.
 
 | | Proved | Only tested |
 |-|-|-|
-| The mazes | The page makes a maze from its number alone. It can't have one that fails the check below | For all 999: that making one ends; that its passages and first hunt haven't changed, on which saves and scores depend; its two to five one-way passages; that no two are alike; its hiding places; its map's layout |
-| Changing mazes | `play.go_to` saves no move, and asks for no finger's note. The list has just the mazes with a noted passage and the current one, in order, each with its own count and record. The next maze is the lowest with an empty notebook, if there is one | Reading the number; the rows' words; which maze a move is saved to; the camera's cut; dropping a gesture; that a new hunt keeps the record |
-| Dives and jumps | `play.dive` and `play.zoom_out_to` give the rules the finger or the depth that was asked for | That they make no other move; which finger a click, a pinch or a scroll asks for |
-| Picking | `play.toggle_pick` gives the rules the treasure that was asked for. It asks for no finger's note or fanfare, and makes no dive or step out | That it picks only once and leaves the record alone; which treasure a button picks; the shelf's mark |
-| Zoom out | `play.zoom_out` takes the rules' one step back, and never jumps to a depth | That it takes only one, and that the controls call it: the button and Backspace 70,000 hands deep, the wheel and a pinch 1,000 deep |
-| Start over | No control reaches it before a yes in a dialog, and nothing else calls `Atlas.erase`. Only par and `Atlas.progress_in`, which opens a maze, call `Game.new` | That a yes erases just the maze that was named, and that other controls keep its notebook |
-| The stage | The helpers that work out a hand's pose follow the maze | Which hands are drawn, where, and what they wear; the camera's flight, and its view 100,000 hands deep |
-| The map | Its list of arrows has every noted passage and no other, each to the right pose. The poses met include every one that a noted passage leads to. An arrow counts as one way just when no dives lead back | Drawing them, their one-way marks and the legend; that no other pose counts as met; the trail and the cross; that names stay clear |
-| The card | The request, its distance and the way out, as above. Working out par always ends | Its words and pictures; drawing the hiding places; the figure for par |
+| The mazes | A maze is made from its number alone | For all 999: that making one ends; that its passages and first hunt haven't changed, on which saves and scores depend; its two to five one-way passages; that no two are alike; its hiding places; its map's layout |
+| Changing mazes | Opening a maze by its number saves no move, and plays no finger's note. The list has just the mazes with a noted passage and the current one, in order, each with its own count and record. The next maze is the lowest with an empty notebook, if there is one | That the maze she asked for is the one that opens; that "Next maze" makes no move; the rows' words; the camera's cut; dropping a pinch or a scroll |
+| Dives and jumps | The page gives the rules the finger or the depth that was asked for | Which finger a click, a pinch or a scroll asks for |
+| Picking | The page gives the rules the treasure that was asked for, and makes no dive or step out. It plays no finger's note or fanfare | Which treasure a button picks; the shelf's mark |
+| Zoom out | It goes by the rules' step back, and never jumps to a depth | That each control goes back by just one hand: the button and Backspace 70,000 hands deep, the wheel and a pinch 1,000 deep |
+| Start over | It never runs before a yes in a dialog | That a yes erases just the maze that was named, and that no other control loses a notebook |
+| The stage | Working out a hand's pose follows the maze | Which hands are drawn, where, and what they wear; the camera's flight, and its view 100,000 hands deep |
+| The map | Its list of arrows has every noted passage and no other, each to the right pose. Each pose that a noted passage leads to counts as met. An arrow counts as one way just when no dives lead back | Drawing the arrows, their one-way marks and the legend; that no other pose but the first counts as met; the trail and the cross; that names stay clear |
+| The card | The request, its distance and the way out, as above. Working out par always ends | Its words and pictures; choosing new hiding places; the figure for par, and that following the card makes it |
 
-The claims about dives, jumps, Zoom out and Start over assume that the page runs as Stet's
-experimental model of pages says. Most claims cover only calls that return, so the page as a whole
-isn't proved free of panics. Working out the request and the way out is.
+The proofs about what the page does assume that it runs as Stet's experimental model of pages says.
+The page as a whole isn't proved never to stop with an error, though working out the request and the
+way out is.
 
 Saving, the notice of a lost save, sharing a game between tabs, the sound and the layout are only
 tested too. play.tests opens the page with each pairing of a missing, good or unreadable save and an
@@ -175,9 +180,10 @@ they show with a plain version of the game. The scripts in test/ drive Chromium:
 find twice, puts two treasures on one hand, or picks a found one is set aside. A new game then
 starts, or else the one that an earlier version of the page left.
 
-Each maze is checked as it's made: none of its passages leads to an earlier region, and dives lead
-from High Five to every pose, and from each to the rest of its region. Passages are drawn again
-until they pass. So are a new maze's first hiding places, until par is at least 10.
+Each maze is checked as it's made: its distances are right, none of its passages leads to an earlier
+region, and dives lead from High Five to every pose, and from each to the rest of its region.
+Passages are drawn again until they pass. So are a new maze's first hiding places, until par is at
+least 10.
 
 ## The code
 
