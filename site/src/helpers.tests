@@ -1,8 +1,9 @@
 // Steps and questions that the page tests share.
 import json
-import test_tabs { BrowserTab, css, open_blank_tab, wait }
+import test_tabs { BoundingBox, BrowserTab, css, open_blank_tab, wait }
 import ./atlas { Atlas }
 import ./game { Game }
+import ./geometry { Point }
 import ./maze { Finger }
 import ./mazes
 import ./treasures { Treasure }
@@ -12,6 +13,19 @@ pub fn open_game(has_sound: Bool = false) -> BrowserTab {
   tab = open_blank_tab()
   if not has_sound { tab.store(:local, "sound", "false") }
   tab.visit("/")
+  tab.set_frame_rate(10)
+  tab
+}
+
+pub type Pointer = mouse | finger
+
+// Opens the game on a screen of this size, which is a touch screen if she plays with a finger.
+pub fn open_game_on(width: Int, height: Int, pointer: Pointer) -> BrowserTab {
+  tab = open_blank_tab()
+  if pointer == :finger { tab.add_touch_screen() }
+  tab.store(:local, "sound", "false")
+  tab.visit("/")
+  tab.resize(width, height)
   tab.set_frame_rate(10)
   tab
 }
@@ -44,9 +58,43 @@ pub fn take_fingers(tab: BrowserTab, fingers: [Finger]) {
   for finger in fingers { tab.click(css(".fingers [data-finger={finger.name}]")) }
 }
 
+pub fn middle_of(box: BoundingBox) -> Point {
+  Point(box.x + box.width / 2.0, box.y + box.height / 2.0)
+}
+
+pub fn spot_of(tab: BrowserTab, target: Str) -> Point { middle_of(tab.bounding_box(target)) }
+
+pub fn number_spot(tab: BrowserTab, number: Int) -> Point {
+  spot_of(tab, css(".signpost [data-finger={Finger.all[number - 1].name}] circle"))
+}
+
+// Clicks or taps a point of the window, whatever is there.
+pub fn click_at(tab: BrowserTab, spot: Point, pointer: Pointer) {
+  front = if tab.count(css("dialog")) > 0 { css("dialog") } else { css("html") }
+  box = tab.bounding_box(front)
+  match pointer {
+    :mouse => {
+      tab.point_at(front, spot.x - box.x, spot.y - box.y)
+      tab.pointer_down()
+      tab.pointer_up()
+    }
+    :finger => {
+      tab.finger_down(front, spot.x - box.x, spot.y - box.y)
+      tab.finger_up()
+    }
+  }
+}
+
 pub fn let_camera_land() { wait(3s) }
 
 pub fn whereabouts(tab: BrowserTab) -> Text { tab.texts(css(".whereabouts")).join("") }
+
+// Her pose, her depth and her count of dives, as in "Peace, depth 1, 1 dive taken".
+pub fn standing(tab: BrowserTab) -> Text {
+  pose = tab.texts(css(".whereabouts strong"))[0]
+  depth = whereabouts(tab).split_text(" · ")[1]
+  "{pose}, {depth}, {tab.texts(css(".score"))[0].split_text(" · ")[0]}"
+}
 
 // The shelf's buttons that a screen reader calls pressed.
 pub fn picks(tab: BrowserTab) -> List<Text> {

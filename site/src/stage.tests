@@ -1,14 +1,12 @@
 import json
-import test_tabs { BoundingBox, BrowserTab, css }
+import test_tabs { BrowserTab, css }
 import ./game { Game }
-import ./helpers { let_camera_land, open_game, saved_game }
+import ./helpers { let_camera_land, middle_of, open_game, saved_game }
 import ./maze { Passage, Pose }
 import ./mazes { original }
 import ./treasures { Hiding, Treasure, first_hiding }
 
 with test_tabs
-
-fn middle_of(box: BoundingBox) -> Point { Point(box.x + box.width / 2.0, box.y + box.height / 2.0) }
 
 // Where the browser has put a finger's number, in the stage's units.
 fn number_on_stage(tab: BrowserTab, finger: Finger) -> Point {
