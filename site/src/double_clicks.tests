@@ -2,7 +2,7 @@ import test_tabs { BrowserTab, css, wait }
 import ./geometry { Point }
 import ./helpers {
   Pointer, click_at, go_to_maze, let_camera_land, maze_shown, number_spot, open_chooser,
-  open_game_on, picks, spot_of, standing,
+  open_game_on, picks, press_keys, spot_of, standing,
 }
 
 with test_tabs
@@ -50,4 +50,78 @@ test "a double tap on Cancel or Close makes no move, and a later tap on the hand
 
   click_at(tab, number_spot(tab, 1), :finger)
   expect standing(tab) == "Thumbs Up, depth 2, 2 dives taken"
+}
+
+// All that a click could change.
+fn everything(tab: BrowserTab) -> (Text, Text?) { (tab.screen(), tab.stored(:unsent, "game")) }
+
+// The second click is as late as it can be, and her hand has wobbled.
+fn expect_idle_second_click(tab: BrowserTab, spot: Point, pointer: Pointer) {
+  wait(499ms)
+  after_one = everything(tab)
+  click_at(tab, spot + Point(3.0, -2.0), pointer)
+  expect everything(tab) == after_one
+}
+
+test "however a click closes a dialog, a second one there does nothing" {
+  set_time_limit(240s)
+  (width, height, pointer) =
+    each((1280, 800, Pointer.mouse), (390, 844, :finger), (844, 390, :finger))
+  tab = open_game_on(width, height, pointer)
+  press_keys(tab, "23")
+  for (openers, closer) in [
+    ("Maze 1", "Close"),
+    ("Maze 1", "Maze 1 · 2 of 90 passages"),
+    ("Maze 1", "Go"),
+    ("How to play", "Back to the hunt"),
+    ("How to play", "Start over"),
+    ("How to play,Start over", "Cancel"),
+    ("How to play,Start over", "Erase"),
+  ] {
+    let_camera_land()
+    for opener in openers.split(',') { tab.press_in(opener, "enter") }
+    if closer == "Go" { tab.type("Maze number", "1") }
+    tab.focus(closer)
+    spot = spot_of(tab, closer)
+    click_at(tab, spot, pointer)
+    expect not tab.is_visible(closer)
+    expect_idle_second_click(tab, spot, pointer)
+    if tab.count(css("dialog")) > 0 { tab.press("escape") }
+  }
+}
+
+test "whatever is behind a dialog takes no second click, but takes a later one" {
+  set_time_limit(240s)
+  pointer = each(Pointer.all)
+  tab = open_game_on(1920, 1080, pointer)
+  press_keys(tab, "2")
+  for behind in [
+    ".signpost [data-finger=index] circle", ".tile[data-finger=thumb]", ".back",
+    ".trail li:first-child button", ".shelf button:last-child", "[aria-label=Sound]",
+    ".notebook button",
+  ] {
+    let_camera_land()
+    spot = spot_of(tab, css(behind))
+    tab.press_in("Maze 1", "enter")
+
+    // A click outside a dialog closes it.
+    click_at(tab, spot, pointer)
+    expect tab.count(css("dialog")) == 0
+    expect_idle_second_click(tab, spot, pointer)
+
+    before = everything(tab)
+    wait(600ms)
+    click_at(tab, spot, pointer)
+    expect everything(tab) != before
+  }
+}
+
+test "just after a dialog closes, a key or a click elsewhere works at once" {
+  set_time_limit(120s)
+  tab = open_game_on(1280, 800, :mouse)
+  open_chooser(tab)
+  click_twice(tab, spot_of(tab, "Close"), :mouse, apart: 100ms)
+  tab.press_in("Take the index finger to Peace", "enter")
+  tab.click("Take the middle finger to Good Luck")
+  expect standing(tab) == "Good Luck, depth 2, 2 dives taken"
 }
