@@ -6,6 +6,7 @@ import ./artwork
 import ./atlas { Atlas }
 import ./chooser
 import ./controls
+import ./double_clicks
 import ./game
 import ./help
 import ./keys
@@ -28,7 +29,11 @@ claim never uses Maze.checked except [mazes.numbered]
 claim never uses game.Game.dive except [Progress.dive, game.par]
 
 view Page() {
-  <main class="game light" on.keydown={keys.press(event)}>
+  <main
+    class="game light"
+    on.keydown={keys.press(event)}
+    on.pointerdown={double_clicks.press(event)}
+  >
     <artwork.Definitions/>
     <section class="world in-{play.pose.region.name}">
       <stage.Stage/>

@@ -52,8 +52,11 @@ test "a double tap on Cancel or Close makes no move, and a later tap on the hand
   expect standing(tab) == "Thumbs Up, depth 2, 2 dives taken"
 }
 
-// All that a click could change.
-fn everything(tab: BrowserTab) -> (Text, Text?) { (tab.screen(), tab.stored(:unsent, "game")) }
+// All that a click could change. That leaves out a tooltip, which comes of just pointing.
+fn everything(tab: BrowserTab) -> (List<Text>, Text?, Text?) {
+  shown = tab.texts(css(".world, .quest, .notebook, dialog"))
+  (shown, tab.stored(:unsent, "game"), tab.stored(:local, "sound"))
+}
 
 // The second click is as late as it can be, and her hand has wobbled.
 fn expect_idle_second_click(tab: BrowserTab, spot: Point, pointer: Pointer) {

@@ -114,15 +114,16 @@ const maze_button = css(".notebook header button")
 pub fn maze_shown(tab: BrowserTab) -> Text { tab.texts(maze_button).join("") }
 pub fn open_chooser(tab: BrowserTab) { tab.click(maze_button) }
 
+// These two use keys in the dialog, since a click there has a position, which takes Chromium.
 pub fn go_to_maze(tab: BrowserTab, number: Int) {
   open_chooser(tab)
   tab.type("Maze number", "{number}")
-  tab.click("Go")
+  tab.press("enter")
 }
 
 pub fn maze_rows(tab: BrowserTab) -> List<Text> {
   open_chooser(tab)
   rows = tab.texts(css(".chooser li"))
-  tab.click("Close")
+  tab.press("escape")
   rows
 }

@@ -409,7 +409,7 @@ test "two tabs that move between three mazes agree with three plain hunts" with 
     }
 
     if visit == 5 {
-      for control in ["How to play", "Start over", "Erase"] { tabs[0].click(control) }
+      for control in ["How to play", "Start over", "Erase"] { tabs[0].press_in(control, "enter") }
       models[at] = first_look_at(models[at].maze.number)
     }
 

@@ -1,5 +1,6 @@
 // Turns taps, pinches and the wheel on the stage into moves.
 import extra/gestures { Motion }
+import ./double_clicks
 import ./geometry { Point }
 import ./maze { Finger }
 import ./play
@@ -57,7 +58,7 @@ pub fn move(event: PointerEvent) {
 pub fn lift(event: PointerEvent) {
   is_tap = @pointers.lift(event)
   play.release_camera()
-  if not is_tap { return }
+  if not is_tap or double_clicks.is_second { return }
 
   finger = finger_at(on_stage(event.x, event.y, event)) else return
   if not @taps.is_double(event) { play.dive(finger) }
