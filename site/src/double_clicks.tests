@@ -128,3 +128,17 @@ test "just after a dialog closes, a key or a click elsewhere works at once" {
   tab.click("Take the middle finger to Good Luck")
   expect standing(tab) == "Good Luck, depth 2, 2 dives taken"
 }
+
+test "with reduced motion, an unhurried double click is one dive, and a button's is two" {
+  set_time_limit(120s)
+  tab = open_game_on(1280, 800, :mouse)
+  tab.set_reduced_motion(true)
+  three = number_spot(tab, 3)
+  click_twice(tab, three, :mouse, apart: 400ms)
+  expect standing(tab) == "High Five, depth 1, 1 dive taken"
+  wait(1s)
+  click_at(tab, three, :mouse)
+  expect standing(tab) == "High Five, depth 2, 2 dives taken"
+  click_twice(tab, spot_of(tab, css(".tile[data-finger=middle]")), :mouse, apart: 120ms)
+  expect standing(tab) == "High Five, depth 4, 4 dives taken"
+}
