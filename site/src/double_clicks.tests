@@ -2,8 +2,9 @@ import test_tabs { BrowserTab, css, wait }
 import ./geometry { Point }
 import ./helpers {
   Pointer, click_at, go_to_maze, let_camera_land, maze_shown, number_spot, open_chooser,
-  open_game_on, picks, press_keys, spot_of, standing,
+  open_game_on, picks, press_keys, saved_game, spot_of, standing,
 }
+import ./maze { Finger }
 
 with test_tabs
 
@@ -141,4 +142,53 @@ test "with reduced motion, an unhurried double click is one dive, and a button's
   expect standing(tab) == "High Five, depth 2, 2 dives taken"
   click_twice(tab, spot_of(tab, css(".tile[data-finger=middle]")), :mouse, apart: 120ms)
   expect standing(tab) == "High Five, depth 4, 4 dives taken"
+}
+
+// High Five grows itself on its middle finger, so each click here is on a 3.
+test "two clicks on the hand are one dive within half a second, and two dives after that" {
+  set_time_limit(240s)
+  (width, height, pointer) = each((1280, 800, Pointer.mouse), (320, 568, :finger))
+  tab = open_game_on(width, height, pointer)
+  is_motion_reduced = each(true, false)
+  tab.set_reduced_motion(is_motion_reduced)
+  tab.set_frame_rate(20)
+
+  // Until the camera has landed, no click dives.
+  too_long = if is_motion_reduced { 520ms } else { 1s }
+  for (pause, dives) in [(0ms, 1), (150ms, 1), (350ms, 1), (499ms, 1), (too_long, 2)] {
+    before = saved_game(tab)
+    three = number_spot(tab, 3)
+    click_at(tab, three, pointer)
+    wait(pause)
+    click_at(tab, three + Point(3.0, -2.0), pointer)
+    expect saved_game(tab).trail == before.trail + List.filled(dives, Finger.middle)
+    wait(1s)
+  }
+}
+
+test "a quick click on another number is a dive of its own, and a third at one spot isn't" {
+  set_time_limit(120s)
+  pointer = each(Pointer.all)
+  tab = open_game_on(320, 568, pointer)
+  tab.set_reduced_motion(true)
+  tab.set_frame_rate(20)
+  (three, four) = (number_spot(tab, 3), number_spot(tab, 4))
+  for spot in [three, three, three, four] {
+    click_at(tab, spot, pointer)
+    wait(150ms)
+  }
+
+  expect saved_game(tab).trail == [:middle, :ring]
+}
+
+test "the five buttons dive at every press, however fast" {
+  set_time_limit(120s)
+  pointer = each(Pointer.all)
+  tab = open_game_on(390, 844, pointer)
+  for finger in Finger.all {
+    button = spot_of(tab, css(".tile[data-finger={finger.name}]"))
+    click_twice(tab, button, pointer, apart: 50ms)
+  }
+
+  expect saved_game(tab).trail == Finger.all.flat_map(finger => [finger, finger])
 }
