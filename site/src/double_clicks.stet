@@ -1,15 +1,16 @@
-// A click that closes a dialog uncovers something that she never aimed at. So the second half of a
-// double click there does nothing, whatever it lands on.
+// A click that dives on the stage or closes a dialog uncovers something that she never aimed at. So
+// the second half of a double click there does nothing, whatever it lands on.
 import browser
 import ./geometry { Point }
 
-// Two clicks or taps this close, in milliseconds and in pixels, are a double click.
+// Two clicks or taps this close, in milliseconds and in pixels, are a double click. That's a longer
+// pause than extra/gestures allows.
 const longest_pause = 500.0
 const farthest_apart = 24.0
 
 data Click { spot: Point, time: F64 }
 
-// The last click in a dialog.
+// The last click that dived on the stage, or was in a dialog.
 var first: Click? = none
 
 // Whether the press that's under way is the second half of a double click.
@@ -20,6 +21,10 @@ pub fn press(event: PointerEvent) {
   @is_second = @first is some(first)
     and event.time_stamp - first.time <= longest_pause
     and first.spot.distance_to(Point(event.client_x, event.client_y)) <= farthest_apart
+}
+
+pub fn note_dive(event: PointerEvent) {
+  @first = Click { spot: Point(event.client_x, event.client_y), time: event.time_stamp }
 }
 
 // These listeners come before any handler, and hear the dialogs too.

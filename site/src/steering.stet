@@ -16,7 +16,6 @@ const most_lag_for_a_tap = 0.12
 const zoom_per_level = 3.0
 
 var pointers = gestures.Pointers.new()
-var taps = gestures.Taps.new()
 var hover: Point? = none
 
 // Whether the scroll that's under way began in another maze.
@@ -61,7 +60,8 @@ pub fn lift(event: PointerEvent) {
   if not is_tap or double_clicks.is_second { return }
 
   finger = finger_at(on_stage(event.x, event.y, event)) else return
-  if not @taps.is_double(event) { play.dive(finger) }
+  double_clicks.note_dive(event)
+  play.dive(finger)
 }
 
 pub fn cancel(event: PointerEvent) {
