@@ -33,11 +33,15 @@ pub fn open_game_on(width: Int, height: Int, pointer: Pointer) -> BrowserTab {
 // Opens a saved game that's at the end of this trail, which is far quicker than clicking down it.
 pub fn open_game_at(trail: List<Finger>) -> BrowserTab {
   tab = open_game()
+  load_trail(tab, trail)
+  tab
+}
+
+pub fn load_trail(tab: BrowserTab, trail: List<Finger>) {
   hiding = json.encode(treasures.first_hiding)
   tab.store(:unsent, "game", "\{\"trail\":{json.encode(trail)},\"hiding\":{hiding}\}")
   tab.reload()
   tab.set_frame_rate(10)
-  tab
 }
 
 // A save in which she has gone to this maze, and done nothing else.

@@ -1,15 +1,31 @@
 // What shows on screens of each shape, and what lies over what.
-import test_tabs { BrowserTab, css, wait }
+import test_tabs { BoundingBox, BrowserTab, css, role, wait }
 import ./anatomy { digit }
-import ./geometry { Point }
+import ./geometry { Point, toward }
 import ./helpers {
-  Pointer, click_at, let_camera_land, number_spot, open_game_on, press_keys, spot_of, standing,
+  Pointer, click_at, let_camera_land, number_spot, load_trail, middle_of, open_game_on, press_keys,
+  spot_of, standing,
 }
+import ./maze { Finger, Pose }
+import ./mazes
+import ./numbering
 import ./scene { stage_radius }
+import ./treasures { Treasure }
 
 with test_tabs
 
 const sideways_phones = [(844, 390), (932, 430), (667, 375), (568, 320)]
+
+// These have both sides of each size at which the layout changes.
+const widths = [320, 567, 568, 655, 656, 799, 800, 959, 960, 1920]
+const heights = [320, 390, 543, 544, 568, 703, 704, 1200]
+
+// Screens from 320 by 568, or 568 by 320, up.
+fn screens() -> List<(Int, Int)> {
+  widths
+    .flat_map(width => heights.map(height => (width, height)))
+    .filter(((width, height)) => max(width, height) >= 568)
+}
 
 fn on_screen(tab: BrowserTab, point: Point) -> Point {
   stage = tab.bounding_box(css(".stage"))
@@ -46,4 +62,121 @@ test "beside a long trail, Beckon's 2 and its little hand both dive, and the tra
 
   click_at(tab, spot_of(tab, "High Five, at depth 0"), pointer)
   expect standing(tab) == "High Five, depth 0, 14 dives taken"
+}
+
+// Something that she aims at, in the stage's units.
+data Target { name: Text, box: BoundingBox }
+
+// A number's radius on a small screen, where it's largest.
+const number_radius = 6.5 * 1.3
+
+const palm_corners = [
+  Point(-58.0, -148.0), Point(58.0, -148.0), Point(-58.0, 0.0), Point(58.0, 0.0),
+]
+
+fn box_around(points: [Point]) -> BoundingBox {
+  (xs, ys) = (points.map(it => it.x).sorted(), points.map(it => it.y).sorted())
+  BoundingBox {
+    x: xs[0],
+    y: ys[0],
+    width: xs[xs.size - 1] - xs[0],
+    height: ys[ys.size - 1] - ys[0],
+  }
+}
+
+// Every number and palm of every pose. No maze moves one, since all hands have the same palm.
+fn every_target() -> List<Target> {
+  var targets = List<Target>()
+  for pose in Pose.all {
+    place = scene.at_rest(pose)
+    for finger in Finger.all {
+      name = "{pose.label}'s {finger.number()}"
+      palm = palm_corners.map(it => place.nest(digit(pose, finger).socket).apply(it))
+      targets.push(Target { name: "the palm on {name}", box: box_around(palm) })
+      for worn in [none] + Treasure.all.map(it => some(it)) {
+        middle = place.apply(numbering.spot(pose, finger, worn))
+        reach = Point(number_radius, number_radius)
+        targets.push(Target { name, box: box_around([middle - reach, middle + reach]) })
+      }
+    }
+  }
+
+  targets
+}
+
+const controls =
+  css("button, .trail, .trail li, .fingers, .world > header, .quest, .notebook, .toast, #notices p")
+
+fn first_covered(tab: BrowserTab, targets: [Target]) -> Text? {
+  stage = tab.bounding_box(css(".stage"))
+  scale = min(stage.width, stage.height) / (2.0 * stage_radius)
+  for control in tab.bounding_boxes(controls) {
+    corner = (Point(control.x, control.y) - middle_of(stage)) / scale
+    box = box_around([corner, corner + Point(control.width, control.height) / scale])
+    if targets.first_where(it => it.box.overlaps(box)) is some(target) { return target.name }
+  }
+
+  none
+}
+
+test "on any screen, no control or notice covers a number or a palm of any pose" {
+  set_time_limit(240s)
+  tab = open_game_on(1280, 800, each(Pointer.all))
+  if each("a long trail", "every notice") == "a long trail" {
+    load_trail(tab, List.filled(10_000, Finger.middle))
+  } else {
+    tab.store(:unsent, "game", "damaged")
+    tab.reload()
+    tab.set_storage_full(true)
+    press_keys(tab, "23534114132124")
+    expect tab.is_visible("You found the ring!") and tab.is_visible(css("[data-kind=warning]"))
+    expect tab.is_visible(css("#notices p"))
+  }
+
+  targets = every_target()
+  var covered = List<Text>()
+  for (width, height) in screens() {
+    tab.resize(width, height)
+    if first_covered(tab, targets) is some(name) { covered.push("{width} by {height}: {name}") }
+  }
+
+  expect covered.join(", ") == ""
+}
+
+test "on any screen, the hand's numbers are at least 12 pixels across" {
+  set_time_limit(240s)
+  tab = open_game_on(1280, 800, each(Pointer.all))
+  load_trail(tab, List.filled(1000, Finger.middle))
+  too_small = screens().filter(((width, height)) => {
+    tab.resize(width, height)
+    tab.bounding_boxes(css(".signpost circle")).any(bead => bead.width < 12.0)
+  })
+
+  expect too_small == []
+}
+
+test "a tooltip over the stage lets a click through" {
+  set_time_limit(120s)
+  tab = open_game_on(390, 844, :mouse)
+  press_keys(tab, "52511")
+  let_camera_land()
+  tab.hover("Beckon, at depth 5")
+  wait(1s)
+  tip = tab.bounding_box(role(:tooltip))
+  click_at(tab, Point(tip.x + tip.width / 2.0, tip.y + tip.height - 3.0), :mouse)
+  expect standing(tab) == "Three, depth 6, 6 dives taken"
+}
+
+test "anywhere on a number is a click on its finger, in every pose" {
+  for pose in Pose.all {
+    for finger in Finger.all {
+      for worn in [none] + Treasure.all.map(it => some(it)) {
+        middle = scene.at_rest(pose).apply(numbering.spot(pose, finger, worn))
+        for hour in 0..12 {
+          rim = middle + toward(30.0 * F64(hour), number_radius)
+          expect scene.nearest_finger(mazes.original, pose, rim, worn: worn) == finger
+        }
+      }
+    }
+  }
 }
