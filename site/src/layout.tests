@@ -180,3 +180,59 @@ test "anywhere on a number is a click on its finger, in every pose" {
     }
   }
 }
+
+fn is_in_sight(box: BoundingBox, width: Int, height: Int) -> Bool {
+  box.x >= 0.0
+    and box.x + box.width <= F64(width)
+    and box.y >= 0.0
+    and box.y + box.height <= F64(height)
+}
+
+// Whether the hand, the six buttons, the request and its distance all show, clear of each other and
+// of any toast.
+fn shows_the_hunt(tab: BrowserTab, width: Int, height: Int) -> Bool {
+  parts = tab.bounding_boxes(css(".stage, .tile, .errand h2, .clue, .distance mark"))
+  toasts = if tab.count(css(".toast")) > 0 { tab.bounding_boxes(css(".toast")) } else { [] }
+  parts.size == 10 and parts.all(part => {
+    is_in_sight(part, width, height)
+      and parts.count(other => other.overlaps(part)) == 1
+      and not toasts.any(toast => toast.overlaps(part))
+  })
+}
+
+// The swipe begins on the card, or on the notebook once the card has gone by.
+fn swipe_up(tab: BrowserTab) {
+  start = Point(spot_of(tab, css(".quest")).x, 170.0 - tab.bounding_box(css("html")).y)
+  tab.finger_down(css("html"), start.x, start.y)
+  tab.finger_move(css("html"), start.x, start.y - 150.0)
+  tab.finger_up()
+}
+
+test "on a small phone held sideways, she can see what she's hunting, and swipe to the rest" {
+  set_time_limit(120s)
+  (width, height) = each((667, 375), (740, 360), (568, 320))
+  tab = open_game_on(width, height, :finger)
+  expect shows_the_hunt(tab, width, height)
+  expect tab.texts(css(".errand h2, mark")) == ["Find the thimble", "3 dives away"]
+  expect tab.bounding_boxes(css(".signpost circle")).all(bead => bead.width >= 12.0)
+
+  for finger in ["index", "middle", "little"] {
+    click_at(tab, spot_of(tab, css(".tile[data-finger={finger}]")), :finger)
+  }
+
+  expect tab.name_of(css(".shelf .found")) == "The thimble is found"
+  expect tab.texts(css(".errand h2, mark")) == ["Find the puppet", "5 dives away"]
+  expect shows_the_hunt(tab, width, height)
+
+  // The legend is at the foot of the map.
+  for target in [css(".shelf"), "Maze 1", css(".legend")] {
+    for _ in 0..10 {
+      if not is_in_sight(tab.bounding_box(target), width, height) { swipe_up(tab) }
+    }
+
+    expect is_in_sight(tab.bounding_box(target), width, height)
+    expect not tab.bounding_box(target).overlaps(tab.bounding_box(css(".world")))
+  }
+
+  expect standing(tab) == "Peace, depth 3, 3 dives taken"
+}
