@@ -236,3 +236,38 @@ test "on a small phone held sideways, she can see what she's hunting, and swipe 
 
   expect standing(tab) == "Peace, depth 3, 3 dives taken"
 }
+
+test "any screen that's held sideways shows the hunt and the whole trail, with no scrolling" {
+  set_time_limit(240s)
+  (pointer, has_toasts) = each((Pointer.mouse, false), (Pointer.finger, true))
+  tab = open_game_on(1280, 800, pointer)
+  if has_toasts {
+    tab.store(:unsent, "game", "damaged")
+    tab.reload()
+  }
+
+  // The trail is too long to show in full. With toasts, she has just found the thimble.
+  press_keys(tab, if has_toasts { "3333333235" } else { "333333352511" })
+  expect tab.count(css(".toast")) == if has_toasts { 2 } else { 0 }
+  cramped = screens().filter(((width, height)) => {
+    if width <= height { return false }
+
+    tab.resize(width, height)
+    not shows_the_hunt(tab, width, height)
+      or not tab.bounding_boxes(css(".world button")).all(it => is_in_sight(it, width, height))
+      or tab.overflows_horizontally(css("html, .tile, .quest, .notebook"))
+  })
+
+  expect cramped == []
+}
+
+test "on the smallest phone held sideways, the card's buttons fit on it" {
+  set_time_limit(120s)
+  (keys, heading) =
+    each(("525224", "Nothing left down here"), ("23534114132124", "You found all three!"))
+  tab = open_game_on(568, 320, :finger)
+  press_keys(tab, keys)
+  expect tab.texts(css(".errand h2")) == [heading]
+  expect tab.bounding_boxes(css(".errand button")).all(it => is_in_sight(it, 568, 320))
+  expect not tab.overflows_horizontally(css("html, .quest, .errand, .errand button"))
+}
