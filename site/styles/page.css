@@ -21,6 +21,9 @@ h2 { margin: 0; font: italic 700 1.45rem / 1.2 var(--font-heading) }
 .toasts { --toasts-inset: 0 calc(var(--page-width) + 6.5rem) auto auto; width: 17rem }
 .toast { border: 2px solid var(--ink); background: var(--gold); color: var(--ink); font: italic 700 1.1rem var(--font-heading) }
 
+/* Only the latest find is announced, since a second toast would reach down over the hand. */
+.toast[data-kind="success"] ~ .toast[data-kind="success"] { display: none }
+
 /* A warning stays until it's dismissed, so it has a strip of its own above the stage. */
 .game:has(.toast[data-kind="warning"]) .world { padding-top: 4rem }
 .toasts:has([data-kind="warning"]) {
@@ -30,6 +33,9 @@ h2 { margin: 0; font: italic 700 1.45rem / 1.2 var(--font-heading) }
   width: auto;
 }
 .toast[data-kind="warning"] { background: var(--paper); font: 600 0.85rem / 1.2 var(--font-sans) }
+
+/* A tooltip may lie over the hand, so it lets a click through. */
+.floating-panel:has([role="tooltip"]) { pointer-events: none }
 
 /* A finger's number, in its color. */
 .bead {

@@ -2,7 +2,12 @@
 @media (height < 44rem) {
   .game { height: auto; min-height: 100dvh }
   .world { position: sticky; top: 0; height: 100dvh }
-  .trail button { width: 2rem; height: 2rem }
+  .trail { --step: 2rem }
+}
+
+/* Beside a narrow stage, the trail keeps to the edge, where no pose has a palm. */
+@media (width < 60rem) {
+  .trail { --step: 2rem; margin-inline: 0.25rem }
 }
 
 @media (width < 50rem), (height < 34rem) {
@@ -10,9 +15,8 @@
   h1, h2 { font-size: 1.25rem }
   .world > header { padding: 0.3rem 0.5rem 0 0.75rem }
   .signpost .drawn-bead > * { scale: 1.3 }
-  .trail { margin: 0 0.75rem }
-  .trail ol, .trail li { flex-direction: row }
-  .trail button { width: 1.75rem; height: 1.75rem }
+  .trail { --step: 1.75rem; width: auto; margin: 0 0.75rem }
+  .trail ol, .trail li { flex-flow: row wrap }
   .trail .bead { width: 0.85rem; height: 0.85rem }
   .whereabouts, .first-hint { margin: 0 0.75rem }
   .whereabouts strong, .first-hint { font-size: 1.05rem }

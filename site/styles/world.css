@@ -99,12 +99,13 @@ h1 { margin: 0 auto 0 0; font: italic 700 1.6rem / 1.3 var(--font-heading) }
 .tile.back:disabled { opacity: 1; color: #fbf3e155; cursor: default }
 .world button:focus-visible { outline: 3px solid var(--gold); outline-offset: 2px }
 
-.trail { grid-area: stage; place-self: start; z-index: 1; margin: 0.75rem 1.25rem; outline: none }
-.trail ol, .trail li { display: flex; flex-direction: column; align-items: center; gap: 2px; margin: 0; padding: 0 }
-.trail button { display: grid; place-items: center; width: 2.75rem; height: 2.75rem; padding: 0; border-radius: 50%; background: color-mix(in srgb, var(--sky), white 14%); cursor: pointer }
+/* The trail is one step wide, so a long count of hands doesn't push it over the stage. */
+.trail { --step: 2.75rem; grid-area: stage; place-self: start; z-index: 1; width: var(--step); margin: 0.75rem 1.25rem; outline: none }
+.trail ol, .trail li { display: flex; flex-flow: column; align-items: center; gap: 2px; margin: 0; padding: 0 }
+.trail button { display: grid; place-items: center; width: var(--step); height: var(--step); padding: 0; border-radius: 50%; background: color-mix(in srgb, var(--sky), white 14%); cursor: pointer }
 .trail button:hover { background: color-mix(in srgb, var(--sky), white 30%) }
 .trail button[aria-current="true"] { background: var(--paper) }
 .trail .portrait { width: 80%; height: 80% }
 .trail .bead { width: 1rem; height: 1rem; font-size: 0.65rem }
-.trail .gap { padding: 0.15rem; color: var(--paper); font-size: 0.75rem }
+.trail .gap { align-self: safe center; padding: 0.15rem; color: var(--paper); font-size: 0.75rem }
 .trail li::before { content: none }
