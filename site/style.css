@@ -6,5 +6,6 @@
 @import "./styles/notebook.css";
 @import "./styles/chooser.css";
 @import "./styles/small-screens.css";
+@import "./styles/sideways.css";
 
 @palette { color: #b4432f; gray: warm }

@@ -244,12 +244,12 @@ test "one notice lasts through a whole hunt and an hour, whether or not her move
 
 test "the notice covers none of the game, on a phone or a desktop" {
   tab = open_with_saves(newer: "damaged", earlier: old_save)
-  for (width, height) in [(320, 568), (568, 320), (800, 600), (1280, 800)] {
+  for (width, height) in [(320, 568), (568, 320), (656, 320), (800, 600), (1280, 800)] {
     tab.resize(width, height)
     notice = tab.bounding_box(css(".toast"))
     expect notice.y >= 0.0 and notice.x >= 0.0 and notice.x + notice.width <= F64(width)
     for part in tab.bounding_boxes(css(".world button, .stage, .quest, .notebook")) {
-      expect part.y >= notice.y + notice.height or part.x >= notice.x + notice.width
+      expect not part.overlaps(notice)
     }
   }
 }

@@ -11,12 +11,9 @@
 }
 
 @media (width < 50rem), (height < 34rem) {
-  :root { --page-width: 22rem }
   h1, h2 { font-size: 1.25rem }
   .world > header { padding: 0.3rem 0.5rem 0 0.75rem }
   .signpost .drawn-bead > * { scale: 1.3 }
-  .trail { --step: 1.75rem; width: auto; margin: 0 0.75rem }
-  .trail ol, .trail li { flex-flow: row wrap }
   .trail .bead { width: 0.85rem; height: 0.85rem }
   .whereabouts, .first-hint { margin: 0 0.75rem }
   .whereabouts strong, .first-hint { font-size: 1.05rem }
@@ -43,7 +40,8 @@
     min-height: min-content;
   }
   .stage { contain: size }
-  .trail { grid-area: trail }
+  .trail { --step: 1.75rem; grid-area: trail; width: auto; margin: 0 0.75rem }
+  .trail ol, .trail li { flex-flow: row wrap }
   .toasts { --toasts-inset: 0 auto auto 0 }
   .toasts:has([data-kind="warning"]) { --toasts-inset: 0 0.5rem auto }
 }
