@@ -1,5 +1,5 @@
-import test_tabs { css, role }
-import ./helpers { open_game, take_fingers, whereabouts }
+import test_tabs { css, role, wait }
+import ./helpers { click_at, open_game, open_game_on, spot_of, standing, take_fingers, whereabouts }
 
 with test_tabs
 
@@ -49,6 +49,26 @@ test "starting over asks first" {
   tab.click("Start over")
   tab.click(answer)
   expect tab.texts(css(".tally")) == [tally]
+}
+
+test "Start over's question is clear of its warning, and either answer can be pressed" {
+  set_time_limit(120s)
+  (width, height) = each((320, 568), (390, 844), (568, 320), (1280, 800))
+  tab = open_game_on(width, height, :mouse)
+  tab.press("2")
+  for (answer, outcome) in [
+    ("Cancel", "Peace, depth 1, 1 dive taken"),
+    ("Erase", "High Five, depth 0, 0 dives taken"),
+  ] {
+    for control in ["How to play", "Start over"] { tab.click(control) }
+    wait(1s)
+
+    // A letter's tail may hang a little below its line.
+    question = tab.bounding_box(css(".confirm h2"))
+    expect question.y + question.height + 4.0 <= tab.bounding_box(css(".confirm p")).y
+    click_at(tab, spot_of(tab, answer), :mouse)
+    expect standing(tab) == outcome
+  }
 }
 
 test "the help explains mazes" {
