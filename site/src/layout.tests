@@ -271,3 +271,28 @@ test "on the smallest phone held sideways, the card's buttons fit on it" {
   expect tab.bounding_boxes(css(".errand button")).all(it => is_in_sight(it, 568, 320))
   expect not tab.overflows_horizontally(css("html, .quest, .errand, .errand button"))
 }
+
+test "no words or buttons run into each other, in any dialog or on the card" {
+  set_time_limit(120s)
+  (openers, within) = each(
+    ("", ".quest"),
+    ("How to play", "dialog"),
+    ("How to play,Start over", "dialog"),
+    ("Maze 1", "dialog"),
+  )
+  tab = open_game_on(1280, 800, :finger)
+  for opener in openers.split(',') {
+    if opener != "" { tab.click(opener) }
+  }
+
+  wait(1s)
+  crowded = [(320, 568), (390, 844), (568, 320), (667, 375), (1280, 800)].filter(
+    ((width, height)) => {
+      tab.resize(width, height)
+      parts = tab.bounding_boxes(css("{within} :is(h2, p, dt, dd, input, button)"))
+      parts.any(part => parts.count(other => other.overlaps(part)) > 1)
+    }
+  )
+
+  expect crowded == []
+}
