@@ -50,6 +50,9 @@ h2 { margin: 0; font: italic 700 1.45rem / 1.2 var(--font-heading) }
   font: 700 0.72rem / 1 var(--font-sans);
 }
 
+/* The look pulls a question's warning up into this margin. */
+.confirm h2 { margin-bottom: 1rem }
+
 .help { width: 36rem; background: var(--paper) }
 .help h2 { outline: none }
 .help p { margin-block: 0.7rem; color: inherit }
