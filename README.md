@@ -18,7 +18,7 @@ been tried in Chromium.
 - **It's enough that tabs take turns.** The browser has no lock on its storage, so if two tabs move
   within a few hundredths of a second, one move may be lost. Nobody plays that fast.
 - **The player must be told when her save can't be read.**
-- **Earlier versions needn't read a newer save.** The warning below is enough.
+- **Earlier versions needn't read a newer save.** The warning under Limits is enough.
 
 ## How to play
 
@@ -77,13 +77,12 @@ range can't be read.
 - Curled fingers grow hands too, which hang over the palm.
 - Each number sits on a visible part of its own finger, clear of the other numbers and of any
   treasure. Where the puppet fills a finger, its number sits beside it. A click on a number takes
-  that finger. On a screen that's 320 pixels wide, each is at least 12 across.
+  that finger.
 - There's a first hand, and nothing above it. Zooming out costs no dives, and refunds none.
 - A move that's made by a button or a key during a pinch or a scroll stands when that's let go.
   After a pick too, letting go makes no move.
 - Just after a step out, zooming in goes back to the hand that was left. Once the camera is halfway
   out, it goes to the hand under the pointer.
-- A double click on the stage is one dive.
 - A step out plays its finger's note an octave lower, and a jump back plays one note. A browser
   allows no sound before the first click or key, so scrolling is silent until then.
 - A tab that read its save before it was damaged gives no notice, since nothing is lost: it plays
@@ -96,10 +95,34 @@ range can't be read.
   Maze 1's first hunt is sure to tour the regions in their order.
 - If another tab changes mazes while Start over is asking, a yes erases the maze that it named. A
   move in a tab that hasn't yet heard of the change is made in the maze that the tab showed.
-- Versions from before the mazes can't read this one's save. A move in a tab that still runs one
-  replaces the save with its own game, and sets the mazes aside under "game.unread", which the page
-  doesn't read. The version just before this one reads it, and its next move drops every pick.
 - A pick alone doesn't begin a maze, so it adds no row to the list, and "Next maze" may open it.
+
+## Double clicks and screens
+
+- Two clicks or taps within half a second and 24 pixels are a double click. On the stage that's one
+  dive, with or without reduced motion. When the first closes a dialog, the second does nothing.
+  Nor does a third in the same half second.
+- Otherwise the five buttons dive at every press, however fast, and the keys always do.
+- On every screen from 320 by 568, or 568 by 320, up, no control covers a finger's number or a
+  little hand's palm while the camera is at rest, and the numbers are at least 12 pixels across.
+  Only the latest find's toast shows, and a click goes through a tooltip.
+- Held sideways, or in a short window, the trail and the buttons are in columns beside the hand.
+  They show with the card's request and distance, with no scrolling. A swipe on the card brings up
+  the notebook, which is below the hand on a screen under 656 pixels wide.
+
+## Limits
+
+- **Don't serve an earlier version again.** One from before the mazes can't read this one's save,
+  so its first move replaces that with its own game. Every maze is then lost, and this version opens
+  with no notice. One from before picking drops every pick. A tab that was merely left running one
+  does no harm: it says that it can't save.
+- Damage to any part of a save loses every maze. If that save fills over half the browser's room,
+  it isn't set aside, and later moves can't be saved.
+- The hand's numbers may be under 12 pixels on a phone held sideways, when it's at least 800 wide
+  and the browser's bars leave less than 320 of its height. A narrower one keeps their size, and
+  has to be scrolled. They may also be under 12 below a lost save's notice, in a short window.
+- High-contrast themes lose the legend's colors, and a dark one dims the map's arrows.
+- Toasts and notices stay put as the page scrolls, so on a phone she can scroll the hand under one.
 
 ## The rules, and what's proved
 
@@ -140,8 +163,7 @@ that the page never has a maze that fails it.
 ### Where the proofs stop
 
 No proof says what the page draws, which move a control asks for, or that it asks for only one.
-REVIEWS.md has a bug of that kind: a double click on a maze in the list can also dive. A little of
-the code between the rules and the screen is proved, and the rest is tested.
+A little of the code between the rules and the screen is proved, and the rest is tested.
 
 | | Proved | Only tested |
 |-|-|-|
@@ -159,10 +181,14 @@ The proofs about what the page does assume that it runs as Stet's experimental m
 The page as a whole isn't proved never to stop with an error, though working out the request and the
 way out is.
 
-Saving, the notice of a lost save, sharing a game between tabs, the sound and the layout are only
-tested too. play.tests opens the page with each pairing of a missing, good or unreadable save and an
-earlier version's. model.tests plays hunts with picks in two tabs and three mazes, and compares what
-they show with a plain version of the game. The scripts in test/ drive Chromium:
+Saving, the notice of a lost save, sharing a game between tabs, double clicks, the sound and the
+layout are only tested too. play.tests opens the page with each pairing of a missing, good or
+unreadable save and an earlier version's. model.tests plays hunts with picks in two tabs and three
+mazes, and compares what they show with a plain version of the game. double_clicks.tests closes each
+dialog in each way, and clicks again. layout.tests lays the controls over every pose's numbers and
+palms, on both sides of each size at which the layout changes. Its phones are emulated.
+
+The scripts in test/ drive Chromium:
 
 - crash.py kills the browser, and checks that the game comes back with no notice of a lost save.
   That relies on Stet recovering the save before it answers a read of files, which it doesn't promise.
@@ -177,8 +203,8 @@ they show with a plain version of the game. The scripts in test/ drive Chromium:
   silent. The recording stands in for a real device.
 
 **Checked at run time:** a save that can't be read, names a maze out of range, lists a passage or a
-find twice, puts two treasures on one hand, or picks a found one is set aside. A new game then
-starts, or else the one that an earlier version of the page left.
+find twice, puts two treasures on one hand, or picks a found one is set aside, if there's room. A
+new game then starts, or else the one that an earlier version of the page left.
 
 Each maze is checked as it's made: its distances are right, none of its passages leads to an earlier
 region, and dives lead from High Five to every pose, and from each to the rest of its region.
@@ -191,7 +217,7 @@ least 10.
 |-|-|
 | The rules | maze, mazes, routes, treasures, game, progress, atlas |
 | Shapes, layout and motion, as plain functions | geometry, anatomy, numbering, camera, grip, scene, sketch |
-| State and input | play, steering, keys, sound |
+| State and input | play, steering, double_clicks, keys, sound |
 | Views | app, stage, controls, quest, notebook, chooser, help, artwork, trinkets |
 
 The zoom is endless because nothing stores a magnification. The game holds a list of fingers, the
@@ -205,4 +231,5 @@ The page uses Stet's look, icons, dialog, toasts, tooltips, shortcuts and extra/
 extra/zoomable, which is for a picture that has edges and a largest scale. It also leaves
 extra/tree_view, since the maze has loops, and extra/panes, since the map has one shape and moves
 below the stage on a phone. The mazes' rows are buttons of one sentence each, with no columns to
-sort, so they leave extra/data_table.
+sort, so they leave extra/data_table. Double clicks leave the Taps of extra/gestures, which allows
+less than half a second.
