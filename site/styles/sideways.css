@@ -1,12 +1,12 @@
 /* Held sideways, the hand has the height, with the trail and the buttons in columns beside it. */
 @media (width >= 35.5rem) and (height < 34rem), (35.5rem <= width < 50rem) and (height < 44rem) and (orientation: landscape) {
-  /* The card leaves room for those columns and a stage of 288 pixels. */
-  :root { --page-width: min(20rem, 100% - 23rem) }
+  /* The card and the header leave room for those columns and a stage of 288 pixels. */
+  :root { --page-width: min(20rem, 100% - 23rem); --header-height: clamp(2rem, 100dvh - 18rem, 2.75rem) }
   .game { grid-template: "world quest" auto "world notebook" 1fr / minmax(0, 1fr) var(--page-width) }
   .world {
     position: sticky;
     grid-template:
-      "header header fingers" clamp(2rem, 100dvh - 18rem, 2.75rem)
+      "header header fingers" var(--header-height)
       "trail stage fingers" minmax(0, 1fr)
       / 1.75rem minmax(0, 1fr) clamp(3.25rem, 100% - 22rem, 4.5rem);
     height: 100dvh;
@@ -30,7 +30,7 @@
   .errand button { height: auto; padding-block: 0.3rem; white-space: normal }
 
   /* A find is announced over the title, and notices keep to the card's side. */
-  .toast[data-kind="success"] { position: fixed; inset: 0 auto auto 0; height: 2rem; margin: 0; padding-block: 0; font-size: 1rem }
+  .toast[data-kind="success"] { position: fixed; inset: 0 auto auto 0; height: var(--header-height); margin: 0; padding-block: 0; font-size: 1rem }
   .toasts:has([data-kind="warning"]) { --toasts-inset: 0 0.5rem auto calc(100% - var(--page-width) + 0.5rem) }
   .game:has(.toast[data-kind="warning"]) .world { padding-top: 0 }
   .game:has(.toast[data-kind="warning"]) .quest { margin-top: 5.5rem }
