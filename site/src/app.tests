@@ -1,5 +1,5 @@
 import test_tabs { css, wait }
-import ./helpers { let_camera_land, open_game, open_game_at, take_fingers, whereabouts }
+import ./helpers { let_camera_land, open_game, save_at, take_fingers, whereabouts }
 import ./maze { Finger, Passage, Pose }
 import ./mazes { original }
 import ./routes
@@ -26,7 +26,7 @@ test "on the stage, each finger of every pose grows the hand that it leads to" {
   set_time_limit(120s)
   pose = each(Pose.all)
   way_past = routes.route(original, maze.first_pose, Passage { from: pose, finger: :thumb })
-  tab = open_game_at(way_past[..way_past.size - 1])
+  tab = open_game(save: save_at(way_past[..way_past.size - 1]))
   for finger in Finger.all {
     // The current hand is painted after the last mist, and the first hand has none.
     hand = ".hand[data-finger={finger.name}][data-depth='{way_past.size}']:not(:has(~ .mist))"
@@ -80,9 +80,7 @@ test "two tabs play one game, and neither loses the other's moves" {
 }
 
 test "a damaged save starts a new game" {
-  tab = open_game()
-  tab.store(:unsent, "game", `{"trail":["toe"]}`)
-  tab.reload()
+  tab = open_game(save: `{"trail":["toe"]}`)
   take_fingers(tab, [:index])
   expect whereabouts(tab) == "Peace Schoolyard · depth 1"
 }
@@ -95,8 +93,7 @@ test "the game goes on when it can't be saved" {
 }
 
 test "on a phone, the hand, the buttons and the request fit on one screen" {
-  tab = open_game()
-  tab.resize(360, 740)
+  tab = open_game(screen: (360, 740))
   for _ in 0..8 { tab.press("3") }
   expect not tab.overflows_horizontally(css("html, .trail, .fingers, .quest"))
   card = tab.bounding_box(css(".quest"))
@@ -108,8 +105,7 @@ test "on a phone, the hand, the buttons and the request fit on one screen" {
 }
 
 test "on a tablet, the names fit on their buttons" {
-  tab = open_game()
-  tab.resize(820, 1180)
+  tab = open_game(screen: (820, 1180))
   expect not tab.overflows_horizontally(css(".tile"))
 }
 
@@ -117,7 +113,7 @@ test "nothing spills out of its box, at any width from a small phone's" {
   set_time_limit(120s)
 
   // Peace's buttons have the longest names, and this trail is too long to show in full.
-  tab = open_game_at(List.filled(7, Finger.middle) + [:index])
+  tab = open_game(save: save_at(List.filled(7, Finger.middle) + [:index]))
   for width in 320..=1280 by 40 {
     tab.resize(width, 800)
     expect not tab.overflows_horizontally(css("html, .trail, .tile, .quest, .notebook"))
@@ -144,7 +140,7 @@ test "the game plays with sound, which stays off once it's turned off" {
 }
 
 test "the Tab key reaches everything that has a tooltip" {
-  tab = open_game_at([:index, :middle])
+  tab = open_game(save: save_at([:index, :middle]))
   var reached = Set<Text>()
   for _ in 0..20 {
     tab.press("tab")

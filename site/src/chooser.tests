@@ -3,7 +3,7 @@ import test_tabs { BrowserTab, css, open_tab, role }
 import ./game { Game }
 import ./helpers {
   go_to_maze, maze_rows, maze_shown, open_chooser, open_game, play_quick_win, press_keys,
-  saved_game, whereabouts,
+  saved_game, stored_save, whereabouts,
 }
 import ./maze { Finger }
 import ./mazes
@@ -77,7 +77,7 @@ test "anything but a maze's number is refused, and changes nothing" {
     expect not tab.is_visible("Pick a maze from 1 to 999.")
     tab.click("Go")
     expect tab.texts(css("dialog [role=alert]")) == ["Pick a maze from 1 to 999."]
-    expect maze_shown(tab) == "Maze 1" and tab.stored(:unsent, "game") is none
+    expect maze_shown(tab) == "Maze 1" and stored_save(tab) is none
   }
 
   tab.type("Maze number", " 007 ")
@@ -86,9 +86,9 @@ test "anything but a maze's number is refused, and changes nothing" {
   go_to_maze(tab, 999)
   expect maze_rows(tab) == ["Maze 999 · 0 of 90 passages"]
 
-  before = (tab.screen(), tab.stored(:unsent, "game"))
+  before = (tab.screen(), stored_save(tab))
   go_to_maze(tab, 999)
-  expect (tab.screen(), tab.stored(:unsent, "game")) == before
+  expect (tab.screen(), stored_save(tab)) == before
 }
 
 test "a win counts once, and a worse one leaves the best alone" {
@@ -144,8 +144,8 @@ test "an earlier version's won game is one win in Maze 1, whatever she does else
   set_time_limit(120s)
   var won = Game()
   for key in "23534114132124".bytes { won.dive(mazes.original, Finger.all[key - '1']) }
-  tab = open_game()
-  tab.store(each(:unsent, :local), "game", json.encode(won))
+  text = json.encode(won)
+  tab = if each(true, false) { open_game(save: text) } else { open_game(earlier_save: text) }
   for _ in 0..2 {
     tab.reload()
     expect whereabouts(tab) == "Four Tea Party · depth 14" and tab.count(css(".toast")) == 0
@@ -159,8 +159,7 @@ test "an earlier version's won game is one win in Maze 1, whatever she does else
 
 test "the dialog fits a small phone" {
   set_time_limit(120s)
-  tab = open_game()
-  tab.resize(320, 568)
+  tab = open_game(screen: (320, 568))
   play_quick_win(tab)
   open_chooser(tab)
   box = tab.bounding_box(role(:dialog))

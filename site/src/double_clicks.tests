@@ -1,8 +1,8 @@
 import test_tabs { BrowserTab, css, wait }
 import ./geometry { Point }
 import ./helpers {
-  Pointer, click_at, go_to_maze, let_camera_land, maze_shown, number_spot, open_chooser,
-  open_game_on, picks, press_keys, saved_game, spot_of, standing,
+  Pointer, click_at, go_to_maze, let_camera_land, maze_shown, number_spot, open_chooser, open_game,
+  picks, press_keys, saved_game, spot_of, standing, stored_save,
 }
 import ./maze { Finger }
 
@@ -17,7 +17,7 @@ fn click_twice(tab: BrowserTab, spot: Point, pointer: Pointer, apart: Duration) 
 test "a double click on a maze in the list opens it as she left it" {
   set_time_limit(120s)
   (width, height) = each((1280, 800), (1920, 1080))
-  tab = open_game_on(width, height, :mouse)
+  tab = open_game(screen: (width, height))
   tab.press("2")
   go_to_maze(tab, 7)
   tab.press("1")
@@ -37,7 +37,7 @@ test "a double click on a maze in the list opens it as she left it" {
 
 test "a double tap on Cancel or Close makes no move, and a later tap on the hand dives" {
   set_time_limit(120s)
-  tab = open_game_on(390, 844, :finger)
+  tab = open_game(screen: (390, 844), pointer: :finger)
   tab.tap("Take the index finger to Peace")
   let_camera_land()
   for (openers, closer) in [("How to play,Start over", "Cancel"), ("Maze 1", "Close")] {
@@ -56,7 +56,7 @@ test "a double tap on Cancel or Close makes no move, and a later tap on the hand
 // All that a click could change. That leaves out a tooltip, which comes of just pointing.
 fn everything(tab: BrowserTab) -> (List<Text>, Text?, Text?) {
   shown = tab.texts(css(".world, .quest, .notebook, dialog"))
-  (shown, tab.stored(:unsent, "game"), tab.stored(:local, "sound"))
+  (shown, stored_save(tab), tab.stored(:local, "sound"))
 }
 
 // The second click is as late as it can be, and her hand has wobbled.
@@ -71,7 +71,7 @@ test "however a click closes a dialog, a second one there does nothing" {
   set_time_limit(240s)
   (width, height, pointer) =
     each((1280, 800, Pointer.mouse), (390, 844, :finger), (844, 390, :finger))
-  tab = open_game_on(width, height, pointer)
+  tab = open_game(screen: (width, height), pointer: pointer)
   press_keys(tab, "23")
   for (openers, closer) in [
     ("Maze 1", "Close"),
@@ -97,7 +97,7 @@ test "however a click closes a dialog, a second one there does nothing" {
 test "whatever is behind a dialog takes no second click, but takes a later one" {
   set_time_limit(240s)
   pointer = each(Pointer.all)
-  tab = open_game_on(1920, 1080, pointer)
+  tab = open_game(screen: (1920, 1080), pointer: pointer)
   press_keys(tab, "2")
   for behind in [
     ".signpost [data-finger=index] circle", ".tile[data-finger=thumb]", ".back",
@@ -122,7 +122,7 @@ test "whatever is behind a dialog takes no second click, but takes a later one" 
 
 test "just after a dialog closes, a key or a click elsewhere works at once" {
   set_time_limit(120s)
-  tab = open_game_on(1280, 800, :mouse)
+  tab = open_game()
   open_chooser(tab)
   click_twice(tab, spot_of(tab, "Close"), :mouse, apart: 100ms)
   tab.press_in("Take the index finger to Peace", "enter")
@@ -132,7 +132,7 @@ test "just after a dialog closes, a key or a click elsewhere works at once" {
 
 test "with reduced motion, an unhurried double click is one dive, and a button's is two" {
   set_time_limit(120s)
-  tab = open_game_on(1280, 800, :mouse)
+  tab = open_game()
   tab.set_reduced_motion(true)
   three = number_spot(tab, 3)
   click_twice(tab, three, :mouse, apart: 400ms)
@@ -148,7 +148,7 @@ test "with reduced motion, an unhurried double click is one dive, and a button's
 test "two clicks on the hand are one dive within half a second, and two dives after that" {
   set_time_limit(240s)
   (width, height, pointer) = each((1280, 800, Pointer.mouse), (320, 568, :finger))
-  tab = open_game_on(width, height, pointer)
+  tab = open_game(screen: (width, height), pointer: pointer)
   is_motion_reduced = each(true, false)
   tab.set_reduced_motion(is_motion_reduced)
   tab.set_frame_rate(20)
@@ -169,7 +169,7 @@ test "two clicks on the hand are one dive within half a second, and two dives af
 test "a quick click on another number is a dive of its own, and a third at one spot isn't" {
   set_time_limit(120s)
   pointer = each(Pointer.all)
-  tab = open_game_on(320, 568, pointer)
+  tab = open_game(screen: (320, 568), pointer: pointer)
   tab.set_reduced_motion(true)
   tab.set_frame_rate(20)
   (three, four) = (number_spot(tab, 3), number_spot(tab, 4))
@@ -184,7 +184,7 @@ test "a quick click on another number is a dive of its own, and a third at one s
 test "the five buttons dive at every press, however fast" {
   set_time_limit(120s)
   pointer = each(Pointer.all)
-  tab = open_game_on(390, 844, pointer)
+  tab = open_game(screen: (390, 844), pointer: pointer)
   for finger in Finger.all {
     button = spot_of(tab, css(".tile[data-finger={finger.name}]"))
     click_twice(tab, button, pointer, apart: 50ms)

@@ -1,5 +1,5 @@
 import test_tabs { css, role, wait }
-import ./helpers { click_at, open_game, open_game_on, spot_of, standing, take_fingers, whereabouts }
+import ./helpers { click_at, open_game, spot_of, standing, take_fingers, whereabouts }
 
 with test_tabs
 
@@ -54,7 +54,7 @@ test "starting over asks first" {
 test "Start over's question is clear of its warning, and either answer can be pressed" {
   set_time_limit(120s)
   (width, height) = each((320, 568), (390, 844), (568, 320), (1280, 800))
-  tab = open_game_on(width, height, :mouse)
+  tab = open_game(screen: (width, height))
   tab.press("2")
   for (answer, outcome) in [
     ("Cancel", "Peace, depth 1, 1 dive taken"),

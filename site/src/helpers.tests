@@ -8,40 +8,46 @@ import ./maze { Finger }
 import ./mazes
 import ./treasures { Treasure }
 
-// Few frames keep the tests quick, and so does silence, since sound needs a real browser.
-pub fn open_game(has_sound: Bool = false) -> BrowserTab {
-  tab = open_blank_tab()
-  if not has_sound { tab.store(:local, "sound", "false") }
-  tab.visit("/")
-  tab.set_frame_rate(10)
-  tab
-}
-
 pub type Pointer = mouse | finger
 
-// Opens the game on a screen of this size, which is a touch screen if she plays with a finger.
-pub fn open_game_on(width: Int, height: Int, pointer: Pointer) -> BrowserTab {
+// Opens the game in a new tab, on a touch screen if she plays with a finger. `earlier_save` goes
+// where earlier versions kept theirs. With no `save`, it joins any game that the test has begun.
+pub fn open_game(
+  screen: (Int, Int)? = none,
+  pointer: Pointer = :mouse,
+  save: Str? = none,
+  earlier_save: Str? = none,
+  has_sound: Bool = false,
+) -> BrowserTab {
   tab = open_blank_tab()
   if pointer == :finger { tab.add_touch_screen() }
-  tab.store(:local, "sound", "false")
+  if earlier_save is some(text) { tab.store(:local, "game", text) }
+
+  // Silence keeps a test quick, since sound needs a real browser, and so do few frames.
+  if not has_sound { tab.store(:local, "sound", "false") }
   tab.visit("/")
-  tab.resize(width, height)
+
+  // Only a page that's open can find where its save goes.
+  if save is some(text) {
+    store_save(tab, text, is_heard: false)
+    tab.reload()
+  }
+
+  if screen is some((width, height)) { tab.resize(width, height) }
   tab.set_frame_rate(10)
   tab
 }
 
-// Opens a saved game that's at the end of this trail, which is far quicker than clicking down it.
-pub fn open_game_at(trail: List<Finger>) -> BrowserTab {
-  tab = open_game()
-  load_trail(tab, trail)
-  tab
+// Writes the save as another tab would. A tab that's frozen doesn't hear of that.
+pub fn store_save(tab: BrowserTab, text: Str, is_heard: Bool = true) {
+  tab.store(:unsent, "game", text, is_heard: is_heard)
 }
 
-pub fn load_trail(tab: BrowserTab, trail: List<Finger>) {
-  hiding = json.encode(treasures.first_hiding)
-  tab.store(:unsent, "game", "\{\"trail\":{json.encode(trail)},\"hiding\":{hiding}\}")
-  tab.reload()
-  tab.set_frame_rate(10)
+pub fn stored_save(tab: BrowserTab) -> Text? { tab.stored(:unsent, "game") }
+
+// A save at the end of this trail in Maze 1, which is far quicker than clicking down it.
+pub fn save_at(trail: List<Finger>) -> Text {
+  "\{\"trail\":{json.encode(trail)},\"hiding\":{json.encode(treasures.first_hiding)}\}"
 }
 
 // A save in which she has gone to this maze, and done nothing else.
@@ -49,7 +55,7 @@ pub fn save_in_maze(number: Int) -> Text { "\{\"current\":{number},\"mazes\":[]\
 
 // The game that's saved for the current maze.
 pub fn saved_game(tab: BrowserTab) -> Game {
-  text = tab.stored(:unsent, "game") else return Game()
+  text = stored_save(tab) else return Game()
   saved = atlas.read_save(text) else panic("the page saved a game that can't be read")
   saved.progress_in(mazes.numbered(saved.current)).game
 }

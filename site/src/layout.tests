@@ -3,7 +3,7 @@ import test_tabs { BoundingBox, BrowserTab, css, role, wait }
 import ./anatomy { digit }
 import ./geometry { Point, toward }
 import ./helpers {
-  Pointer, click_at, let_camera_land, number_spot, load_trail, middle_of, open_game_on, press_keys,
+  Pointer, click_at, let_camera_land, middle_of, number_spot, open_game, press_keys, save_at,
   spot_of, standing,
 }
 import ./maze { Finger, Pose }
@@ -35,7 +35,7 @@ fn on_screen(tab: BrowserTab, point: Point) -> Point {
 test "on a phone held sideways, a tap on Beckon's 2 dives" {
   set_time_limit(120s)
   (width, height) = each(sideways_phones)
-  tab = open_game_on(width, height, :finger)
+  tab = open_game(screen: (width, height), pointer: :finger)
   press_keys(tab, "52511")
   let_camera_land()
   expect tab.texts(css(".signpost text")) == ["1", "2", "3", "4", "5"]
@@ -47,7 +47,7 @@ test "beside a long trail, Beckon's 2 and its little hand both dive, and the tra
   set_time_limit(120s)
   (width, height) = each(sideways_phones[..] + [(960, 470)])
   pointer: Pointer = if width == 960 { :mouse } else { :finger }
-  tab = open_game_on(width, height, pointer)
+  tab = open_game(screen: (width, height), pointer: pointer)
   press_keys(tab, "333333352511")
   let_camera_land()
   click_at(tab, number_spot(tab, 2), pointer)
@@ -121,12 +121,10 @@ fn first_covered(tab: BrowserTab, targets: [Target]) -> Text? {
 
 test "on any screen, no control or notice covers a number or a palm of any pose" {
   set_time_limit(240s)
-  tab = open_game_on(1280, 800, each(Pointer.all))
-  if each("a long trail", "every notice") == "a long trail" {
-    load_trail(tab, List.filled(10_000, Finger.middle))
-  } else {
-    tab.store(:unsent, "game", "damaged")
-    tab.reload()
+  has_notices = each(false, true)
+  save = if has_notices { "damaged" } else { save_at(List.filled(10_000, Finger.middle)) }
+  tab = open_game(pointer: each(Pointer.all), save: save)
+  if has_notices {
     tab.set_storage_full(true)
     press_keys(tab, "23534114132124")
     expect tab.is_visible("You found the ring!") and tab.is_visible(css("[data-kind=warning]"))
@@ -145,8 +143,7 @@ test "on any screen, no control or notice covers a number or a palm of any pose"
 
 test "on any screen, the hand's numbers are at least 12 pixels across" {
   set_time_limit(240s)
-  tab = open_game_on(1280, 800, each(Pointer.all))
-  load_trail(tab, List.filled(1000, Finger.middle))
+  tab = open_game(pointer: each(Pointer.all), save: save_at(List.filled(1000, Finger.middle)))
   too_small = screens().filter(((width, height)) => {
     tab.resize(width, height)
     tab.bounding_boxes(css(".signpost circle")).any(bead => bead.width < 12.0)
@@ -157,7 +154,7 @@ test "on any screen, the hand's numbers are at least 12 pixels across" {
 
 test "a tooltip over the stage lets a click through" {
   set_time_limit(120s)
-  tab = open_game_on(390, 844, :mouse)
+  tab = open_game(screen: (390, 844))
   press_keys(tab, "52511")
   let_camera_land()
   tab.hover("Beckon, at depth 5")
@@ -211,7 +208,7 @@ fn swipe_up(tab: BrowserTab) {
 test "on a small phone held sideways, she can see what she's hunting, and swipe to the rest" {
   set_time_limit(120s)
   (width, height) = each((667, 375), (740, 360), (568, 320))
-  tab = open_game_on(width, height, :finger)
+  tab = open_game(screen: (width, height), pointer: :finger)
   expect shows_the_hunt(tab, width, height)
   expect tab.texts(css(".errand h2, mark")) == ["Find the thimble", "3 dives away"]
   expect tab.bounding_boxes(css(".signpost circle")).all(bead => bead.width >= 12.0)
@@ -240,11 +237,7 @@ test "on a small phone held sideways, she can see what she's hunting, and swipe 
 test "any screen that's held sideways shows the hunt and the whole trail, with no scrolling" {
   set_time_limit(240s)
   (pointer, has_toasts) = each((Pointer.mouse, false), (Pointer.finger, true))
-  tab = open_game_on(1280, 800, pointer)
-  if has_toasts {
-    tab.store(:unsent, "game", "damaged")
-    tab.reload()
-  }
+  tab = open_game(pointer: pointer, save: if has_toasts { "damaged" } else { none })
 
   // The trail is too long to show in full. With toasts, she has just found the thimble.
   press_keys(tab, if has_toasts { "3333333235" } else { "333333352511" })
@@ -265,7 +258,7 @@ test "on the smallest phone held sideways, the card's buttons fit on it" {
   set_time_limit(120s)
   (keys, heading) =
     each(("525224", "Nothing left down here"), ("23534114132124", "You found all three!"))
-  tab = open_game_on(568, 320, :finger)
+  tab = open_game(screen: (568, 320), pointer: :finger)
   press_keys(tab, keys)
   expect tab.texts(css(".errand h2")) == [heading]
   expect tab.bounding_boxes(css(".errand button")).all(it => is_in_sight(it, 568, 320))
@@ -280,7 +273,7 @@ test "no words or buttons run into each other, in any dialog or on the card" {
     ("How to play,Start over", "dialog"),
     ("Maze 1", "dialog"),
   )
-  tab = open_game_on(1280, 800, :finger)
+  tab = open_game(pointer: :finger)
   for opener in openers.split(',') {
     if opener != "" { tab.click(opener) }
   }

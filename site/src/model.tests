@@ -334,8 +334,7 @@ test "a full map marks just the passages after which no dives lead back" with te
   var played = Atlas(Game())
   played.keep(model.maze, Progress { game: saved })
   played.open(model.maze.number)
-  tab = open_game()
-  tab.store(:unsent, "game", json.encode(played))
+  tab = open_game(save: json.encode(played))
   expect tab.count(css(".spot.met")) == 18 and tab.count(css(".map .drawn-bead")) == 90
   expect_map(tab, model)
   expect_one_way_marks(tab, model)
@@ -345,9 +344,7 @@ test "two tabs that take turns both agree with the plain hunt" with test_tabs {
   set_time_limit(120s)
   seed = each(0..3)
   var rng = random.new(seed), model = Model { hiding: treasures.hide(seed) }, has_won = false
-  tabs = [open_game(), open_game()]
-  tabs[0].store(:unsent, "game", json.encode(Game(hiding: model.hiding)))
-  for tab in tabs { tab.reload() }
+  tabs = [open_game(save: json.encode(Game(hiding: model.hiding))), open_game()]
 
   // The card is obeyed often enough to win a hunt and start another.
   var steps = Step.all.flat_map(step => List.filled(3, step)) + List.filled(5, Step.obey_card)
@@ -369,9 +366,7 @@ test "a hunt that starts seventy hands deep agrees with the plain one" with test
     model.dive(:middle)
   }
 
-  tab = open_game()
-  tab.store(:unsent, "game", json.encode(saved))
-  tab.reload()
+  tab = open_game(save: json.encode(saved))
   while model.found.size < 3 {
     obey_card(tab, edit model)
     expect_agreement(tab, model)

@@ -2,7 +2,8 @@ import json
 import random
 import test_tabs { BrowserTab, TabStorageArea, css, wait }
 import ./helpers {
-  open_game, open_game_at, picks, save_in_maze, saved_game, take_fingers, whereabouts,
+  open_game, picks, save_at, save_in_maze, saved_game, store_save, stored_save, take_fingers,
+  whereabouts,
 }
 import ./mazes { original }
 
@@ -17,7 +18,7 @@ fn scattered_fingers(count: Size) -> List<Finger> {
 test "the button and Backspace each retrace one finger, however deep the dive" {
   set_time_limit(120s)
   trail = scattered_fingers(each(60, 1001, 70_000))
-  tab = open_game_at(trail)
+  tab = open_game(save: save_at(trail))
   tab.click("Zoom out")
   expect saved_game(tab).trail == trail[..trail.size - 1]
   tab.press("backspace")
@@ -28,7 +29,7 @@ test "the button and Backspace each retrace one finger, however deep the dive" {
 test "a deep dive goes deeper, and back to a hand on its trail or to the top" {
   set_time_limit(120s)
   trail = scattered_fingers(each(60, 1001, 70_000))
-  tab = open_game_at(trail)
+  tab = open_game(save: save_at(trail))
   take_fingers(tab, [:ring])
   tab.press("1")
   expect saved_game(tab).trail == trail + [:ring, :thumb]
@@ -66,9 +67,12 @@ const old_save = `{"trail":["index","middle","little","middle","ring","middle","
   + `"found":["thimble"],"dives":7}`
 
 test "an old save opens at the same hand, with the same map and hunt" {
-  tab = open_game()
-  tab.store(each(:local, :unsent), "game", old_save)
-  tab.reload()
+  tab = if each(true, false) {
+    open_game(save: old_save)
+  } else {
+    open_game(earlier_save: old_save)
+  }
+
   expect whereabouts(tab) == "Horns Rock Show · depth 7"
   expect tab.texts(css(".notebook li")) == [
     "High Five to Peace, by the index finger",
@@ -91,7 +95,7 @@ const save_before_picks = `{"current":1,"mazes":[[1,{"game":{"trail":["index","m
   + `"found":["thimble"],"dives":3}}]]}`
 
 test "a save from before picks opens with none, and she can pick there" {
-  tab = open_with_saves(newer: save_before_picks)
+  tab = open_game(save: save_before_picks)
   expect notices(tab).is_empty() and picks(tab).is_empty()
   expect tab.texts(css(".errand h2, mark")) == ["Find the puppet", "5 dives away"]
   tab.click("Hunt the ring")
@@ -99,16 +103,14 @@ test "a save from before picks opens with none, and she can pick there" {
 }
 
 test "a game goes on from where an earlier version saved it, and never slips back there" {
-  tab = open_game()
-  tab.store(:local, "game", old_save)
-  tab.reload()
+  tab = open_game(earlier_save: old_save)
   take_fingers(tab, [:thumb])
   tab.reload()
   expect whereabouts(tab) == "Love You Rock Show · depth 8" and saved_game(tab).notebook.size == 7
 
   // Once it's erased, even a damaged save doesn't bring it back.
   for control in ["How to play", "Start over", "Erase"] { tab.click(control) }
-  tab.store(:unsent, "game", "damaged")
+  store_save(tab, "damaged")
   tab.reload()
   expect tab.texts(css(".tally")) == ["1 of 18 poses · 0 of 90 passages"]
 }
@@ -120,9 +122,7 @@ test "a save that breaks a rule is set aside, and a new game starts" {
     (`"from":"waiter"`, `"from":"shaka"`),
     (`"dives":7`, `"dives":7,"pick":"thimble"`),
   )
-  tab = open_game()
-  tab.store(:unsent, "game", old_save.replace(good, bad))
-  tab.reload()
+  tab = open_game(save: old_save.replace(good, bad))
   take_fingers(tab, [:ring])
   expect whereabouts(tab) == "Point Schoolyard · depth 1"
   expect tab.stored(:unsent, "game.unread") == old_save.replace(good, bad)
@@ -135,16 +135,8 @@ const thimble_found_twice = old_save.replace(`["thimble"]`, `["thimble","thimble
 // This only finds a notice that's in a live region, where a screen reader announces it.
 fn notices(tab: BrowserTab) -> List<Text> { tab.texts(css("[aria-live] [data-kind=warning] span")) }
 
-fn open_with_saves(newer: Str? = none, earlier: Str? = none) -> BrowserTab {
-  tab = open_game()
-  tab.store(:unsent, "game", newer, is_heard: false)
-  tab.store(:local, "game", earlier, is_heard: false)
-  tab.reload()
-  tab
-}
-
 test "she's told that a new game has started, until a good one is saved and opened" {
-  tab = open_with_saves(newer: each("damaged", thimble_found_twice))
+  tab = open_game(save: each("damaged", thimble_found_twice))
   expect whereabouts(tab) == "High Five Schoolyard · depth 0" and notices(tab) == [new_game_notice]
   tab.press("2")
   expect whereabouts(tab) == "Peace Schoolyard · depth 1" and notices(tab) == [new_game_notice]
@@ -155,14 +147,14 @@ test "she's told that a new game has started, until a good one is saved and open
 test "she's told that an older game has opened, and dismissing that changes nothing" {
   var older = Game()
   for finger in [Finger.index, :middle] { older.dive(original, finger) }
-  tab = open_with_saves(newer: "damaged", earlier: json.encode(older))
+  tab = open_game(save: "damaged", earlier_save: json.encode(older))
   expect whereabouts(tab) == "Good Luck Schoolyard · depth 2"
   expect notices(tab) == [older_game_notice]
 
   shown = tab.texts(css(".world, .quest, .notebook"))
   tab.click("Dismiss")
   expect notices(tab).is_empty() and tab.texts(css(".world, .quest, .notebook")) == shown
-  expect tab.stored(:unsent, "game") == "damaged"
+  expect stored_save(tab) == "damaged"
   expect tab.stored(:local, "game") == json.encode(older)
   tab.press("4")
   expect whereabouts(tab) == "Horns Rock Show · depth 3" and notices(tab).is_empty()
@@ -180,7 +172,7 @@ table text_of(save: Save) -> Text? {
 test "whatever the two saves hold, she's told just when the latest can't be read" {
   set_time_limit(120s)
   (newer, earlier) = (each(Save.all), each(Save.all))
-  tab = open_with_saves(newer: text_of(newer), earlier: text_of(earlier))
+  tab = open_game(save: text_of(newer), earlier_save: text_of(earlier))
   latest = if newer == :missing { earlier } else { newer }
   if latest is :missing | :good {
     expect notices(tab).is_empty()
@@ -196,17 +188,17 @@ test "whatever the two saves hold, she's told just when the latest can't be read
 }
 
 test "she's told of a save that's empty, cut short or not a game" {
-  tab = open_with_saves(newer: each("", old_save.first_bytes(99), "null", "[]"))
+  tab = open_game(save: each("", old_save.first_bytes(99), "null", "[]"))
   expect notices(tab) == [new_game_notice]
 }
 
 test "Start over brings no notice, and leaves no older game to speak of" {
   set_time_limit(120s)
-  tab = open_with_saves(earlier: text_of(each(Save.all)))
+  tab = open_game(earlier_save: text_of(each(Save.all)))
   for control in ["How to play", "Start over", "Erase"] { tab.click(control) }
   tab.reload()
   expect notices(tab).is_empty()
-  tab.store(:unsent, "game", "damaged")
+  store_save(tab, "damaged")
   tab.reload()
   expect notices(tab) == [new_game_notice]
 }
@@ -225,7 +217,7 @@ test "a save that's damaged during play loses nothing, and the next move mends i
 test "an open tab doesn't set aside a save that it never read without telling her" {
   is_heard = each(true, false)
   tab = open_game()
-  tab.store(:unsent, "game", "damaged", is_heard: is_heard)
+  store_save(tab, "damaged", is_heard: is_heard)
   if is_heard { expect notices(tab) == [new_game_notice] }
   tab.press("2")
   expect whereabouts(tab) == "Peace Schoolyard · depth 1" and notices(tab) == [new_game_notice]
@@ -234,8 +226,7 @@ test "an open tab doesn't set aside a save that it never read without telling he
 
 test "one notice lasts through a whole hunt and an hour, whether or not her moves can be saved" {
   set_time_limit(120s)
-  tab = open_with_saves(newer: "damaged")
-  tab.set_frame_rate(10)
+  tab = open_game(save: "damaged")
   tab.set_storage_full(each(false, true))
   for key in "23534114132124".chars { tab.press("{key}") }
   wait(1h)
@@ -243,7 +234,7 @@ test "one notice lasts through a whole hunt and an hour, whether or not her move
 }
 
 test "the notice covers none of the game, on a phone or a desktop" {
-  tab = open_with_saves(newer: "damaged", earlier: old_save)
+  tab = open_game(save: "damaged", earlier_save: old_save)
   for (width, height) in [(320, 568), (568, 320), (656, 320), (800, 600), (1280, 800)] {
     tab.resize(width, height)
     notice = tab.bounding_box(css(".toast"))
@@ -255,14 +246,14 @@ test "the notice covers none of the game, on a phone or a desktop" {
 }
 
 test "a save whose current maze is out of range opens a new game in Maze 1, with the notice" {
-  tab = open_with_saves(newer: save_in_maze(each(1000, 0)))
+  tab = open_game(save: save_in_maze(each(1000, 0)))
   expect notices(tab) == [new_game_notice]
   tab.click("Take the index finger to Peace")
   expect tab.texts(css(".score")) == ["1 dive taken · par 14"]
 }
 
 test "a save in another maze opens there, and Start over there spares an earlier version's game" {
-  tab = open_with_saves(newer: save_in_maze(999), earlier: old_save)
+  tab = open_game(save: save_in_maze(999), earlier_save: old_save)
   last = mazes.numbered(999)
   expect notices(tab).is_empty()
   expect tab.texts(css(".fingers .name"))
@@ -275,9 +266,9 @@ test "a save in another maze opens there, and Start over there spares an earlier
 
 test "a move in a tab that missed a change of maze is made in the maze that it showed" {
   tab = open_game()
-  tab.store(:unsent, "game", save_in_maze(5), is_heard: false)
+  store_save(tab, save_in_maze(5), is_heard: false)
   tab.press("2")
   expect whereabouts(tab) == "High Five Schoolyard · depth 0"
-  kept = read_save(tab.stored(:unsent, "game") else "") else panic("it can't be read")
+  kept = read_save(stored_save(tab) else "") else panic("it can't be read")
   expect kept.summaries().map(it => "{it.number}: {it.noted}") == ["1: 1", "5: 0"]
 }

@@ -1,9 +1,9 @@
 import json
-import test_tabs { BrowserTab, css, open_blank_tab, role, wait }
+import test_tabs { BrowserTab, css, role, wait }
 import ./atlas { Atlas }
 import ./helpers {
-  go_to_maze, let_camera_land, maze_rows, maze_shown, open_game, open_game_at, picks,
-  play_quick_win, press_keys, saved_game, take_fingers, whereabouts,
+  go_to_maze, let_camera_land, maze_rows, maze_shown, open_game, picks, play_quick_win, press_keys,
+  save_at, saved_game, store_save, stored_save, take_fingers, whereabouts,
 }
 import ./maze { Finger, Passage }
 import ./mazes { original }
@@ -61,7 +61,7 @@ test "the keyboard can ask what's on the shelf" {
 test "the puppet and the ring are worn where their clues say" {
   (treasure, way) =
     each(("puppet", to_thimble + on_to_puppet), ("ring", to_thimble + on_to_puppet + on_to_ring))
-  tab = open_game_at(way[..way.size - 1])
+  tab = open_game(save: save_at(way[..way.size - 1]))
   wearer =
     css(".hand[data-depth='{way.size}']:has([href='#trinket-{treasure}']):not(:has(~ .mist))")
   expect tab.attribute(wearer, "data-finger") == "ring"
@@ -80,9 +80,9 @@ test "past a one-way passage, only what can be reached is requested" {
 }
 
 test "the card's way out is to the nearest hand that has a request, however far that is" {
-  tab = open_game_at(
+  trail =
     List.filled(200, Finger.middle) + [:little, :index, :little] + List.filled(300, Finger.ring)
-  )
+  tab = open_game(save: save_at(trail))
   take_fingers(tab, [:index, :index, :ring])
   tab.click("Zoom out 304 hands to Okay")
   expect whereabouts(tab) == "Okay Schoolyard · depth 202" and errand(tab)[0] == "Find the thimble"
@@ -109,7 +109,7 @@ test "a tab that missed the start of a new hunt doesn't erase it" {
   var elsewhere = saved_game(tab)
   elsewhere.hunt_again(treasures.first_hiding)
   for finger in to_thimble { elsewhere.dive(original, finger) }
-  tab.store(:unsent, "game", json.encode(elsewhere), is_heard: false)
+  store_save(tab, json.encode(elsewhere), is_heard: false)
 
   tab.click("Hide them again")
   expect saved_game(tab) == elsewhere and errand(tab)[0] == "Find the puppet"
@@ -129,8 +129,7 @@ test "a shortest way makes par, even if another would have passed a second treas
     ring: Passage { from: :okay, finger: :thumb },
   }
 
-  tab = open_game()
-  tab.store(:unsent, "game", json.encode(game.Game(hiding: hiding)))
+  tab = open_game(save: json.encode(game.Game(hiding: hiding)))
 
   // Okay's thumb and middle finger both lead toward the puppet, and she takes the middle one.
   ways: List<List<Finger>> = [
@@ -150,8 +149,7 @@ test "a shortest way makes par, even if another would have passed a second treas
 test "a hunt can be won by the card alone, wherever the treasures are hidden" {
   set_time_limit(120s)
   hiding = treasures.hide(each(0..3))
-  tab = open_game()
-  tab.store(:unsent, "game", json.encode(game.Game(hiding: hiding)))
+  tab = open_game(save: json.encode(game.Game(hiding: hiding)))
   for _ in 0..30 {
     if errand(tab)[0] == "You found all three!" { break }
     if errand(tab)[0] == "Nothing left down here" { tab.click(css(".errand button")) }
@@ -201,8 +199,7 @@ test "Next maze is absent once every maze has a noted passage" {
     played.keep(mazes.numbered(number), played.progress_in(original))
   }
 
-  tab = open_game()
-  tab.store(:unsent, "game", json.encode(played))
+  tab = open_game(save: json.encode(played))
   tab.click("Next maze")
   expect maze_shown(tab) == "Maze 999"
   tab.press("1")
@@ -251,9 +248,9 @@ test "picking Maze 7's ring first wins three under par" {
   expect request_shown(tab) == "Find the thimble, 4 dives away" and picks(tab).is_empty()
   expect not tab.is_visible("Hunt the ring")
   if each(false, true) {
-    before = (tab.texts(css("main")), tab.stored(:unsent, "game"))
+    before = (tab.texts(css("main")), stored_save(tab))
     tab.click("The ring is found")
-    expect (tab.texts(css("main")), tab.stored(:unsent, "game")) == before
+    expect (tab.texts(css("main")), stored_save(tab)) == before
   }
 
   press_keys(tab, "1222515")
@@ -352,10 +349,7 @@ test "the keyboard picks for both tabs, and its keys still dive" {
 }
 
 test "a tap picks, and another clears" {
-  tab = open_blank_tab()
-  tab.add_touch_screen()
-  tab.visit("/")
-  tab.resize(360, 740)
+  tab = open_game(screen: (360, 740), pointer: :finger, has_sound: true)
   tab.tap("Hunt the ring")
   expect errand(tab)[0] == "Find the ring" and picks(tab) == ["ring"]
   card = tab.bounding_box(css(".quest"))
@@ -369,7 +363,7 @@ test "a tab that missed a find can't pick that treasure, or undo the find" {
   var elsewhere = game.Game()
   elsewhere.toggle_pick(:ring)
   for finger in to_thimble { elsewhere.dive(original, finger) }
-  tab.store(:unsent, "game", json.encode(Atlas(elsewhere)), is_heard: false)
+  store_save(tab, json.encode(Atlas(elsewhere)), is_heard: false)
 
   tab.click("Hunt the thimble")
   expect saved_game(tab) == elsewhere and errand(tab)[0] == "Find the ring"

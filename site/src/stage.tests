@@ -27,8 +27,7 @@ fn distance_to_spine(pose: Pose, finger: Finger, spot: Point) -> F64 {
 }
 
 test "on Good Luck, 3 is on the front finger, and 2 is where the one behind it shows" {
-  tab = open_game()
-  tab.resize(each(1280, 320), 800)
+  tab = open_game(screen: (each(1280, 320), 800))
   for key in ["2", "3"] { tab.press(key) }
   let_camera_land()
   expect fingers_under(tab, :good_luck, :middle).last() == :middle
@@ -36,8 +35,7 @@ test "on Good Luck, 3 is on the front finger, and 2 is where the one behind it s
 }
 
 test "Peace keeps all five numbers while it wears the thimble" {
-  tab = open_game()
-  tab.resize(each(1280, 320), 800)
+  tab = open_game(screen: (each(1280, 320), 800))
   for key in ["2", "3", "5"] { tab.press(key) }
   let_camera_land()
   expect tab.count(css(".mist + .hand[data-depth='3'] [href='#trinket-thimble']")) == 1
@@ -59,9 +57,7 @@ test "a click or a scroll on a number that a treasure has moved takes that numbe
   var game =
     Game(hiding: Hiding { ..first_hiding, thimble: Passage { from: :peace, finger: :middle } })
   for finger in [Finger.index, :middle] { game.dive(original, finger) }
-  tab = open_game()
-  tab.store(:unsent, "game", json.encode(game))
-  let_camera_land()
+  tab = open_game(save: json.encode(game))
 
   if each("scroll", "click") == "scroll" {
     tab.scroll_by(css(".signpost .drawn-bead[data-finger=middle]"), 0.0, -300.0)
@@ -78,8 +74,7 @@ test "a click or a scroll on a number that a treasure has moved takes that numbe
 
 test "at 320 pixels wide, each number is at least 12 across, even below a notice" {
   set_time_limit(120s)
-  tab = open_game()
-  if each(false, true) { tab.store(:unsent, "game", "damaged") }
+  tab = open_game(save: each(none, some("damaged")))
   for height in [400, 480, 568, 800] {
     tab.resize(320, height)
     beads = tab.bounding_boxes(css(".signpost .drawn-bead circle"))

@@ -1,7 +1,7 @@
 import test_tabs { BrowserTab, css, wait }
 import ./helpers {
-  go_to_maze, let_camera_land, maze_rows, maze_shown, open_game, open_game_at, press_keys,
-  save_in_maze, saved_game, take_fingers, whereabouts,
+  go_to_maze, let_camera_land, maze_rows, maze_shown, open_game, press_keys, save_at, save_in_maze,
+  saved_game, store_save, take_fingers, whereabouts,
 }
 import ./maze { Finger }
 
@@ -132,7 +132,7 @@ test "a pinch still dives if a finger slips back as it lifts" {
 }
 
 test "a thousand hands deep, a notch of the wheel and a pinch each zoom out by one" {
-  tab = open_game_at(List.filled(999, Finger.middle) + [:index, :middle, :ring])
+  tab = open_game(save: save_at(List.filled(999, Finger.middle) + [:index, :middle, :ring]))
   tab.scroll_by(stage, 0.0, 100.0)
   let_camera_land()
   expect whereabouts(tab) == "Good Luck Schoolyard · depth 1,001"
@@ -145,7 +145,7 @@ test "a thousand hands deep, a notch of the wheel and a pinch each zoom out by o
 }
 
 test "letting go of a long pinch doesn't undo a Backspace that came during it" {
-  tab = open_game_at([:index, :middle, :ring, :thumb])
+  tab = open_game(save: save_at([:index, :middle, :ring, :thumb]))
   pinch_out_past_one_hand(tab)
   tab.press("backspace")
   tab.finger_move(stage, 78.0, 0.0, finger: 1)
@@ -157,7 +157,7 @@ test "letting go of a long pinch doesn't undo a Backspace that came during it" {
 
 test "a long pinch ends at the nearest hand" {
   (last_x, depth) = each((85.0, 3), (112.0, 2))
-  tab = open_game_at([:index, :middle, :ring, :thumb])
+  tab = open_game(save: save_at([:index, :middle, :ring, :thumb]))
   pinch_out_past_one_hand(tab)
   tab.finger_move(stage, last_x, 0.0, finger: 1)
   let_go(tab)
@@ -166,7 +166,7 @@ test "a long pinch ends at the nearest hand" {
 
 test "two fingers that tremble on the stage don't undo a Backspace" {
   set_time_limit(120s)
-  tab = open_game_at([:index, :middle])
+  tab = open_game(save: save_at([:index, :middle]))
   tab.finger_down(stage, -100.0, 0.0, finger: 1)
   tab.finger_down(stage, 100.0, 0.0, finger: 2)
   tab.press("backspace")
@@ -201,7 +201,7 @@ test "any moves that are made during a pinch stand, in this tab or another" {
   set_time_limit(120s)
   keys: List<Text> = each(["0"], ["1", "backspace"], ["backspace", "3"], ["backspace", "1"])
   (pinch_to, is_in_another_tab) = each((-150.0, false), (-20.0, true))
-  tab = open_game_at([:middle, :middle])
+  tab = open_game(save: save_at([:middle, :middle]))
   mover = if is_in_another_tab { open_game() } else { tab }
   tab.finger_down(stage, -100.0, 0.0, finger: 1)
   tab.finger_down(stage, 100.0, 0.0, finger: 2)
@@ -226,7 +226,7 @@ test "a pick in the middle of a pinch stands, and letting go makes no dive" {
 
 test "a pinch just after a step out dives into the hand that it's over" {
   set_time_limit(120s)
-  tab = open_game_at([:little])
+  tab = open_game(save: save_at([:little]))
   tab.press("backspace")
   wait(600ms)
   spread_two_fingers_over_peace(tab)
@@ -266,7 +266,7 @@ test "a pinch is dropped in a tab that missed the change of maze" {
   set_time_limit(120s)
   tab = open_game()
   spread_two_fingers_over_peace(tab)
-  tab.store(:unsent, "game", save_in_maze(5), is_heard: false)
+  store_save(tab, save_in_maze(5), is_heard: false)
   for x in each([-69.0, -68.0], [100.0, 190.0]) { tab.finger_move(stage, x, -90.0, finger: 2) }
   let_go(tab)
   expect is_new_to_maze_5(tab) and maze_rows(tab) == ["Maze 5 · 0 of 90 passages"]
@@ -276,7 +276,7 @@ test "the rest of a scroll is dropped when the maze changes, and the next one di
   set_time_limit(120s)
   tab = open_game()
   tab.scroll_by(stage, 0.0, -100.0)
-  tab.store(:unsent, "game", save_in_maze(5))
+  store_save(tab, save_in_maze(5))
   for _ in 0..4 {
     wait(100ms)
     tab.scroll_by(stage, 0.0, -300.0)
