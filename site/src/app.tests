@@ -1,5 +1,5 @@
 import test_tabs { css, wait }
-import ./helpers { let_camera_land, open_game, save_at, take_fingers, whereabouts }
+import ./helpers { let_camera_land, open_game, press_keys, save_at, take_fingers, whereabouts }
 import ./maze { Finger, Passage, Pose }
 import ./mazes { original }
 import ./routes
@@ -94,13 +94,13 @@ test "the game goes on when it can't be saved" {
 
 test "on a phone, the hand, the buttons and the request fit on one screen" {
   tab = open_game(screen: (360, 740))
-  for _ in 0..8 { tab.press("3") }
+  press_keys(tab, "33333333")
   expect not tab.overflows_horizontally(css("html, .trail, .fingers, .quest"))
   card = tab.bounding_box(css(".quest"))
   expect card.y + card.height <= 740.0 and tab.bounding_box(css(".stage")).height > 340.0
 
   // This brings up the card's longest line.
-  for key in ["5", "2", "5"] { tab.press(key) }
+  press_keys(tab, "525")
   expect not tab.overflows_horizontally(css("html, .quest"))
 }
 

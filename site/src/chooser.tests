@@ -2,8 +2,8 @@ import json
 import test_tabs { BrowserTab, css, open_tab, role }
 import ./game { Game }
 import ./helpers {
-  go_to_maze, maze_rows, maze_shown, open_chooser, open_game, play_quick_win, press_keys,
-  saved_game, stored_save, whereabouts,
+  ask_to_start_over, go_to_maze, keys_to_beat_par, keys_to_par, maze_rows, maze_shown, open_chooser,
+  open_game, press_keys, saved_game, start_over, stored_save, whereabouts,
 }
 import ./maze { Finger }
 import ./mazes
@@ -27,7 +27,7 @@ expect against_par(3) == "3 over par"
 fn follow_the_card(tab: BrowserTab, number: MazeNumber) {
   while not tab.is_visible("You found all three!") {
     match saved_game(tab).request(mazes.numbered(number)) {
-      some(request) => for finger in request.route { tab.press("{finger.number()}") }
+      some(request) => press_keys(tab, request.route.map(it => "{it.number()}").join(""))
       none => tab.click(css(".errand button"))
     }
   }
@@ -95,9 +95,9 @@ test "a win counts once, and a worse one leaves the best alone" {
   set_time_limit(120s)
   row = "Maze 1 · 12 of 90 passages · 1 hunt won · best 2 under par"
   tab = open_game()
-  play_quick_win(tab)
+  press_keys(tab, keys_to_beat_par)
   expect maze_rows(tab) == [row]
-  for key in ["backspace", "4"] { tab.press(key) }
+  press_keys(tab, "⌫4")
   tab.reload()
   expect maze_rows(tab) == [row]
   tab.click("Hide them again")
@@ -112,12 +112,12 @@ test "a win counts once, and a worse one leaves the best alone" {
 test "Start over erases one maze and its record, and brings back its first hunt" {
   set_time_limit(120s)
   tab = open_game()
-  play_quick_win(tab)
+  press_keys(tab, keys_to_beat_par)
   go_to_maze(tab, 7)
   follow_the_card(tab, 7)
   tab.click("Hide them again")
   tab.press("1")
-  for control in ["How to play", "Start over"] { tab.click(control) }
+  ask_to_start_over(tab)
   expect tab.is_visible("Erase your notebook for Maze 7?")
   tab.click("Erase")
   expect maze_rows(tab)
@@ -134,7 +134,7 @@ test "a yes erases the maze that was asked about, even if another tab has left i
   first.press("2")
   go_to_maze(first, 7)
   first.press("1")
-  for control in ["How to play", "Start over"] { first.click(control) }
+  ask_to_start_over(first)
   go_to_maze(second, 1)
   first.click("Erase")
   expect maze_rows(first) == ["Maze 1 · 1 of 90 passages"]
@@ -143,7 +143,7 @@ test "a yes erases the maze that was asked about, even if another tab has left i
 test "an earlier version's won game is one win in Maze 1, whatever she does elsewhere" {
   set_time_limit(120s)
   var won = Game()
-  for key in "23534114132124".bytes { won.dive(mazes.original, Finger.all[key - '1']) }
+  for key in keys_to_par.bytes { won.dive(mazes.original, Finger.all[key - '1']) }
   text = json.encode(won)
   tab = if each(true, false) { open_game(save: text) } else { open_game(earlier_save: text) }
   for _ in 0..2 {
@@ -151,7 +151,7 @@ test "an earlier version's won game is one win in Maze 1, whatever she does else
     expect whereabouts(tab) == "Four Tea Party · depth 14" and tab.count(css(".toast")) == 0
     expect maze_rows(tab) == ["Maze 1 · 12 of 90 passages · 1 hunt won · best on par"]
     go_to_maze(tab, 2)
-    for control in ["How to play", "Start over", "Erase"] { tab.click(control) }
+    start_over(tab)
     tab.reload()
     go_to_maze(tab, 1)
   }
@@ -160,7 +160,7 @@ test "an earlier version's won game is one win in Maze 1, whatever she does else
 test "the dialog fits a small phone" {
   set_time_limit(120s)
   tab = open_game(screen: (320, 568))
-  play_quick_win(tab)
+  press_keys(tab, keys_to_beat_par)
   open_chooser(tab)
   box = tab.bounding_box(role(:dialog))
   expect box.x >= 0.0 and box.x + box.width <= 320.0

@@ -1,5 +1,7 @@
 import test_tabs { css, role, wait }
-import ./helpers { click_at, open_game, spot_of, standing, take_fingers, whereabouts }
+import ./helpers {
+  ask_to_start_over, click_at, open_game, press_keys, spot_of, standing, take_fingers, whereabouts,
+}
 
 with test_tabs
 
@@ -12,12 +14,11 @@ test "the first hint goes after a dive" {
 
 test "the number keys dive, Backspace zooms out, and 0 goes to the top" {
   tab = open_game()
-  for key in ["2", "3", "4", "5", "1"] { tab.press(key) }
+  press_keys(tab, "23451")
   expect tab.texts(css(".trail .bead")) == ["2", "3", "4", "5", "1"]
   tab.press("backspace")
   expect whereabouts(tab) == "Love You Rock Show · depth 4"
-  tab.press("0")
-  tab.press("backspace")
+  press_keys(tab, "0⌫")
   expect whereabouts(tab) == "High Five Schoolyard · depth 0"
 }
 
@@ -45,9 +46,7 @@ test "starting over asks first" {
   )
   tab = open_game()
   take_fingers(tab, [:ring])
-  tab.click("How to play")
-  tab.click("Start over")
-  tab.click(answer)
+  for control in ["How to play", "Start over", answer] { tab.click(control) }
   expect tab.texts(css(".tally")) == [tally]
 }
 
@@ -60,7 +59,7 @@ test "Start over's question is clear of its warning, and either answer can be pr
     ("Cancel", "Peace, depth 1, 1 dive taken"),
     ("Erase", "High Five, depth 0, 0 dives taken"),
   ] {
-    for control in ["How to play", "Start over"] { tab.click(control) }
+    ask_to_start_over(tab)
     wait(1s)
 
     // A letter's tail may hang a little below its line.

@@ -3,9 +3,10 @@ import json
 import test_tabs { BoundingBox, BrowserTab, css, open_blank_tab, wait }
 import ./atlas { Atlas }
 import ./game { Game }
-import ./geometry { Point }
+import ./geometry { Placement, Point }
 import ./maze { Finger }
 import ./mazes
+import ./scene { stage_radius }
 import ./treasures { Treasure }
 
 pub type Pointer = mouse | finger
@@ -60,8 +61,15 @@ pub fn saved_game(tab: BrowserTab) -> Game {
   saved.progress_in(mazes.numbered(saved.current)).game
 }
 
+// These win Maze 1's first hunt: on its par of 14, and in 12 dives by zooming out twice.
+pub const keys_to_par = "23534114132124"
+pub const keys_to_beat_par = "235⌫4114⌫32124"
+
+// Each character is a key, and ⌫ is Backspace.
 pub fn press_keys(tab: BrowserTab, keys: Str) {
-  for key in keys.chars { tab.press("{key}") }
+  for key in keys.chars {
+    tab.press(if key == '⌫' { "backspace" } else { "{key}" })
+  }
 }
 
 pub fn take_fingers(tab: BrowserTab, fingers: [Finger]) {
@@ -76,6 +84,15 @@ pub fn spot_of(tab: BrowserTab, target: Str) -> Point { middle_of(tab.bounding_b
 
 pub fn number_spot(tab: BrowserTab, number: Int) -> Point {
   spot_of(tab, css(".signpost [data-finger={Finger.all[number - 1].name}] circle"))
+}
+
+// A number's radius on a small screen, where it's largest, in the stage's units.
+pub const largest_number_radius = 6.5 * 1.3
+
+// Takes a point in the stage's units to where the browser has put it in the window.
+pub fn stage_in_window(tab: BrowserTab) -> Placement {
+  box = tab.bounding_box(css(".stage"))
+  Placement { origin: middle_of(box), scale: min(box.width, box.height) / (2.0 * stage_radius) }
 }
 
 // Clicks or taps a point of the window, whatever is there.
@@ -114,17 +131,12 @@ pub fn picks(tab: BrowserTab) -> List<Text> {
   )
 }
 
-// This wins Maze 1's first hunt in 12 dives, against a par of 14.
-pub fn play_quick_win(tab: BrowserTab) {
-  for key in "2 3 5 backspace 4 1 1 4 backspace 3 2 1 2 4".words() { tab.press(key) }
-}
-
 const maze_button = css(".notebook header button")
 
 pub fn maze_shown(tab: BrowserTab) -> Text { tab.texts(maze_button).join("") }
 pub fn open_chooser(tab: BrowserTab) { tab.click(maze_button) }
 
-// These two use keys in the dialog, since a click there has a position, which takes Chromium.
+// The steps below use keys in a dialog, since a click there has a position, which takes Chromium.
 pub fn go_to_maze(tab: BrowserTab, number: Int) {
   open_chooser(tab)
   tab.type("Maze number", "{number}")
@@ -136,4 +148,13 @@ pub fn maze_rows(tab: BrowserTab) -> List<Text> {
   rows = tab.texts(css(".chooser li"))
   tab.press("escape")
   rows
+}
+
+pub fn ask_to_start_over(tab: BrowserTab) {
+  for control in ["How to play", "Start over"] { tab.press_in(control, "enter") }
+}
+
+pub fn start_over(tab: BrowserTab) {
+  ask_to_start_over(tab)
+  tab.press_in("Erase", "enter")
 }

@@ -3,13 +3,13 @@ import test_tabs { BoundingBox, BrowserTab, css, role, wait }
 import ./anatomy { digit }
 import ./geometry { Point, toward }
 import ./helpers {
-  Pointer, click_at, let_camera_land, middle_of, number_spot, open_game, press_keys, save_at,
-  spot_of, standing,
+  Pointer, click_at, keys_to_par, largest_number_radius, let_camera_land, number_spot, open_game,
+  press_keys, save_at, spot_of, stage_in_window, standing,
 }
 import ./maze { Finger, Pose }
 import ./mazes
 import ./numbering
-import ./scene { stage_radius }
+import ./scene
 import ./treasures { Treasure }
 
 with test_tabs
@@ -25,11 +25,6 @@ fn screens() -> List<(Int, Int)> {
   widths
     .flat_map(width => heights.map(height => (width, height)))
     .filter(((width, height)) => max(width, height) >= 568)
-}
-
-fn on_screen(tab: BrowserTab, point: Point) -> Point {
-  stage = tab.bounding_box(css(".stage"))
-  spot_of(tab, css(".stage")) + point * (min(stage.width, stage.height) / (2.0 * stage_radius))
 }
 
 test "on a phone held sideways, a tap on Beckon's 2 dives" {
@@ -57,7 +52,7 @@ test "beside a long trail, Beckon's 2 and its little hand both dive, and the tra
   click_at(tab, spot_of(tab, "Zoom out"), pointer)
   let_camera_land()
   palm = scene.at_rest(:beckon).nest(digit(:beckon, :index).socket).apply(Point(0.0, -75.0))
-  click_at(tab, on_screen(tab, palm), pointer)
+  click_at(tab, stage_in_window(tab).apply(palm), pointer)
   expect standing(tab) == "Three, depth 13, 14 dives taken"
 
   click_at(tab, spot_of(tab, "High Five, at depth 0"), pointer)
@@ -66,9 +61,6 @@ test "beside a long trail, Beckon's 2 and its little hand both dive, and the tra
 
 // Something that she aims at, in the stage's units.
 data Target { name: Text, box: BoundingBox }
-
-// A number's radius on a small screen, where it's largest.
-const number_radius = 6.5 * 1.3
 
 const palm_corners = [
   Point(-58.0, -148.0), Point(58.0, -148.0), Point(-58.0, 0.0), Point(58.0, 0.0),
@@ -95,7 +87,7 @@ fn every_target() -> List<Target> {
       targets.push(Target { name: "the palm on {name}", box: box_around(palm) })
       for worn in [none] + Treasure.all.map(it => some(it)) {
         middle = place.apply(numbering.spot(pose, finger, worn))
-        reach = Point(number_radius, number_radius)
+        reach = Point(largest_number_radius, largest_number_radius)
         targets.push(Target { name, box: box_around([middle - reach, middle + reach]) })
       }
     }
@@ -108,11 +100,10 @@ const controls =
   css("button, .trail, .trail li, .fingers, .world > header, .quest, .notebook, .toast, #notices p")
 
 fn first_covered(tab: BrowserTab, targets: [Target]) -> Text? {
-  stage = tab.bounding_box(css(".stage"))
-  scale = min(stage.width, stage.height) / (2.0 * stage_radius)
+  to_stage = stage_in_window(tab).inverse()
   for control in tab.bounding_boxes(controls) {
-    corner = (Point(control.x, control.y) - middle_of(stage)) / scale
-    box = box_around([corner, corner + Point(control.width, control.height) / scale])
+    (corner, size) = (Point(control.x, control.y), Point(control.width, control.height))
+    box = box_around([to_stage.apply(corner), to_stage.apply(corner + size)])
     if targets.first_where(it => it.box.overlaps(box)) is some(target) { return target.name }
   }
 
@@ -126,7 +117,7 @@ test "on any screen, no control or notice covers a number or a palm of any pose"
   tab = open_game(pointer: each(Pointer.all), save: save)
   if has_notices {
     tab.set_storage_full(true)
-    press_keys(tab, "23534114132124")
+    press_keys(tab, keys_to_par)
     expect tab.is_visible("You found the ring!") and tab.is_visible(css("[data-kind=warning]"))
     expect tab.is_visible(css("#notices p"))
   }
@@ -170,7 +161,7 @@ test "anywhere on a number is a click on its finger, in every pose" {
       for worn in [none] + Treasure.all.map(it => some(it)) {
         middle = scene.at_rest(pose).apply(numbering.spot(pose, finger, worn))
         for hour in 0..12 {
-          rim = middle + toward(30.0 * F64(hour), number_radius)
+          rim = middle + toward(30.0 * F64(hour), largest_number_radius)
           expect scene.nearest_finger(mazes.original, pose, rim, worn: worn) == finger
         }
       }
@@ -257,7 +248,7 @@ test "any screen that's held sideways shows the hunt and the whole trail, with n
 test "on the smallest phone held sideways, the card's buttons fit on it" {
   set_time_limit(120s)
   (keys, heading) =
-    each(("525224", "Nothing left down here"), ("23534114132124", "You found all three!"))
+    each(("525224", "Nothing left down here"), (keys_to_par, "You found all three!"))
   tab = open_game(screen: (568, 320), pointer: :finger)
   press_keys(tab, keys)
   expect tab.texts(css(".errand h2")) == [heading]

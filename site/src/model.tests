@@ -5,7 +5,9 @@ import random { Rng }
 import test_tabs { BrowserTab, css }
 import ./atlas { Atlas }
 import ./game { Game }
-import ./helpers { go_to_maze, maze_rows, open_game, picks, saved_game, take_fingers, whereabouts }
+import ./helpers {
+  go_to_maze, maze_rows, open_game, picks, saved_game, start_over, take_fingers, whereabouts,
+}
 import ./maze { Finger, Maze, MazeNumber, Passage, Pose }
 import ./mazes { original }
 import ./progress { Progress }
@@ -404,7 +406,7 @@ test "two tabs that move between three mazes agree with three plain hunts" with 
     }
 
     if visit == 5 {
-      for control in ["How to play", "Start over", "Erase"] { tabs[0].press_in(control, "enter") }
+      start_over(tabs[0])
       models[at] = first_look_at(models[at].maze.number)
     }
 

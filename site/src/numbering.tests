@@ -1,8 +1,6 @@
 import ./geometry { toward }
+import ./helpers { largest_number_radius }
 import ./scene
-
-// A number's radius on a small screen, where it's largest, in the stage's units.
-const radius = 6.5 * 1.3
 
 // No hand is drawn farther than this from its wrist, with all that grows from it.
 const hand_reach = 380.0
@@ -22,7 +20,7 @@ test "no number lies on a little hand, whichever poses a maze grows there" {
   set_time_limit(120s)
   var overgrown = List<Text>()
   for pose in Pose.all {
-    reach = radius / scene.at_rest(pose).scale
+    reach = largest_number_radius / scene.at_rest(pose).scale
     for finger in Finger.all {
       for worn in [none] + Treasure.all.map(it => some(it)) {
         middle = spot(pose, finger, worn)

@@ -2,8 +2,8 @@ import json
 import random
 import test_tabs { BrowserTab, TabStorageArea, css, wait }
 import ./helpers {
-  open_game, picks, save_at, save_in_maze, saved_game, store_save, stored_save, take_fingers,
-  whereabouts,
+  keys_to_par, open_game, picks, press_keys, save_at, save_in_maze, saved_game, store_save,
+  stored_save, take_fingers, whereabouts,
 }
 import ./mazes { original }
 
@@ -109,7 +109,7 @@ test "a game goes on from where an earlier version saved it, and never slips bac
   expect whereabouts(tab) == "Love You Rock Show · depth 8" and saved_game(tab).notebook.size == 7
 
   // Once it's erased, even a damaged save doesn't bring it back.
-  for control in ["How to play", "Start over", "Erase"] { tab.click(control) }
+  helpers.start_over(tab)
   store_save(tab, "damaged")
   tab.reload()
   expect tab.texts(css(".tally")) == ["1 of 18 poses · 0 of 90 passages"]
@@ -195,7 +195,7 @@ test "she's told of a save that's empty, cut short or not a game" {
 test "Start over brings no notice, and leaves no older game to speak of" {
   set_time_limit(120s)
   tab = open_game(earlier_save: text_of(each(Save.all)))
-  for control in ["How to play", "Start over", "Erase"] { tab.click(control) }
+  helpers.start_over(tab)
   tab.reload()
   expect notices(tab).is_empty()
   store_save(tab, "damaged")
@@ -228,7 +228,7 @@ test "one notice lasts through a whole hunt and an hour, whether or not her move
   set_time_limit(120s)
   tab = open_game(save: "damaged")
   tab.set_storage_full(each(false, true))
-  for key in "23534114132124".chars { tab.press("{key}") }
+  press_keys(tab, keys_to_par)
   wait(1h)
   expect tab.is_visible("You found all three!") and notices(tab) == [new_game_notice]
 }
@@ -259,7 +259,7 @@ test "a save in another maze opens there, and Start over there spares an earlier
   expect tab.texts(css(".fingers .name"))
     == Finger.all.map(it => Text(last.next(:high_five, it).label))
   tab.press("1")
-  for control in ["How to play", "Start over", "Erase"] { tab.click(control) }
+  helpers.start_over(tab)
   expect saved_game(tab) == Game(hiding: game.first_hunt(last))
   expect tab.stored(:local, "game") == old_save
 }

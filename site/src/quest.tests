@@ -2,8 +2,8 @@ import json
 import test_tabs { BrowserTab, css, role, wait }
 import ./atlas { Atlas }
 import ./helpers {
-  go_to_maze, let_camera_land, maze_rows, maze_shown, open_game, picks, play_quick_win, press_keys,
-  save_at, saved_game, store_save, stored_save, take_fingers, whereabouts,
+  go_to_maze, keys_to_beat_par, let_camera_land, maze_rows, maze_shown, open_game, picks,
+  press_keys, save_at, saved_game, start_over, store_save, stored_save, take_fingers, whereabouts,
 }
 import ./maze { Finger, Passage }
 import ./mazes { original }
@@ -182,7 +182,7 @@ test "Next maze opens the lowest with an empty notebook, and leaves the won hunt
   tab.press("1")
   for number in [3, 1] { go_to_maze(tab, number) }
   expect not tab.is_visible("Next maze")
-  play_quick_win(tab)
+  press_keys(tab, keys_to_beat_par)
   tab.click("Next maze")
   expect maze_shown(tab) == "Maze 3"
   go_to_maze(tab, 1)
@@ -322,7 +322,7 @@ test "each maze keeps its own pick, and Start over clears just one" {
   go_to_maze(tab, 7)
   expect request_shown(tab) == "Find the ring, 2 dives away"
 
-  for control in ["How to play", "Start over", "Erase"] { tab.click(control) }
+  start_over(tab)
   expect errand(tab)[0] == "Find the thimble" and picks(tab).is_empty()
   go_to_maze(tab, 1)
   expect errand(tab)[0] == "Find the puppet"

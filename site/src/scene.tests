@@ -1,4 +1,5 @@
 import ./geometry { toward }
+import ./helpers { largest_number_radius }
 import ./maze { MazeNumber, maze_count }
 import ./mazes { original }
 
@@ -102,9 +103,7 @@ test "pointing anywhere on a little hand picks it, unless another is drawn there
 
 test "pointing anywhere on a finger's number picks that finger, whatever the hand wears" {
   (pose, finger) = (each(Pose.all), each(Finger.all))
-
-  // The numbers are larger on a small screen.
-  radius = each(6.5, 8.45)
+  radius = each(6.5, largest_number_radius)
   for worn in [none] + Treasure.all.map(it => some(it)) {
     middle = at_rest(pose).apply(numbering.spot(pose, finger, worn))
     for point in [middle] + List.filled_by(12, hour => middle + toward(30.0 * F64(hour), radius)) {

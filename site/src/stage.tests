@@ -1,7 +1,9 @@
 import json
 import test_tabs { BrowserTab, css }
 import ./game { Game }
-import ./helpers { let_camera_land, middle_of, open_game, saved_game }
+import ./helpers {
+  let_camera_land, number_spot, open_game, press_keys, saved_game, stage_in_window,
+}
 import ./maze { Passage, Pose }
 import ./mazes { original }
 import ./treasures { Hiding, Treasure, first_hiding }
@@ -10,9 +12,7 @@ with test_tabs
 
 // Where the browser has put a finger's number, in the stage's units.
 fn number_on_stage(tab: BrowserTab, finger: Finger) -> Point {
-  stage = tab.bounding_box(css(".stage"))
-  bead = tab.bounding_box(css(".signpost .drawn-bead[data-finger={finger.name}] circle"))
-  (middle_of(bead) - middle_of(stage)) * (2.0 * stage_radius / min(stage.width, stage.height))
+  stage_in_window(tab).inverse().apply(number_spot(tab, finger.number()))
 }
 
 // The fingers that are drawn under a number, from the back to the front.
@@ -28,7 +28,7 @@ fn distance_to_spine(pose: Pose, finger: Finger, spot: Point) -> F64 {
 
 test "on Good Luck, 3 is on the front finger, and 2 is where the one behind it shows" {
   tab = open_game(screen: (each(1280, 320), 800))
-  for key in ["2", "3"] { tab.press(key) }
+  press_keys(tab, "23")
   let_camera_land()
   expect fingers_under(tab, :good_luck, :middle).last() == :middle
   expect fingers_under(tab, :good_luck, :index) == [:index]
@@ -36,7 +36,7 @@ test "on Good Luck, 3 is on the front finger, and 2 is where the one behind it s
 
 test "Peace keeps all five numbers while it wears the thimble" {
   tab = open_game(screen: (each(1280, 320), 800))
-  for key in ["2", "3", "5"] { tab.press(key) }
+  press_keys(tab, "235")
   let_camera_land()
   expect tab.count(css(".mist + .hand[data-depth='3'] [href='#trinket-thimble']")) == 1
   expect tab.texts(css(".signpost text")) == ["1", "2", "3", "4", "5"]

@@ -191,22 +191,21 @@ test "a dive and a Backspace in the middle of a pinch both stand" {
   set_time_limit(120s)
   tab = open_game()
   spread_two_fingers_over_peace(tab)
-  tab.press("4")
-  tab.press("backspace")
+  press_keys(tab, "4⌫")
   let_go(tab)
   expect saved_game(tab).trail.is_empty() and saved_game(tab).dives == 1
 }
 
 test "any moves that are made during a pinch stand, in this tab or another" {
   set_time_limit(120s)
-  keys: List<Text> = each(["0"], ["1", "backspace"], ["backspace", "3"], ["backspace", "1"])
+  keys = each("0", "1⌫", "⌫3", "⌫1")
   (pinch_to, is_in_another_tab) = each((-150.0, false), (-20.0, true))
   tab = open_game(save: save_at([:middle, :middle]))
   mover = if is_in_another_tab { open_game() } else { tab }
   tab.finger_down(stage, -100.0, 0.0, finger: 1)
   tab.finger_down(stage, 100.0, 0.0, finger: 2)
   tab.finger_move(stage, pinch_to, 0.0, finger: 1)
-  for key in keys { mover.press(key) }
+  press_keys(mover, keys)
 
   moved = saved_game(mover)
   let_go(tab)
