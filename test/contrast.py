@@ -5,6 +5,7 @@ import json
 import time
 
 from support.browser import Browser, becomes_true
+from support.game import KEYS_TO_PAR
 
 # WCAG's least ratio for an icon or a control.
 LEAST_CONTRAST = 3
@@ -59,14 +60,13 @@ def check_one_way_arrows(browser):
 
 for scheme in ["light", "dark"]:
     with Browser() as browser:
-        preference = {"name": "prefers-color-scheme", "value": scheme}
-        browser.call("Emulation.setEmulatedMedia", features=[preference])
+        browser.prefer("color-scheme", scheme)
         browser.click("[aria-label='Hunt the ring']")
         assert becomes_true(lambda: browser.texts(".shelf [aria-pressed=true]")), "nothing's picked"
         for screen, keys in [
             ("the Schoolyard", ""),
-            ("the Rock Show", "23534"),
-            ("a win in the Tea Party", "114132124"),
+            ("the Rock Show", KEYS_TO_PAR[:5]),
+            ("a win in the Tea Party", KEYS_TO_PAR[5:]),
             ("the help", "?"),
         ]:
             for key in keys:

@@ -2,14 +2,15 @@
 """The hand, the hunt and the notebook outlast a browser that's killed, and aren't called lost."""
 import time
 
-from support.browser import SAVE, Browser, becomes_true
+from support.browser import Browser, becomes_true
+from support.game import KEYS_TO_PAR, open_save
 
 PROGRESS = ".whereabouts, .errand h2, .score, .tally"
 NOTICE = ".toast[data-kind=warning]"
 
 with Browser() as browser:
     # This wins the first hunt, at a person's pace.
-    for key in "23534114132124":
+    for key in KEYS_TO_PAR:
         browser.press(key)
         time.sleep(1)
 
@@ -25,8 +26,7 @@ with Browser() as browser:
 # A crash can put back a damaged save for a moment, until the good one that replaced it is recovered.
 with Browser() as browser:
     browser.press("2")
-    browser.evaluate(f"{SAVE} = 'damaged'")
-    browser.reload()
+    open_save(browser, "damaged")
     assert becomes_true(lambda: browser.texts(NOTICE)), "there's no notice of a damaged save"
 
     # The damage has time to reach the disk, and the move only reaches the copy that's recovered.

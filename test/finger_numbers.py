@@ -1,13 +1,11 @@
 #!/usr/bin/env python3
 """Every pose, bare or wearing any treasure, has each number on a visible part of its own finger."""
 import itertools
-import json
 import math
 from pathlib import Path
 
-from support.browser import SAVE, Browser, becomes_true
-
-FINGERS = ["thumb", "index", "middle", "ring", "little"]
+from support.browser import Browser, becomes_true
+from support.game import FINGERS, current_game, read_save, write_save
 
 # These keys visit every pose once, and pass none of the first hunt's treasures.
 TOUR = "135213343213222221"
@@ -31,36 +29,28 @@ def faults_on_stage(browser):
             yield f"{one['text']} crowds {other['text']}"
 
 
-def current_game(save):
-    return dict(save["mazes"])[save["current"]]["game"]
-
-
 def put_on(browser, treasure, hiding):
-    save = json.loads(browser.evaluate(SAVE))
+    save = read_save(browser)
     game = current_game(save)
     game["hiding"] = {**hiding, treasure: game["notebook"][-1]}
-
-    # The page hears a frame's write as another tab's, which is far quicker than a reload.
-    browser.evaluate(f"frames[0].{SAVE} = {json.dumps(json.dumps(save))}")
+    write_save(browser, save, is_heard=True)
     worn = f".mist:not(:has(~ .mist)) + .hand [href='#trinket-{treasure}']"
     assert becomes_true(lambda: browser.texts(worn)), f"the hand isn't wearing the {treasure}"
 
 
 with Browser() as browser:
-    no_motion = {"name": "prefers-reduced-motion", "value": "reduce"}
-    browser.call("Emulation.setEmulatedMedia", features=[no_motion])
+    browser.prefer("reduced-motion", "reduce")
 
     # The numbers take up the most of the hand on a phone, and have the same middles on any screen.
     phone = {"width": 320, "height": 568, "deviceScaleFactor": 1, "mobile": False}
     browser.call("Emulation.setDeviceMetricsOverride", **phone)
-    browser.evaluate("document.head.append(document.createElement('iframe'))")
     poses, faults = set(), []
     for key in TOUR:
         browser.press(key)
         assert becomes_true(lambda: browser.texts(".signpost")), "the camera didn't land"
         [pose] = browser.texts(".whereabouts strong")
         poses.add(pose)
-        hiding = current_game(json.loads(browser.evaluate(SAVE)))["hiding"]
+        hiding = current_game(read_save(browser))["hiding"]
         for treasure in [None, "thimble", "puppet", "ring"]:
             if treasure:
                 put_on(browser, treasure, hiding)

@@ -1,25 +1,18 @@
 #!/usr/bin/env python3
 """With 90 passages noted in all 999 mazes, the game still opens, changes mazes, picks and saves."""
-import json
+from support.browser import Browser, becomes_true
+from support.game import EVERY_PASSAGE, FINGERS, open_save
 
-from support.browser import SAVE, Browser, becomes_true
-
-FINGERS = "thumb index middle ring little".split()
-POSES = """high_five thumbs_up peace good_luck point promise okay horns fist love_you shaka vulcan
-    teacup three four waiter pinch beckon""".split()
-
-notebook = [{"from": pose, "finger": finger} for pose in POSES for finger in FINGERS]
-hiding = {"thimble": notebook[19], "puppet": notebook[53], "ring": notebook[78]}
+hiding = {"thimble": EVERY_PASSAGE[19], "puppet": EVERY_PASSAGE[53], "ring": EVERY_PASSAGE[78]}
 progress = {
-    "game": {"trail": FINGERS * 4, "notebook": notebook, "hiding": hiding, "pick": "puppet"},
+    "game": {"trail": FINGERS * 4, "notebook": EVERY_PASSAGE, "hiding": hiding, "pick": "puppet"},
     "record": {"wins": 12, "best": 3},
 }
 save = {"current": 1, "mazes": [[number, progress] for number in range(1, 1000)]}
 
 with Browser() as browser:
     browser.press("2")
-    browser.evaluate(f"void ({SAVE} = JSON.stringify({json.dumps(save)}))")
-    browser.reload()
+    open_save(browser, save)
     browser.click(".notebook header button")
     rows = [f"Maze {n} · 90 of 90 passages · 12 hunts won · best 3 over par" for n in range(1, 1000)]
     assert becomes_true(lambda: browser.texts(".chooser li") == rows), "the rows are wrong"

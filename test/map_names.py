@@ -1,10 +1,7 @@
 #!/usr/bin/env python3
 """Nothing that an arrow or the trail paints on the map lies over a pose's name."""
-import json
-
-from support.browser import SAVE, Browser, becomes_true
-
-FINGERS = "thumb index middle ring little".split()
+from support.browser import Browser, becomes_true
+from support.game import EVERY_PASSAGE, current_game, open_save, read_save
 
 # This tries each of the map's units in a name's box, which is taller than its letters.
 COVERED_NAMES = """[...document.querySelectorAll('.spot .name')].filter(name => {
@@ -24,15 +21,8 @@ TRAIL_EVERYWHERE = """document.querySelectorAll('.shaft').forEach(shaft => {
   shaft.before(trail)
 })"""
 
-
-def open_save(browser, save):
-    browser.evaluate(f"void ({SAVE} = {json.dumps(json.dumps(save))})")
-    browser.reload()
-
-
 with Browser() as browser:
-    no_motion = {"name": "prefers-reduced-motion", "value": "reduce"}
-    browser.call("Emulation.setEmulatedMedia", features=[no_motion])
+    browser.prefer("reduced-motion", "reduce")
     browser.press("1")
     open_save(browser, {"current": 7, "mazes": []})
     browser.press("1")
@@ -40,11 +30,9 @@ with Browser() as browser:
     assert "High Five" in browser.texts(".spot .name")
     assert not (covered := browser.evaluate(COVERED_NAMES)), f"after one dive: {covered}"
 
-    hiding = dict(json.loads(browser.evaluate(SAVE))["mazes"])[7]["game"]["hiding"]
-    poses = browser.evaluate("[...document.querySelectorAll('[id^=pose-]')].map(it => it.id.slice(5))")
-    notebook = [{"from": pose, "finger": finger} for pose in poses for finger in FINGERS]
+    hiding = current_game(read_save(browser))["hiding"]
     for number in [1, 7, 235, 999]:
-        progress = {"game": {"notebook": notebook, "hiding": hiding}}
+        progress = {"game": {"notebook": EVERY_PASSAGE, "hiding": hiding}}
         open_save(browser, {"current": number, "mazes": [[number, progress]]})
         assert len(browser.texts(".spot .name")) == 18, "the map isn't full"
         browser.evaluate(TRAIL_EVERYWHERE)

@@ -11,9 +11,6 @@ import tempfile
 import threading
 import time
 
-# This names the saved game's text in a script, once a move has been made.
-SAVE = "localStorage[Object.keys(localStorage).find(key => key.endsWith('/game'))]"
-
 
 class QuietHandler(http.server.SimpleHTTPRequestHandler):
     def log_message(self, *_):
@@ -64,6 +61,10 @@ class Browser:
         self.call("Page.reload")
         is_back = "!window.isStale && !!document.querySelector('.whereabouts')"
         assert becomes_true(lambda: self.evaluate(is_back)), "the page didn't reload"
+
+    def prefer(self, feature, value):
+        preference = {"name": f"prefers-{feature}", "value": value}
+        self.call("Emulation.setEmulatedMedia", features=[preference])
 
     def kill(self):
         os.killpg(self.process.pid, signal.SIGKILL)
