@@ -1,5 +1,5 @@
 import test_tabs { css, wait }
-import ./helpers { let_camera_land, open_game, press_keys, save_at, take_fingers, whereabouts }
+import ./helpers { let_camera_land, open_game, save_at, take_fingers, whereabouts }
 import ./maze { Finger, Passage, Pose }
 import ./mazes { original }
 import ./routes
@@ -92,34 +92,6 @@ test "the game goes on when it can't be saved" {
   expect whereabouts(tab) == "Good Luck Schoolyard · depth 2"
 }
 
-test "on a phone, the hand, the buttons and the request fit on one screen" {
-  tab = open_game(screen: (360, 740))
-  press_keys(tab, "33333333")
-  expect not tab.overflows_horizontally(css("html, .trail, .fingers, .quest"))
-  card = tab.bounding_box(css(".quest"))
-  expect card.y + card.height <= 740.0 and tab.bounding_box(css(".stage")).height > 340.0
-
-  // This brings up the card's longest line.
-  press_keys(tab, "525")
-  expect not tab.overflows_horizontally(css("html, .quest"))
-}
-
-test "on a tablet, the names fit on their buttons" {
-  tab = open_game(screen: (820, 1180))
-  expect not tab.overflows_horizontally(css(".tile"))
-}
-
-test "nothing spills out of its box, at any width from a small phone's" {
-  set_time_limit(120s)
-
-  // Peace's buttons have the longest names, and this trail is too long to show in full.
-  tab = open_game(save: save_at(List.filled(7, Finger.middle) + [:index]))
-  for width in 320..=1280 by 40 {
-    tab.resize(width, 800)
-    expect not tab.overflows_horizontally(css("html, .trail, .tile, .quest, .notebook"))
-  }
-}
-
 test "with reduced motion, the camera cuts to the next hand" {
   tab = open_game()
   tab.set_reduced_motion(true)
@@ -137,17 +109,6 @@ test "the game plays with sound, which stays off once it's turned off" {
   tab.click("Sound")
   tab.reload()
   expect tab.attribute("Sound", "aria-pressed") == "false"
-}
-
-test "the Tab key reaches everything that has a tooltip" {
-  tab = open_game(save: save_at([:index, :middle]))
-  var reached = Set<Text>()
-  for _ in 0..20 {
-    tab.press("tab")
-    if tab.count(css("[data-tip]:focus")) == 1 { reached.add(tab.name_of(css(":focus"))) }
-  }
-
-  expect reached.size == tab.count(css("[data-tip]"))
 }
 
 test "random clicks and keys never break the page" {

@@ -157,16 +157,6 @@ test "an earlier version's won game is one win in Maze 1, whatever she does else
   }
 }
 
-test "the dialog fits a small phone" {
-  set_time_limit(120s)
-  tab = open_game(screen: (320, 568))
-  press_keys(tab, keys_to_beat_par)
-  open_chooser(tab)
-  box = tab.bounding_box(role(:dialog))
-  expect box.x >= 0.0 and box.x + box.width <= 320.0
-  expect not tab.overflows_horizontally(css(".chooser, .chooser ul, .chooser li button"))
-}
-
 test "she can change mazes and come back, even when nothing can be saved" {
   tab = open_game()
   tab.set_storage_full(true)

@@ -2,7 +2,7 @@ import test_tabs { BrowserTab, css, wait }
 import ./geometry { Point }
 import ./helpers {
   Pointer, click_at, go_to_maze, let_camera_land, maze_shown, number_spot, open_chooser, open_game,
-  picks, press_keys, saved_game, spot_of, standing, stored_save,
+  picks, press_keys, saved_game, spot_of, standing, stored_save, whereabouts,
 }
 import ./maze { Finger }
 
@@ -128,6 +128,15 @@ test "just after a dialog closes, a key or a click elsewhere works at once" {
   tab.press_in("Take the index finger to Peace", "enter")
   tab.click("Take the middle finger to Good Luck")
   expect standing(tab) == "Good Luck, depth 2, 2 dives taken"
+}
+
+test "a double click on a little hand dives into it once" {
+  tab = open_game()
+
+  // This is where the little finger's Promise is drawn.
+  tab.point_at(css(".stage"), 115.0, -52.0)
+  tab.double_click(css(".stage"))
+  expect whereabouts(tab) == "Promise Schoolyard · depth 1"
 }
 
 test "with reduced motion, an unhurried double click is one dive, and a button's is two" {

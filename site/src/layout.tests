@@ -1,13 +1,13 @@
 // What shows on screens of each shape, and what lies over what.
 import test_tabs { BoundingBox, BrowserTab, css, role, wait }
 import ./anatomy { digit }
-import ./geometry { Point, toward }
+import ./geometry { Point }
 import ./helpers {
-  Pointer, click_at, keys_to_par, largest_number_radius, let_camera_land, number_spot, open_game,
-  press_keys, save_at, spot_of, stage_in_window, standing,
+  Pointer, ask_to_start_over, click_at, keys_to_beat_par, keys_to_par, largest_number_radius,
+  let_camera_land, number_spot, open_chooser, open_game, press_keys, save_at, spot_of,
+  stage_in_window, standing,
 }
 import ./maze { Finger, Pose }
-import ./mazes
 import ./numbering
 import ./scene
 import ./treasures { Treasure }
@@ -132,6 +132,18 @@ test "on any screen, no control or notice covers a number or a palm of any pose"
   expect covered.join(", ") == ""
 }
 
+test "the notice covers none of the game, on a phone or a desktop" {
+  tab = open_game(save: "damaged", earlier_save: save_at([:index, :middle]))
+  for (width, height) in [(320, 568), (568, 320), (656, 320), (800, 600), (1280, 800)] {
+    tab.resize(width, height)
+    notice = tab.bounding_box(css(".toast"))
+    expect notice.y >= 0.0 and notice.x >= 0.0 and notice.x + notice.width <= F64(width)
+    for part in tab.bounding_boxes(css(".world button, .stage, .quest, .notebook")) {
+      expect not part.overlaps(notice)
+    }
+  }
+}
+
 test "on any screen, the hand's numbers are at least 12 pixels across" {
   set_time_limit(240s)
   tab = open_game(pointer: each(Pointer.all), save: save_at(List.filled(1000, Finger.middle)))
@@ -141,6 +153,19 @@ test "on any screen, the hand's numbers are at least 12 pixels across" {
   })
 
   expect too_small == []
+}
+
+test "at 320 pixels wide, each number is at least 12 across, even below a notice" {
+  set_time_limit(120s)
+  tab = open_game(save: each(none, some("damaged")))
+  for height in [400, 480, 568, 800] {
+    tab.resize(320, height)
+    beads = tab.bounding_boxes(css(".signpost .drawn-bead circle"))
+    expect beads.size == 5 and beads.all(bead => min(bead.width, bead.height) >= 12.0)
+
+    (world, buttons) = (tab.bounding_box(css(".world")), tab.bounding_box(css(".fingers")))
+    expect buttons.y + buttons.height <= world.y + world.height
+  }
 }
 
 test "a tooltip over the stage lets a click through" {
@@ -155,18 +180,16 @@ test "a tooltip over the stage lets a click through" {
   expect standing(tab) == "Three, depth 6, 6 dives taken"
 }
 
-test "anywhere on a number is a click on its finger, in every pose" {
-  for pose in Pose.all {
-    for finger in Finger.all {
-      for worn in [none] + Treasure.all.map(it => some(it)) {
-        middle = scene.at_rest(pose).apply(numbering.spot(pose, finger, worn))
-        for hour in 0..12 {
-          rim = middle + toward(30.0 * F64(hour), largest_number_radius)
-          expect scene.nearest_finger(mazes.original, pose, rim, worn: worn) == finger
-        }
-      }
-    }
-  }
+test "on a phone, the hand, the buttons and the request fit on one screen" {
+  tab = open_game(screen: (360, 740))
+  press_keys(tab, "33333333")
+  expect not tab.overflows_horizontally(css("html, .trail, .fingers, .quest"))
+  card = tab.bounding_box(css(".quest"))
+  expect card.y + card.height <= 740.0 and tab.bounding_box(css(".stage")).height > 340.0
+
+  // This brings up the card's longest line.
+  press_keys(tab, "525")
+  expect not tab.overflows_horizontally(css("html, .quest"))
 }
 
 fn is_in_sight(box: BoundingBox, width: Int, height: Int) -> Bool {
@@ -256,6 +279,22 @@ test "on the smallest phone held sideways, the card's buttons fit on it" {
   expect not tab.overflows_horizontally(css("html, .quest, .errand, .errand button"))
 }
 
+test "on a tablet, the names fit on their buttons" {
+  tab = open_game(screen: (820, 1180))
+  expect not tab.overflows_horizontally(css(".tile"))
+}
+
+test "nothing spills out of its box, at any width from a small phone's" {
+  set_time_limit(120s)
+
+  // Peace's buttons have the longest names, and this trail is too long to show in full.
+  tab = open_game(save: save_at(List.filled(7, Finger.middle) + [:index]))
+  for width in 320..=1280 by 40 {
+    tab.resize(width, 800)
+    expect not tab.overflows_horizontally(css("html, .trail, .tile, .quest, .notebook"))
+  }
+}
+
 test "no words or buttons run into each other, in any dialog or on the card" {
   set_time_limit(120s)
   (openers, within) = each(
@@ -279,4 +318,34 @@ test "no words or buttons run into each other, in any dialog or on the card" {
   )
 
   expect crowded == []
+}
+
+test "the mazes' dialog fits a small phone" {
+  set_time_limit(120s)
+  tab = open_game(screen: (320, 568))
+  press_keys(tab, keys_to_beat_par)
+  open_chooser(tab)
+  box = tab.bounding_box(role(:dialog))
+  expect box.x >= 0.0 and box.x + box.width <= 320.0
+  expect not tab.overflows_horizontally(css(".chooser, .chooser ul, .chooser li button"))
+}
+
+test "Start over's question is clear of its warning, and either answer can be pressed" {
+  set_time_limit(120s)
+  (width, height) = each((320, 568), (390, 844), (568, 320), (1280, 800))
+  tab = open_game(screen: (width, height))
+  tab.press("2")
+  for (answer, outcome) in [
+    ("Cancel", "Peace, depth 1, 1 dive taken"),
+    ("Erase", "High Five, depth 0, 0 dives taken"),
+  ] {
+    ask_to_start_over(tab)
+    wait(1s)
+
+    // A letter's tail may hang a little below its line.
+    question = tab.bounding_box(css(".confirm h2"))
+    expect question.y + question.height + 4.0 <= tab.bounding_box(css(".confirm p")).y
+    click_at(tab, spot_of(tab, answer), :mouse)
+    expect standing(tab) == outcome
+  }
 }

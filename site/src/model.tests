@@ -5,9 +5,7 @@ import random { Rng }
 import test_tabs { BrowserTab, css }
 import ./atlas { Atlas }
 import ./game { Game }
-import ./helpers {
-  go_to_maze, maze_rows, open_game, picks, saved_game, start_over, take_fingers, whereabouts,
-}
+import ./helpers { go_to_maze, maze_rows, open_game, picks, saved_game, start_over, take_fingers, whereabouts }
 import ./maze { Finger, Maze, MazeNumber, Passage, Pose }
 import ./mazes { original }
 import ./progress { Progress }

@@ -233,18 +233,6 @@ test "one notice lasts through a whole hunt and an hour, whether or not her move
   expect tab.is_visible("You found all three!") and notices(tab) == [new_game_notice]
 }
 
-test "the notice covers none of the game, on a phone or a desktop" {
-  tab = open_game(save: "damaged", earlier_save: old_save)
-  for (width, height) in [(320, 568), (568, 320), (656, 320), (800, 600), (1280, 800)] {
-    tab.resize(width, height)
-    notice = tab.bounding_box(css(".toast"))
-    expect notice.y >= 0.0 and notice.x >= 0.0 and notice.x + notice.width <= F64(width)
-    for part in tab.bounding_boxes(css(".world button, .stage, .quest, .notebook")) {
-      expect not part.overlaps(notice)
-    }
-  }
-}
-
 test "a save whose current maze is out of range opens a new game in Maze 1, with the notice" {
   tab = open_game(save: save_in_maze(each(1000, 0)))
   expect notices(tab) == [new_game_notice]

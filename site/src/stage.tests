@@ -71,16 +71,3 @@ test "a click or a scroll on a number that a treasure has moved takes that numbe
   let_camera_land()
   expect saved_game(tab).trail == [:index, :middle, :middle]
 }
-
-test "at 320 pixels wide, each number is at least 12 across, even below a notice" {
-  set_time_limit(120s)
-  tab = open_game(save: each(none, some("damaged")))
-  for height in [400, 480, 568, 800] {
-    tab.resize(320, height)
-    beads = tab.bounding_boxes(css(".signpost .drawn-bead circle"))
-    expect beads.size == 5 and beads.all(bead => min(bead.width, bead.height) >= 12.0)
-
-    (world, buttons) = (tab.bounding_box(css(".world")), tab.bounding_box(css(".fingers")))
-    expect buttons.y + buttons.height <= world.y + world.height
-  }
-}

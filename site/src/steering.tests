@@ -32,29 +32,11 @@ fn let_go(tab: BrowserTab) {
   tab.finger_up(finger: 2)
 }
 
-test "a small hand lights up under the pointer, and a double click dives into it once" {
+test "a small hand lights up under the pointer" {
   tab = open_game()
   point_at_promise(tab)
   expect tab.attribute(css(".halo"), "data-finger") == "little"
   expect tab.texts(css(".aimed .name")) == ["Promise"]
-  tab.double_click(stage)
-  expect whereabouts(tab) == "Promise Schoolyard · depth 1"
-}
-
-test "a double click dives once with reduced motion too, and a later click dives again" {
-  set_time_limit(120s)
-  tab = open_game()
-  tab.set_frame_rate(60)
-  tab.set_reduced_motion(true)
-
-  // The index finger's hand is here on both High Five and Peace.
-  tab.point_at(stage, -85.0, -90.0)
-  for (pause, depth) in [(0ms, 1), (150ms, 1), (700ms, 2)] {
-    wait(pause)
-    tab.pointer_down()
-    tab.pointer_up()
-    expect saved_game(tab).trail.size == depth
-  }
 }
 
 test "a click on the sky, a right click and a drag all do nothing" {
