@@ -3,7 +3,7 @@ import test_tabs { BrowserTab, css, open_tab, role }
 import ./game { Game }
 import ./helpers {
   ask_to_start_over, go_to_maze, keys_to_beat_par, keys_to_par, maze_rows, maze_shown, open_chooser,
-  open_game, press_keys, saved_game, start_over, stored_save, whereabouts,
+  open_game, press_keys, saved_game, standing, start_over, stored_save, whereabouts,
 }
 import ./maze { Finger }
 import ./mazes
@@ -107,6 +107,39 @@ test "a win counts once, and a worse one leaves the best alone" {
   follow_the_card(tab, 1)
   expect tab.has_text(css(".errand"), "over par")
   expect maze_rows(tab)[0].ends_with(" · 2 hunts won · best 2 under par")
+}
+
+test "in Maze 500, following the card back from a dead end is a win on par" {
+  set_time_limit(120s)
+  tab = open_game()
+  go_to_maze(tab, 500)
+  expect tab.texts(css(".errand h2, mark, .score"))
+    == ["Find the thimble", "5 dives away", "0 dives taken · par 12"]
+
+  press_keys(tab, "43214")
+  expect standing(tab) == "Beckon, depth 5, 5 dives taken"
+  expect tab.texts(css(".errand h2")) == ["Nothing left down here"]
+  tab.click("Zoom out 4 hands to Peace")
+  expect tab.texts(css(".errand h2, mark")) == ["Find the puppet", "2 dives away"]
+
+  press_keys(tab, "1231214")
+  expect standing(tab) == "Fist, depth 8, 12 dives taken"
+  expect tab.texts(css(".errand p, .score"))
+    == ["Right on par. You know it like the back of your hand.", "12 dives taken · par 12"]
+  expect maze_rows(tab) == ["Maze 500 · 12 of 90 passages · 1 hunt won · best on par"]
+}
+
+test "a dive after a win is noted, and changes no score" {
+  tab = open_game()
+  press_keys(tab, keys_to_beat_par)
+  expect tab.texts(css(".errand p, .tally"))
+    == ["2 under par. That's sleight of hand.", "10 of 18 poses · 12 of 90 passages"]
+
+  tab.press("3")
+  expect standing(tab) == "Four, depth 11, 12 dives taken"
+  expect tab.texts(css(".errand p, .score"))
+    == ["2 under par. That's sleight of hand.", "12 dives taken · par 14"]
+  expect maze_rows(tab) == ["Maze 1 · 13 of 90 passages · 1 hunt won · best 2 under par"]
 }
 
 test "Start over erases one maze and its record, and brings back its first hunt" {

@@ -175,6 +175,20 @@ test "two clicks on the hand are one dive within half a second, and two dives af
   }
 }
 
+test "a second click 20 pixels away is a double click, and one 30 pixels away is a dive" {
+  set_time_limit(120s)
+  (apart, outcome) =
+    each((20.0, "High Five, depth 1, 1 dive taken"), (30.0, "High Five, depth 2, 2 dives taken"))
+  tab = open_game()
+  tab.set_reduced_motion(true)
+  tab.set_frame_rate(20)
+  three = number_spot(tab, 3)
+  click_at(tab, three, :mouse)
+  wait(150ms)
+  click_at(tab, three - Point(0.0, apart), :mouse)
+  expect standing(tab) == outcome
+}
+
 test "a quick click on another number is a dive of its own, and a third at one spot isn't" {
   set_time_limit(120s)
   pointer = each(Pointer.all)

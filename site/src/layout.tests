@@ -4,8 +4,8 @@ import ./anatomy { digit }
 import ./geometry { Point }
 import ./helpers {
   Pointer, ask_to_start_over, click_at, keys_to_beat_par, keys_to_par, largest_number_radius,
-  let_camera_land, number_spot, open_chooser, open_game, press_keys, save_at, spot_of,
-  stage_in_window, standing,
+  let_camera_land, number_spot, open_chooser, open_game, picks, press_keys, save_at, spot_of,
+  stage_in_window, standing, take_fingers,
 }
 import ./maze { Finger, Pose }
 import ./numbering
@@ -57,6 +57,24 @@ test "beside a long trail, Beckon's 2 and its little hand both dive, and the tra
 
   click_at(tab, spot_of(tab, "High Five, at depth 0"), pointer)
   expect standing(tab) == "High Five, depth 0, 14 dives taken"
+}
+
+test "turning the phone keeps her place and her pick, and the hand still takes a tap" {
+  set_time_limit(120s)
+  tab = open_game(screen: (390, 844), pointer: :finger)
+  tab.tap("Hunt the ring")
+  take_fingers(tab, [:little, :index])
+  tab.resize(844, 390)
+  expect standing(tab) == "Okay, depth 2, 2 dives taken"
+  expect tab.texts(css(".errand h2, mark")) == ["Find the ring", "4 dives away"]
+
+  let_camera_land()
+  click_at(tab, number_spot(tab, 5), :finger)
+  tab.resize(390, 844)
+  let_camera_land()
+  click_at(tab, number_spot(tab, 2), :finger)
+  expect standing(tab) == "Four, depth 4, 4 dives taken"
+  expect tab.texts(css("mark")) == ["2 dives away"] and picks(tab) == ["ring"]
 }
 
 // Something that she aims at, in the stage's units.

@@ -2,8 +2,8 @@ import json
 import random
 import test_tabs { BrowserTab, TabStorageArea, css, wait }
 import ./helpers {
-  keys_to_par, open_game, picks, press_keys, save_at, save_in_maze, saved_game, store_save,
-  stored_save, take_fingers, whereabouts,
+  go_to_maze, keys_to_par, maze_rows, maze_shown, open_game, picks, press_keys, save_at,
+  save_in_maze, saved_game, store_save, stored_save, take_fingers, whereabouts,
 }
 import ./mazes { original }
 
@@ -158,6 +158,17 @@ test "she's told that an older game has opened, and dismissing that changes noth
   expect tab.stored(:local, "game") == json.encode(older)
   tab.press("4")
   expect whereabouts(tab) == "Horns Rock Show · depth 3" and notices(tab).is_empty()
+}
+
+test "changing mazes saves a good game, and leaves the one notice until a reload" {
+  tab = open_game(save: "damaged")
+  expect notices(tab) == [new_game_notice]
+  go_to_maze(tab, 7)
+  expect notices(tab) == [new_game_notice]
+  expect tab.texts(css(".score")) == ["0 dives taken · par 12"]
+  tab.reload()
+  expect maze_shown(tab) == "Maze 7" and notices(tab).is_empty()
+  expect maze_rows(tab) == ["Maze 7 · 0 of 90 passages"]
 }
 
 type Save = missing | good | damaged | breaks_a_rule

@@ -1,7 +1,10 @@
 import json
 import test_tabs { BrowserTab, css, role, wait }
 import ./atlas { Atlas }
-import ./helpers { go_to_maze, keys_to_beat_par, let_camera_land, maze_rows, maze_shown, open_game, picks, press_keys, save_at, saved_game, start_over, store_save, stored_save, take_fingers, whereabouts }
+import ./helpers {
+  go_to_maze, keys_to_beat_par, let_camera_land, maze_rows, maze_shown, open_game, picks,
+  press_keys, save_at, saved_game, start_over, store_save, stored_save, take_fingers, whereabouts,
+}
 import ./maze { Finger, Passage }
 import ./mazes { original }
 import ./treasures { Hiding }
@@ -323,6 +326,24 @@ test "each maze keeps its own pick, and Start over clears just one" {
   expect errand(tab)[0] == "Find the thimble" and picks(tab).is_empty()
   go_to_maze(tab, 1)
   expect errand(tab)[0] == "Find the puppet"
+}
+
+test "a pick alone doesn't begin a maze, so Next maze opens it with the pick still there" {
+  tab = open_game()
+  go_to_maze(tab, 2)
+  tab.click("Hunt the ring")
+  go_to_maze(tab, 1)
+  expect maze_rows(tab) == ["Maze 1 · 0 of 90 passages"]
+
+  press_keys(tab, keys_to_beat_par)
+  tab.click("Next maze")
+  expect maze_shown(tab) == "Maze 2" and picks(tab) == ["ring"]
+  expect errand(tab) == [
+    "Find the ring",
+    "Look for Love You. The hand on its little finger is wearing it.",
+    "7 dives away",
+  ]
+  expect tab.texts(css(".score")) == ["0 dives taken · par 14"]
 }
 
 test "the keyboard picks for both tabs, and its keys still dive" {

@@ -1,9 +1,7 @@
 import json
 import test_tabs { BrowserTab, css }
 import ./game { Game }
-import ./helpers {
-  let_camera_land, number_spot, open_game, press_keys, saved_game, stage_in_window,
-}
+import ./helpers { let_camera_land, number_spot, open_game, press_keys, saved_game, stage_in_window }
 import ./maze { Passage, Pose }
 import ./mazes { original }
 import ./treasures { Hiding, Treasure, first_hiding }

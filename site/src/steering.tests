@@ -1,8 +1,5 @@
 import test_tabs { BrowserTab, css, wait }
-import ./helpers {
-  go_to_maze, let_camera_land, maze_rows, maze_shown, open_game, press_keys, save_at, save_in_maze,
-  saved_game, store_save, take_fingers, whereabouts,
-}
+import ./helpers { go_to_maze, let_camera_land, maze_rows, maze_shown, open_game, press_keys, save_at, save_in_maze, saved_game, store_save, take_fingers, whereabouts }
 import ./maze { Finger }
 
 with test_tabs
