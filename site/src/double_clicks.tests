@@ -120,6 +120,18 @@ test "whatever is behind a dialog takes no second click, but takes a later one" 
   }
 }
 
+test "a dialog that's still open takes both clicks" {
+  set_time_limit(120s)
+  tab = open_game()
+  open_chooser(tab)
+  go = spot_of(tab, "Go")
+  click_at(tab, go, :mouse)
+  expect tab.is_visible("Pick a maze from 1 to 999.")
+  tab.type("Maze number", "7")
+  click_at(tab, go, :mouse)
+  expect maze_shown(tab) == "Maze 7"
+}
+
 test "just after a dialog closes, a key or a click elsewhere works at once" {
   set_time_limit(120s)
   tab = open_game()

@@ -1,5 +1,8 @@
 import test_tabs { BrowserTab, css, wait }
-import ./helpers { go_to_maze, let_camera_land, maze_rows, maze_shown, open_game, press_keys, save_at, save_in_maze, saved_game, store_save, take_fingers, whereabouts }
+import ./helpers {
+  go_to_maze, let_camera_land, maze_rows, maze_shown, open_game, press_keys, save_at, save_in_maze,
+  saved_game, store_save, take_fingers, whereabouts,
+}
 import ./maze { Finger }
 
 with test_tabs
@@ -265,4 +268,38 @@ test "the rest of a scroll is dropped when the maze changes, and the next one di
   tab.scroll_by(stage, 0.0, -100.0)
   wait(1s)
   expect saved_game(tab).dives == 1
+}
+
+test "a scroll is dropped in a tab that missed the change of maze, and the next one dives" {
+  set_time_limit(120s)
+  tab = open_game()
+  store_save(tab, save_in_maze(5), is_heard: false)
+
+  // A short scroll asks for its move as it ends, and a long one partway through.
+  for _ in 0..each(1, 12) { tab.scroll_by(stage, 0.0, -100.0) }
+  let_camera_land()
+  expect is_new_to_maze_5(tab) and maze_rows(tab) == ["Maze 5 · 0 of 90 passages"]
+  tab.scroll_by(stage, 0.0, -100.0)
+  wait(1s)
+  expect saved_game(tab).dives == 1
+}
+
+test "a pinch stays dropped when the maze changes and then changes back" {
+  set_time_limit(120s)
+  tab = open_game()
+  spread_two_fingers_over_peace(tab)
+  for number in [5, 1] { store_save(tab, save_in_maze(number)) }
+  tab.finger_move(stage, 190.0, -90.0, finger: 2)
+  let_go(tab)
+  expect whereabouts(tab) == at_the_top and tab.count(css(".signpost")) == 5
+}
+
+test "a tap that began in another maze is no dive" {
+  set_time_limit(120s)
+  tab = open_game()
+  tab.finger_down(stage, -85.0, -90.0)
+  has_changed = each(false, true)
+  if has_changed { store_save(tab, save_in_maze(5)) }
+  tab.finger_up()
+  expect saved_game(tab).dives == if has_changed { 0 } else { 1 }
 }
