@@ -16,12 +16,14 @@ import ./notebook
 import ./play
 import ./progress { Progress }
 import ./quest
+import ./saving
 import ./sound
 import ./stage
 
 // No control starts over, which erases a notebook, until the player has said yes.
 claim before play.start_over(_) { dialog.confirm returned true }
 claim never uses Atlas.erase except [play.start_over]
+claim never uses saving.erase_earlier_save except [play.start_over]
 claim never uses game.Game.new except [Atlas.progress_in, game.par]
 
 // Every maze comes from its number alone, and no dive goes around the record.

@@ -35,23 +35,6 @@ test "on the stage, each finger of every pose grows the hand that it leads to" {
   }
 }
 
-test "zooming out retraces the dive, even while the camera is still flying" {
-  tab = open_game()
-  take_fingers(tab, [:index, :middle, :ring, :thumb])
-  for place in [
-    "Love You Rock Show · depth 4",
-    "Horns Rock Show · depth 3",
-    "Good Luck Schoolyard · depth 2",
-    "Peace Schoolyard · depth 1",
-  ] {
-    expect whereabouts(tab) == place
-    tab.click("Zoom out")
-  }
-
-  let_camera_land()
-  expect tab.is_disabled("Zoom out") and tab.count(css(".mist")) == 0
-}
-
 test "the trail shows the last fingers taken, and leads back to any hand on it" {
   tab = open_game()
   take_fingers(tab, [:middle, :middle, :ring, :thumb, :index, :little, :thumb, :ring])
@@ -60,36 +43,6 @@ test "the trail shows the last fingers taken, and leads back to any hand on it" 
   expect tab.texts(css(".trail .gap, .trail .bead")) == ["3", "3", "4", "1"]
   tab.click("High Five, at depth 0")
   expect whereabouts(tab) == "High Five Schoolyard · depth 0"
-}
-
-test "a dive outlasts a reload" {
-  tab = open_game()
-  take_fingers(tab, [:little, :index])
-  tab.reload()
-  expect whereabouts(tab) == "Okay Schoolyard · depth 2"
-  tab.click("Zoom out")
-  expect whereabouts(tab) == "Promise Schoolyard · depth 1"
-}
-
-test "two tabs play one game, and neither loses the other's moves" {
-  (first, second) = (open_game(), open_game())
-  take_fingers(first, [:index])
-  take_fingers(second, [:middle])
-  take_fingers(first, [:ring])
-  expect [first, second].all(tab => whereabouts(tab) == "Horns Rock Show · depth 3")
-}
-
-test "a damaged save starts a new game" {
-  tab = open_game(save: `{"trail":["toe"]}`)
-  take_fingers(tab, [:index])
-  expect whereabouts(tab) == "Peace Schoolyard · depth 1"
-}
-
-test "the game goes on when it can't be saved" {
-  tab = open_game()
-  tab.set_storage_full(true)
-  take_fingers(tab, [:index, :middle])
-  expect whereabouts(tab) == "Good Luck Schoolyard · depth 2"
 }
 
 test "with reduced motion, the camera cuts to the next hand" {

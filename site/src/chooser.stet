@@ -3,6 +3,7 @@ import widgets/dialog
 import ./atlas { Summary }
 import ./maze { MazeNumber, maze_count, passage_count }
 import ./play
+import ./saving
 
 var is_open = false
 
@@ -21,7 +22,7 @@ pub view Dialog() {
       </header>
       <NumberForm/>
       <ul>
-        for summary in play.summaries() {
+        for summary in saving.atlas.summaries() {
           <li>
             <button
               class="plain"

@@ -1,41 +1,25 @@
 // The game in progress, which is saved after every move, and the camera that follows it.
-import storage
 import widgets/toasts
-import ./atlas { Atlas, Summary, read_save }
+import ./atlas { Atlas }
 import ./camera { Camera }
 import ./game { Game }
 import ./grip { Grip, Move }
 import ./maze { Finger, MazeNumber }
 import ./mazes
 import ./progress { Progress }
+import ./saving
 import ./sound
 import ./treasures { Treasure }
 
-const first_visit = Game()
-
-// Earlier versions saved here, and their game stands in until the first move is made.
-live earlier_save = storage.slot("game", first_visit)
-
-// This area outlasts a crash, where the usual one can lose a minute of play.
-live saved = storage.slot(
-  "game",
-  Atlas(@earlier_save.value),
-  from_text: read_save,
-  area: :unsent,
-  on.outside_change: follow_change(),
-)
-
-pub live maze_number = @saved.value.current
+pub live maze_number = saving.atlas.current
 pub live maze = mazes.numbered(@maze_number)
-pub live current = @saved.value.progress_in(@maze).game
+pub live current = saving.atlas.progress_in(@maze).game
 pub live pose = @current.pose(@maze)
 pub live depth = @current.trail.size
 pub live hiding = @current.hiding
 pub live worn = @current.worn_here(@maze)
 pub live request = @current.request(@maze)
-pub live next_maze = @saved.value.next_maze()
-
-pub fn summaries() -> List<Summary> { @saved.value.summaries() }
+pub live next_maze = saving.atlas.next_maze()
 
 // A move takes effect at once and the camera catches up, so no move has to wait for another.
 pub var viewpoint = Camera(@current.trail)
@@ -43,54 +27,15 @@ var maze_in_view = @maze_number
 pub live camera_lag = @viewpoint.distance_to(@current.trail)
 pub live has_arrived = @viewpoint.is_at(@current.trail)
 
-fn change<R: Owned>(make_change: pure fn(edit Atlas) -> R) -> R {
-  // This tab may have missed the damage to a save, which the change is about to set aside.
-  @saved.read_again()
-  tell_of_lost_save()
-  outcome = @saved.change(make_change)
-  follow_change()
-  outcome
-}
-
 // A move goes to the maze that she saw as she made it, even if another tab has just left that.
 fn change_here<R: Owned>(make_change: pure fn(edit Progress) -> R) -> R {
   shown = @maze
-  change(it => {
+  saving.change(it => {
     var progress = it.progress_in(shown)
     outcome = make_change(edit progress)
     it.keep(shown, progress)
     outcome
   })
-}
-
-// An earlier version's save counts only if there's no newer one. A tab that read a save before it
-// was damaged has lost nothing, since it plays on and its next move saves the game again.
-live is_save_lost = @saved.found is none
-  and (@saved.is_unreadable or @earlier_save.found is none and @earlier_save.is_unreadable)
-
-var has_told_of_loss = false
-
-fn tell_of_lost_save() {
-  if @is_save_lost and not @has_told_of_loss {
-    // Start over leaves a blank game as the earlier save, and that's no older game to the player.
-    outcome = if @current == first_visit {
-      "a new one has started"
-    } else {
-      "an older one has been opened"
-    }
-
-    toasts.show("Your saved game couldn't be read, so {outcome}.", kind: :warning, duration: 0s)
-  }
-
-  @has_told_of_loss = @is_save_lost
-}
-
-task watch_for_lost_save {
-  restart on @is_save_lost
-
-  // After a crash, a good save may be on its way back from the disk. This read waits behind it.
-  if @is_save_lost { _ = await Storage.files("game") }
-  tell_of_lost_save()
 }
 
 pub fn dive(finger: Finger) {
@@ -144,8 +89,8 @@ pub fn hunt_again() {
 pub fn start_over(number: MazeNumber) {
   claim Atlas.erase(number: number) called
 
-  if number == 1 { @earlier_save.set(first_visit) }
-  change(it => it.erase(number))
+  if number == 1 { saving.erase_earlier_save() }
+  saving.change(it => it.erase(number))
 }
 
 pub fn go_to(number: MazeNumber) {
@@ -154,12 +99,12 @@ pub fn go_to(number: MazeNumber) {
   claim never uses sound.dive
   claim never uses sound.retrace
 
-  @saved.read_again()
-  if number != @maze_number { change(it => it.open(number)) }
+  saving.catch_up()
+  if number != @maze_number { saving.change(it => it.open(number)) }
 }
 
 pub fn go_to_next_maze() {
-  @saved.read_again()
+  saving.catch_up()
   if @next_maze is some(number) { go_to(number) }
 }
 
@@ -186,7 +131,7 @@ pub fn drop_camera() { @held = none }
 
 // Any change overrules a gesture. No trail joins two mazes, so the camera cuts from one to the
 // next.
-fn follow_change() {
+pub fn follow_change() {
   if edit @held is some(grip) { grip.give_way() }
   if @maze_in_view == @maze_number { return }
 
@@ -198,7 +143,7 @@ fn follow_change() {
 fn make(move: Move) {
   // The gesture is dropped even if this tab has yet to hear that another has changed mazes.
   shown = @maze_number
-  @saved.read_again()
+  saving.catch_up()
   if @maze_number != shown { return }
 
   match move {

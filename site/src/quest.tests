@@ -1,10 +1,7 @@
 import json
 import test_tabs { BrowserTab, css, role, wait }
 import ./atlas { Atlas }
-import ./helpers {
-  go_to_maze, keys_to_beat_par, let_camera_land, maze_rows, maze_shown, open_game, picks,
-  press_keys, save_at, saved_game, start_over, store_save, stored_save, take_fingers, whereabouts,
-}
+import ./helpers { go_to_maze, keys_to_beat_par, let_camera_land, maze_rows, maze_shown, open_game, picks, press_keys, save_at, saved_game, start_over, store_save, stored_save, take_fingers, whereabouts }
 import ./maze { Finger, Passage }
 import ./mazes { original }
 import ./treasures { Hiding }
