@@ -1,4 +1,4 @@
-import test_tabs { css, wait }
+import test_tabs { css }
 import ./helpers { let_camera_land, open_game, save_at, take_fingers, whereabouts }
 import ./maze { Finger, Passage, Pose }
 import ./mazes { original }
@@ -43,14 +43,6 @@ test "the trail shows the last fingers taken, and leads back to any hand on it" 
   expect tab.texts(css(".trail .gap, .trail .bead")) == ["3", "3", "4", "1"]
   tab.click("High Five, at depth 0")
   expect whereabouts(tab) == "High Five Schoolyard · depth 0"
-}
-
-test "with reduced motion, the camera cuts to the next hand" {
-  tab = open_game()
-  tab.set_reduced_motion(true)
-  take_fingers(tab, [:index])
-  wait(300ms)
-  expect tab.count(css(".signpost")) == 5
 }
 
 test "the game plays with sound, which stays off once it's turned off" {

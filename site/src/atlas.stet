@@ -5,7 +5,8 @@ import ./maze { Maze, MazeNumber, maze_count }
 import ./mazes { original }
 import ./progress { Progress, Record, over_par, with_win }
 
-// A maze is left out of `mazes` until she makes a move there.
+// `current` is the number of the maze that she's in. One is left out of `mazes` until she makes a
+// move there.
 pub type Atlas { pub readonly current: MazeNumber, mazes: Map<MazeNumber, Progress> }
 pub Atlas is Json
 

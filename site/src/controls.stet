@@ -23,7 +23,7 @@ pub view Fingers() {
         on.click={play.dive(finger)}
       >
         <span class="bead">{finger.number()}</span>
-        if not play.current.notebook.has(Passage { from: play.pose, finger }) {
+        if not play.game.notebook.has(Passage { from: play.pose, finger }) {
           <span class="new">"new"</span>
         }
         <Portrait pose={child}/>
@@ -47,7 +47,7 @@ pub view Trail() {
 }
 
 view Step(depth: Int) {
-  live fingers: List<Finger> = play.current.trail[..min(depth, play.depth)]
+  live fingers: List<Finger> = play.game.trail[..min(depth, play.depth)]
   live pose = play.maze.pose_after(@fingers)
   live label = "{@pose.label}, at depth {depth}"
 

@@ -36,7 +36,7 @@ pub view Button() {
 
 // This shows until the first dive.
 pub view FirstHint() {
-  if play.current.notebook.is_empty() {
+  if play.game.notebook.is_empty() {
     <p class="first-hint">
       "Pick a little hand, and zoom in. " <small>"Click, scroll or pinch."</small>
     </p>

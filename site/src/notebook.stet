@@ -5,10 +5,10 @@ import ./maze { Passage, Pose, Region }
 import ./play
 import ./sketch { Arrow, spot_radius }
 
-live noted = play.current.notebook
+live noted = play.game.notebook
 live met = sketch.poses_met(play.maze, @noted)
 live arrows = sketch.arrows(play.maze, @noted)
-live on_trail = Set.of(play.maze.passages_along(play.current.trail))
+live on_trail = Set.of(play.maze.passages_along(play.game.trail))
 live sought = play.request.map(request => play.hiding.place(request.treasure).from)
 
 pub view Notebook() {

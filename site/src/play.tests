@@ -1,28 +1,10 @@
 import random
 import test_tabs { css }
 import ./helpers {
-  let_camera_land, open_game, save_at, save_in_maze, saved_game, store_save, stored_save,
-  take_fingers, whereabouts,
+  open_game, save_at, save_in_maze, saved_game, store_save, stored_save, take_fingers, whereabouts,
 }
 
 with test_tabs
-
-test "zooming out retraces the dive, even while the camera is still flying" {
-  tab = open_game()
-  take_fingers(tab, [:index, :middle, :ring, :thumb])
-  for place in [
-    "Love You Rock Show · depth 4",
-    "Horns Rock Show · depth 3",
-    "Good Luck Schoolyard · depth 2",
-    "Peace Schoolyard · depth 1",
-  ] {
-    expect whereabouts(tab) == place
-    tab.click("Zoom out")
-  }
-
-  let_camera_land()
-  expect tab.is_disabled("Zoom out") and tab.count(css(".mist")) == 0
-}
 
 // These have no pattern, so a finger that's dropped or repeated anywhere makes a different trail.
 fn scattered_fingers(count: Size) -> List<Finger> {

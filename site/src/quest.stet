@@ -13,7 +13,7 @@ pub view Quest() {
     <div class="errand" aria-live="polite">
       if play.request is some(request) {
         <Wanted request={request}/>
-      } else if play.current.is_won() {
+      } else if play.game.is_won() {
         <Won/>
       } else {
         <NothingInReach/>
@@ -21,14 +21,14 @@ pub view Quest() {
     </div>
     <footer>
       <Shelf/>
-      <p class="score">"{play.current.dives.with_noun("dive", "dives")} taken · par {@par}"</p>
+      <p class="score">"{play.game.dives.with_noun("dive", "dives")} taken · par {@par}"</p>
     </footer>
   </section>
 }
 
 view Wanted(request: Request) {
   live place = play.hiding.place(request.treasure)
-  live passed_over = play.current.passed_over(request.treasure)
+  live passed_over = play.game.passed_over(request.treasure)
 
   <div>
     <h2>"Find the {request.treasure.name}"</h2>
@@ -57,8 +57,8 @@ view Wanted(request: Request) {
 }
 
 view NothingInReach() {
-  live depth = play.current.way_back(play.maze)
-  live pose = play.maze.pose_after(play.current.trail[..@depth])
+  live depth = play.game.way_back(play.maze)
+  live pose = play.maze.pose_after(play.game.trail[..@depth])
 
   <div>
     <h2>"Nothing left down here"</h2>
@@ -72,7 +72,7 @@ view NothingInReach() {
 view Won() {
   <div>
     <h2>"You found all three!"</h2>
-    <p>{verdict(play.current.dives - @par)}</p>
+    <p>{verdict(play.game.dives - @par)}</p>
     <div class="row">
       <button class="primary" on.click={play.hunt_again()}>"Hide them again"</button>
       if play.next_maze is not none {
@@ -96,7 +96,7 @@ expect verdict(-2) == "2 under par. That's sleight of hand."
 view Shelf() {
   <div class="shelf">
     for treasure in Treasure.all {
-      if play.current.found.has(treasure) {
+      if play.game.found.has(treasure) {
         <Found treasure={treasure}/>
       } else {
         <Missing treasure={treasure}/>
@@ -119,7 +119,7 @@ view Missing(treasure: Treasure) {
   <button
     class="plain"
     aria-label={@label}
-    aria-pressed={play.current.pick == treasure}
+    aria-pressed={play.game.pick == treasure}
     data-tip={@label}
     on.click={play.toggle_pick(treasure)}
   >

@@ -3,7 +3,6 @@ import storage
 import widgets/toasts
 import ./atlas { Atlas, read_save }
 import ./game { Game }
-import ./play
 
 const blank_game = Game()
 
@@ -16,10 +15,22 @@ live slot = storage.slot(
   Atlas(@earlier_slot.value),
   from_text: read_save,
   area: :unsent,
-  on.outside_change: play.follow_change(),
+  on.outside_change: count_change(),
 )
 
 pub live atlas = @slot.value
+
+// Tasks restart on these, which count what every tab does. The maze can change and change back
+// within one event, so its number wouldn't serve.
+pub var change_count = 0
+pub var maze_change_count = 0
+var last_maze = @atlas.current
+
+fn count_change() {
+  @change_count += 1
+  if @atlas.current != @last_maze { @maze_change_count += 1 }
+  @last_maze = @atlas.current
+}
 
 // Takes in whatever another tab has saved that this one hasn't heard of yet.
 pub fn catch_up() { @slot.read_again() }
@@ -29,7 +40,7 @@ pub fn change<R: Owned>(make_change: pure fn(edit Atlas) -> R) -> R {
   catch_up()
   tell_of_lost_save()
   outcome = @slot.change(make_change)
-  play.follow_change()
+  count_change()
   outcome
 }
 

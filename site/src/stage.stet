@@ -1,6 +1,7 @@
 // The picture that the player zooms into.
 import ./anatomy { digit }
 import ./artwork { Bead }
+import ./camera_rig
 import ./geometry { Point }
 import ./maze { Finger }
 import ./numbering
@@ -29,10 +30,10 @@ pub view Stage() {
       <stop offset="0.1" stop-color="#ffe28a" stop-opacity="0.95"/>
       <stop offset="1" stop-color="#ffb62e" stop-opacity="0"/>
     </radialGradient>
-    for sprite in scene.sprites(play.maze, play.viewpoint) key sprite.hand.id() {
+    for sprite in scene.sprites(play.maze, camera_rig.camera) key sprite.hand.id() {
       <Hand sprite={sprite}/>
     }
-    if play.has_arrived {
+    if camera_rig.has_arrived {
       for finger in Finger.all { <Signpost finger={finger}/> }
     }
   </svg>
@@ -81,7 +82,7 @@ view Hand(sprite: Sprite) {
     }
     if @treasure is some(treasure) {
       <trinkets.Worn treasure={treasure} pose={@hand.pose}/>
-      if not play.current.found.has(treasure) { <Glint hand_scale={sprite.placement.scale}/> }
+      if not play.game.found.has(treasure) { <Glint hand_scale={sprite.placement.scale}/> }
     }
   </g>
 }
@@ -95,7 +96,7 @@ view Glint(hand_scale: F64) {
 
 // Rays behind a hand that has a treasure, which are brightest when the camera is on it.
 view Sunburst(depth: Int) {
-  live brightness = max(1.0 - (play.viewpoint.depth - F64(depth)).abs(), 0.0)
+  live brightness = max(1.0 - (camera_rig.camera.depth - F64(depth)).abs(), 0.0)
 
   <circle
     class="sunburst"

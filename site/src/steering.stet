@@ -1,9 +1,11 @@
 // Turns taps, pinches and the wheel on the stage into moves.
 import extra/gestures { Motion }
+import ./camera_rig
 import ./double_clicks
 import ./geometry { Point }
 import ./maze { Finger }
 import ./play
+import ./saving
 import ./scene
 
 // A tap farther than this from every finger is a miss.
@@ -21,10 +23,12 @@ var hover: Point? = none
 // Whether the scroll that's under way began in another maze.
 var is_scroll_dropped = false
 
-// The rest of a gesture mustn't make a move in a maze that it wasn't meant for.
+// A gesture mustn't make a move in a maze that it wasn't meant for. Letting go of the camera isn't
+// enough, since the fingers that are still down, or the rest of a scroll, would take hold again.
 task drop_gesture {
-  restart on play.maze_number
+  restart on saving.maze_change_count
 
+  camera_rig.let_go()
   @pointers = gestures.Pointers.new()
   @is_scroll_dropped = turn_wheel.running
 }
@@ -35,7 +39,7 @@ pub live aim = finger_at(try @hover)
 fn finger_at(point: Point) -> Finger? {
   finger = scene.nearest_finger(play.maze, play.pose, point, worn: play.worn)
   is_near = scene.distance_to_finger(play.maze, play.pose, finger, point, play.worn) <= tap_reach
-  if is_near and play.camera_lag <= most_lag_for_a_tap { finger } else { none }
+  if is_near and camera_rig.lag <= most_lag_for_a_tap { finger } else { none }
 }
 
 // The stage's square is centered in its element, and is as large as fits.
@@ -56,7 +60,7 @@ pub fn move(event: PointerEvent) {
 
 pub fn lift(event: PointerEvent) {
   is_tap = @pointers.lift(event)
-  play.release_camera()
+  camera_rig.release()
   if not is_tap or double_clicks.is_second { return }
 
   finger = finger_at(on_stage(event.x, event.y, event)) else return
@@ -66,7 +70,7 @@ pub fn lift(event: PointerEvent) {
 
 pub fn cancel(event: PointerEvent) {
   @pointers.cancel(event)
-  play.drop_camera()
+  camera_rig.let_go()
 }
 
 pub fn leave() { @hover = none }
@@ -78,11 +82,15 @@ pub action turn_wheel(event: PointerEvent) {
   if not @is_scroll_dropped { zoom(gestures.wheel(event, always_zooms: true), event) }
   await sleep(160ms)
   @is_scroll_dropped = false
-  play.release_camera()
+  camera_rig.release()
 }
 
 fn zoom(motion: Motion, event: PointerEvent) {
-  toward =
-    scene.finger_under(play.maze, play.viewpoint, on_stage(motion.x, motion.y, event), play.hiding)
-  play.slide_camera(motion.scale.ln() / zoom_per_level.ln(), toward)
+  toward = scene.finger_under(
+    play.maze,
+    camera_rig.camera,
+    on_stage(motion.x, motion.y, event),
+    play.hiding,
+  )
+  camera_rig.slide(motion.scale.ln() / zoom_per_level.ln(), toward)
 }
