@@ -4,6 +4,8 @@ import ./maze { Finger, Maze, Passage, Pose, finger_bounds_distance, first_pose,
 import ./routes { can_reach, leads_to }
 import ./treasures { Hiding, Treasure }
 
+part par, guarantees
+
 pub type Game {
   // The fingers that were taken from the first hand to the current one.
   pub readonly trail: List<Finger> = [],
@@ -234,160 +236,4 @@ pub fn first_hunt(maze: Maze) -> Hiding {
     hiding = treasures.hide(seed)
     if par(maze, hiding) >= least_first_par { return hiding }
   }
-}
-
-// The dives that it takes to pick nothing, follow each request by a shortest way, and zoom out only
-// when nothing is requested. Where ways tie, one may pass a second treasure, so this counts the
-// unluckiest. A player who knows the maze can sometimes do better.
-pub fn par(maze: Maze, hiding: Hiding) -> Int {
-  claim terminates
-
-  most_dives_left(maze, Game(hiding: hiding))
-}
-
-fn most_dives_left(maze: Maze, game: Game) -> Int {
-  proved require game.pick is none
-  decreases (game.missing_count(), game.dives_away(maze))
-
-  if game.is_won() { return 0 }
-  request = game.request(maze) else {
-    zoomed_out = Game { ..game, trail: game.trail[..game.way_back(maze)] }
-    return most_dives_left(maze, zoomed_out)
-  }
-
-  var most = 0, tried = List<(Pose, Treasure?)>()
-  for finger in routes.best_fingers(maze, game.pose(maze), game.hiding.place(request.treasure)) {
-    var deeper = copy game
-    prize = deeper.dive(maze, finger)
-    proof best_finger_makes_progress(maze, game, request.treasure, finger, deeper)
-
-    // Most ties end in the same place, and trying both would double the work at each.
-    if tried.has((deeper.pose(maze), prize)) { continue }
-    tried.push((deeper.pose(maze), prize))
-    most = max(most, 1 + most_dives_left(maze, deeper))
-  }
-
-  most
-}
-
-spec fn Game.missing_count(self) -> Int { Treasure.all.count(it => not @found.has(it)) }
-
-// Having no request counts as farther than any route is long.
-spec fn Game.dives_away(self, maze: Maze) -> Int {
-  @request(maze)?.route.size else (Pose.all.size + 1)
-}
-
-// A dive by a shortest way finds a treasure, or else comes nearer to the same one.
-proof fn best_finger_makes_progress(
-  maze: Maze,
-  game: Game,
-  sought: Treasure,
-  finger: Finger,
-  deeper: Game,
-) {
-  spec taken = Passage { from: game.pose(maze), finger }
-
-  require game.request(maze)?.treasure == sought and game.pick is none and deeper.pick is none
-  require routes.best_fingers(maze, game.pose(maze), game.hiding.place(sought)).has(finger)
-  require deeper.pose(maze) == taken.to(maze) and deeper.hiding == game.hiding
-  require every treasure: Treasure {
-    deeper.found.has(treasure) == (game.found.has(treasure) or game.hiding.place(treasure) == taken)
-  }
-
-  claim deeper.missing_count() < game.missing_count()
-    or deeper.missing_count() == game.missing_count()
-      and deeper.dives_away(maze) < game.dives_away(maze)
-
-  prove every goal: Passage {
-    can_reach(maze, taken.from, goal) or not can_reach(maze, taken.to(maze), goal)
-  }
-
-  if deeper.missing_count() >= game.missing_count() {
-    prove every treasure: Treasure { deeper.found.has(treasure) == game.found.has(treasure) }
-    prove game.treasure_in_reach(maze, taken.from) == sought
-    prove deeper.treasure_in_reach(maze, taken.to(maze)) == sought
-    prove deeper.request(maze)?.treasure == sought
-  }
-}
-
-// However deep the game is and however long the dive, zooming out undoes it a finger at a time.
-// The page never calls this, which is here to state that rule.
-pub fn round_trip(maze: Maze, start: Game, fingers: [Finger], steps_out: Size) -> Game {
-  require steps_out <= fingers.size
-  claim result.trail == start.trail + fingers[..fingers.size - steps_out]
-
-  var game = start
-  for finger in fingers { game.dive(maze, finger) }
-
-  for step in 0..steps_out {
-    invariant game.trail == start.trail + fingers[..fingers.size - step]
-
-    game.zoom_out()
-  }
-
-  game
-}
-
-// Every hunt in every maze can be won, wherever the player has got to. The page never calls this.
-pub fn play_to_a_win(maze: Maze, start: Game) -> Game {
-  claim result.is_won() and result.hiding == start.hiding
-  claim terminates
-
-  var game = start
-  fetch(maze, edit game, :thimble)
-  fetch(maze, edit game, :puppet)
-  fetch(maze, edit game, :ring)
-  game
-}
-
-fn fetch(maze: Maze, edit game: Game, treasure: Treasure) {
-  claim game.found.has(treasure) and game.hiding == old game.hiding
-  claim every found: Treasure { game.found.has(found) or not old game.found.has(found) }
-
-  game.zoom_out_to(0)
-  route = routes.route(maze, first_pose, game.hiding.place(treasure))
-  for at, finger in route {
-    invariant game.trail == route[..at] and game.hiding == old game.hiding
-
-    game.dive(maze, finger)
-  }
-}
-
-// The game never falls silent while some dive would still find a treasure, and no dive to the
-// requested one is shorter than the request says.
-pub proof fn requests_what_can_be_found(
-  maze: Maze,
-  game: Game,
-  fingers: [Finger],
-  treasure: Treasure,
-) {
-  require leads_to(maze, game.pose(maze), fingers, game.hiding.place(treasure))
-  require not game.found.has(treasure)
-  claim game.request(maze) is some(request)
-    and (request.treasure != treasure or request.route.size <= fingers.size)
-
-  routes.no_better_route(maze, game.pose(maze), fingers, game.hiding.place(treasure))
-}
-
-// Whoever takes the card's way out is asked for a treasure there, and wouldn't be any sooner.
-pub proof fn way_back_has_a_request(maze: Maze, game: Game, depth: Int) {
-  require not game.is_won() and game.way_back(maze) <= depth <= game.trail.size
-
-  spec zoomed_out = Game { ..game, trail: game.trail[..depth] }
-  claim (zoomed_out.request(maze) is not none) == (depth == game.way_back(maze))
-}
-
-// When the card says that there's no way to a treasure, no dive leads to it.
-pub proof fn no_way_to_those_passed_over(
-  maze: Maze,
-  game: Game,
-  fingers: [Finger],
-  treasure: Treasure,
-) {
-  require leads_to(maze, game.pose(maze), fingers, game.hiding.place(treasure))
-  claim if game.request(maze) is some(request) {
-    not game.passed_over(request.treasure).has(treasure)
-  }
-
-  routes.no_better_route(maze, game.pose(maze), fingers, game.hiding.place(treasure))
 }

@@ -112,12 +112,6 @@ test "a game reads back as it was saved" (fingers: List<Finger>) {
   expect json.try_decode<Game>(json.encode(played(fingers))) == played(fingers)
 }
 
-test "a dive of two thousand hands is retraced" {
-  fingers = List.filled_by(2000, n => Finger.all[n * n % 7 % 5])
-  expect round_trip(original, played([:ring]), fingers, 1997).trail
-    == [:ring, :thumb, :index, :little]
-}
-
 test "each maze's first hunt has a treasure to a region, none on High Five, and par 10 or more" {
   set_time_limit(120s)
   for number in 1..=maze_count {
@@ -136,8 +130,4 @@ test "every maze's first hunt is where it always has been" {
   expect hunts[0] == treasures.first_hiding
   expect codec.hex(sha256.sha256(json.encode(hunts)))
     == "b455e228dfa1658bd0b08626650ea5059a5746785085fbb08809abc5b4f54cd5"
-}
-
-test "any hunt in any maze can be won" (number: maze.MazeNumber, hiding: Hiding) {
-  expect play_to_a_win(mazes.numbered(number), Game(hiding: hiding)).is_won()
 }
