@@ -1,6 +1,7 @@
 // A player's progress in all the mazes, and which one she's in. This is what the page saves.
 import json { Json }
-import ./game { Game, first_hunt }
+import ./first_hunts { first_hunt }
+import ./game { Game }
 import ./maze { Maze, MazeNumber, maze_count }
 import ./mazes { original }
 import ./progress { Progress, Record, over_par, with_win }
@@ -32,7 +33,7 @@ pub fn read_save(text: Str) -> Atlas? {
 pub fn Atlas.progress_in(self, maze: Maze) -> Progress {
   claim if @mazes.get(maze.number) is some(kept) { result == kept }
 
-  @mazes.get(maze.number) else Progress { game: Game(hiding: first_hunt(maze)) }
+  @mazes.get(maze.number) else Progress { game: Game(first_hunt(maze)) }
 }
 
 spec fn agree_except_in(number: MazeNumber, a: Atlas, b: Atlas) -> Bool {

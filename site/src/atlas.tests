@@ -1,3 +1,5 @@
+import ./first_hunts { maze_1_hiding }
+
 fn dive_in(edit atlas: Atlas, number: MazeNumber) {
   maze = mazes.numbered(number)
   var progress = atlas.progress_in(maze)
@@ -6,7 +8,7 @@ fn dive_in(edit atlas: Atlas, number: MazeNumber) {
 }
 
 test "the mazes that have a noted passage are listed in order, and so is the current one" {
-  var atlas = Atlas(Game())
+  var atlas = Atlas(Game(maze_1_hiding))
   for number in [999, 10, 9] { dive_in(edit atlas, number) }
   atlas.open(50)
   expect atlas.summaries().map(it => "{it.number}: {it.noted}")
@@ -15,7 +17,7 @@ test "the mazes that have a noted passage are listed in order, and so is the cur
 
 test "the next maze is the lowest with an empty notebook, until there's none" {
   set_time_limit(120s)
-  var atlas = Atlas(Game())
+  var atlas = Atlas(Game(maze_1_hiding))
   for number in 1..=999 {
     expect atlas.next_maze() == number
     dive_in(edit atlas, number)
@@ -27,18 +29,18 @@ test "the next maze is the lowest with an empty notebook, until there's none" {
 }
 
 test "a save reads back as it was written" (a: MazeNumber, b: MazeNumber, current: MazeNumber) {
-  var atlas = Atlas(Game())
+  var atlas = Atlas(Game(maze_1_hiding))
   for number in [a, b, a] { dive_in(edit atlas, number) }
   atlas.open(current)
   expect read_save(json.encode(atlas)) == atlas
 }
 
 test "a save that names a maze out of range can't be read" {
-  var atlas = Atlas(Game())
+  var atlas = Atlas(Game(maze_1_hiding))
   dive_in(edit atlas, 777)
   atlas.open(888)
   expect read_save(json.encode(atlas).replace(each("777", "888"), each("0", "1000", "-1"))) is none
 }
 
-expect read_save(json.encode(Game())) == Atlas(Game())
+expect read_save(json.encode(Game(maze_1_hiding))) == Atlas(Game(maze_1_hiding))
 expect read_save("\{}") is none

@@ -1,6 +1,7 @@
 import json
 import test_tabs { css, wait }
 import ./atlas { Atlas }
+import ./first_hunts { maze_1_hiding }
 import ./game { Game }
 import ./helpers { go_to_maze, let_camera_land, open_game, store_save, take_fingers, whereabouts }
 import ./mazes { original }
@@ -33,7 +34,7 @@ test "zooming out retraces the dive, even while the camera is still flying" {
 }
 
 test "the camera cuts to a maze, even in a tab that missed leaving it" {
-  var atlas = Atlas(Game())
+  var atlas = Atlas(Game(maze_1_hiding))
   var progress = atlas.progress_in(original)
   progress.dive(original, :index)
   atlas.keep(original, progress)

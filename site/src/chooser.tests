@@ -1,5 +1,6 @@
 import json
 import test_tabs { BrowserTab, css, open_tab, role }
+import ./first_hunts { maze_1_hiding }
 import ./game { Game }
 import ./helpers {
   ask_to_start_over, go_to_maze, keys_to_beat_par, keys_to_par, maze_rows, maze_shown, open_chooser,
@@ -175,7 +176,7 @@ test "a yes erases the maze that was asked about, even if another tab has left i
 
 test "an earlier version's won game is one win in Maze 1, whatever she does elsewhere" {
   set_time_limit(120s)
-  var won = Game()
+  var won = Game(maze_1_hiding)
   for key in keys_to_par.bytes { won.dive(mazes.original, Finger.all[key - '1']) }
   text = json.encode(won)
   tab = if each(true, false) { open_game(save: text) } else { open_game(earlier_save: text) }

@@ -1,6 +1,9 @@
 import test_tabs { BrowserTab, css, wait }
 import ./geometry { Point }
-import ./helpers { Pointer, click_at, go_to_maze, let_camera_land, maze_shown, number_spot, open_chooser, open_game, picks, press_keys, saved_game, spot_of, standing, stored_save, whereabouts }
+import ./helpers {
+  Pointer, click_at, go_to_maze, let_camera_land, maze_shown, number_spot, open_chooser, open_game,
+  picks, press_keys, saved_game, spot_of, standing, stored_save, whereabouts,
+}
 import ./maze { Finger }
 
 with test_tabs

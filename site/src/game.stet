@@ -1,6 +1,6 @@
 // The rules of the hunt: where the player is, what she has noted, and what she's asked to find.
 import json { Json }
-import ./maze { Finger, Maze, Passage, Pose, finger_bounds_distance, first_pose, maze_count }
+import ./maze { Finger, Maze, Passage, Pose, finger_bounds_distance, first_pose }
 import ./routes { can_reach, leads_to }
 import ./treasures { Hiding, Treasure }
 
@@ -30,7 +30,7 @@ fn has_no_repeats<T: Equal>(items: [T]) -> Bool {
   }
 }
 
-pub fn Game.new(hiding: Hiding = treasures.first_hiding) -> Game {
+pub fn Game.new(hiding: Hiding) -> Game {
   claim result.hiding == hiding and result.dives == 0 and result.pick is none
   claim result.trail.is_empty() and result.notebook.is_empty() and result.found.is_empty()
 
@@ -218,22 +218,5 @@ proof fn hope_never_returns(maze: Maze, game: Game, depth: Int) {
     }
 
     hope_never_returns(maze, game, depth + 1)
-  }
-}
-
-const least_first_par = 10
-
-// Where a maze's first hunt hides the treasures, for everyone. game.tests holds these still.
-pub fn first_hunt(maze: Maze) -> Hiding {
-  claim maze.number == 1 or par(maze, result) >= 10
-
-  if maze.number == 1 { return treasures.first_hiding }
-
-  var seed: Int = maze.number
-  loop {
-    // This step keeps the mazes from sharing a seed.
-    seed += maze_count
-    hiding = treasures.hide(seed)
-    if par(maze, hiding) >= least_first_par { return hiding }
   }
 }

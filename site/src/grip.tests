@@ -1,8 +1,8 @@
 import ./anatomy { digit }
+import ./first_hunts { maze_1_hiding }
 import ./geometry { Point }
 import ./mazes { original }
 import ./scene
-import ./treasures
 
 // A slide, in hundredths of a level.
 type Slide = Int where -100 <= it <= 100
@@ -75,7 +75,7 @@ test "while the camera flies out, a gesture dives into the hand that's drawn und
   // A pinch may close a little before it spreads.
   var levels = each(0.1, -0.001)
   while played == trail {
-    aim = scene.finger_under(original, camera, palm, treasures.first_hiding)
+    aim = scene.finger_under(original, camera, palm, maze_1_hiding)
     move = grip.slide(edit camera, played, levels, aim)
     make(move, edit played)
     levels = 0.1

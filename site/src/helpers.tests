@@ -2,6 +2,7 @@
 import json
 import test_tabs { BoundingBox, BrowserTab, css, open_blank_tab, wait }
 import ./atlas { Atlas }
+import ./first_hunts { maze_1_hiding }
 import ./game { Game }
 import ./geometry { Placement, Point }
 import ./maze { Finger }
@@ -48,7 +49,7 @@ pub fn stored_save(tab: BrowserTab) -> Text? { tab.stored(:unsent, "game") }
 
 // A save at the end of this trail in Maze 1, which is far quicker than clicking down it.
 pub fn save_at(trail: List<Finger>) -> Text {
-  "\{\"trail\":{json.encode(trail)},\"hiding\":{json.encode(treasures.first_hiding)}\}"
+  "\{\"trail\":{json.encode(trail)},\"hiding\":{json.encode(maze_1_hiding)}\}"
 }
 
 // A save in which she has gone to this maze, and done nothing else.
@@ -56,7 +57,7 @@ pub fn save_in_maze(number: Int) -> Text { "\{\"current\":{number},\"mazes\":[]\
 
 // The game that's saved for the current maze.
 pub fn saved_game(tab: BrowserTab) -> Game {
-  text = stored_save(tab) else return Game()
+  text = stored_save(tab) else return Game(maze_1_hiding)
   saved = atlas.read_save(text) else panic("the page saved a game that can't be read")
   saved.progress_in(mazes.numbered(saved.current)).game
 }

@@ -2,7 +2,11 @@
 import test_tabs { BoundingBox, BrowserTab, css, role, wait }
 import ./anatomy { digit }
 import ./geometry { Point }
-import ./helpers { Pointer, ask_to_start_over, click_at, keys_to_beat_par, keys_to_par, largest_number_radius, let_camera_land, number_spot, open_chooser, open_game, picks, press_keys, save_at, spot_of, stage_in_window, standing, take_fingers }
+import ./helpers {
+  Pointer, ask_to_start_over, click_at, keys_to_beat_par, keys_to_par, largest_number_radius,
+  let_camera_land, number_spot, open_chooser, open_game, picks, press_keys, save_at, spot_of,
+  stage_in_window, standing, take_fingers,
+}
 import ./maze { Finger, Pose }
 import ./numbering
 import ./scene

@@ -4,8 +4,11 @@ import json
 import random { Rng }
 import test_tabs { BrowserTab, css }
 import ./atlas { Atlas }
+import ./first_hunts { first_hunt, maze_1_hiding }
 import ./game { Game }
-import ./helpers { go_to_maze, maze_rows, open_game, picks, saved_game, start_over, take_fingers, whereabouts }
+import ./helpers {
+  go_to_maze, maze_rows, open_game, picks, saved_game, start_over, take_fingers, whereabouts,
+}
 import ./maze { Finger, Maze, MazeNumber, Passage, Pose }
 import ./mazes { original }
 import ./progress { Progress }
@@ -25,7 +28,7 @@ data Model {
 
 fn first_look_at(number: MazeNumber) -> Model {
   maze = mazes.numbered(number)
-  Model { maze, hiding: game.first_hunt(maze) }
+  Model { maze, hiding: first_hunt(maze) }
 }
 
 // Searches breadth first for the fewest fingers that end by going through `goal`.
@@ -142,7 +145,7 @@ test "in every maze, each way of following the card wins the first hunt within i
   set_time_limit(120s)
   for number in 1..=999 {
     maze = mazes.numbered(number)
-    hiding = game.first_hunt(maze)
+    hiding = first_hunt(maze)
     expect game.par(maze, hiding) == plain_par(maze, hiding)
   }
 }
@@ -170,7 +173,7 @@ test "whatever she picks, the rules agree with the plain hunt, in any maze" (
   plays: List<Play>,
 ) {
   maze = mazes.numbered(number)
-  var model = Model { maze, hiding }, played = Game(hiding: hiding)
+  var model = Model { maze, hiding }, played = Game(hiding)
   for play in plays {
     var fingers = List<Finger>()
     match play {
@@ -321,7 +324,7 @@ fn expect_one_way_marks(tab: BrowserTab, model: Model) {
 
 test "a full map marks just the passages after which no dives lead back" with test_tabs {
   set_time_limit(120s)
-  var model = first_look_at(each(1, 2, 235, 999)), saved = Game(hiding: model.hiding)
+  var model = first_look_at(each(1, 2, 235, 999)), saved = Game(model.hiding)
   for from in Pose.all {
     for finger in Finger.all {
       way = model.search(:high_five, Passage { from, finger }) else panic("it can't be reached")
@@ -331,7 +334,7 @@ test "a full map marks just the passages after which no dives lead back" with te
     }
   }
 
-  var played = Atlas(Game())
+  var played = Atlas(Game(maze_1_hiding))
   played.keep(model.maze, Progress { game: saved })
   played.open(model.maze.number)
   tab = open_game(save: json.encode(played))
@@ -344,7 +347,7 @@ test "two tabs that take turns both agree with the plain hunt" with test_tabs {
   set_time_limit(120s)
   seed = each(0..3)
   var rng = random.new(seed), model = Model { hiding: treasures.hide(seed) }, has_won = false
-  tabs = [open_game(save: json.encode(Game(hiding: model.hiding))), open_game()]
+  tabs = [open_game(save: json.encode(Game(model.hiding))), open_game()]
 
   // The card is obeyed often enough to win a hunt and start another.
   var steps = Step.all.flat_map(step => List.filled(3, step)) + List.filled(5, Step.obey_card)
@@ -360,7 +363,7 @@ test "two tabs that take turns both agree with the plain hunt" with test_tabs {
 
 test "a hunt that starts seventy hands deep agrees with the plain one" with test_tabs {
   set_time_limit(120s)
-  var saved = Game(), model = Model { hiding: treasures.first_hiding }
+  var saved = Game(maze_1_hiding), model = Model { hiding: maze_1_hiding }
   for _ in 0..70 {
     saved.dive(original, :middle)
     model.dive(:middle)

@@ -7,7 +7,7 @@ part of game
 pub fn par(maze: Maze, hiding: Hiding) -> Int {
   claim terminates
 
-  most_dives_left(maze, Game(hiding: hiding))
+  most_dives_left(maze, Game(hiding))
 }
 
 fn most_dives_left(maze: Maze, game: Game) -> Int {

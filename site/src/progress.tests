@@ -1,3 +1,4 @@
+import ./first_hunts { maze_1_hiding }
 import ./mazes { original }
 import ./treasures
 
@@ -14,7 +15,7 @@ fn win(edit progress: Progress, wasted: Int) {
 }
 
 test "a win counts once, however often its last passage is taken" {
-  var progress = Progress { game: Game() }
+  var progress = Progress { game: Game(maze_1_hiding) }
   win(edit progress, 3)
   expect progress.record == Record { wins: 1, best: 3 }
   progress.game.zoom_out()
@@ -23,21 +24,21 @@ test "a win counts once, however often its last passage is taken" {
 }
 
 test "the best is the lowest score so far" {
-  var progress = Progress { game: Game() }
+  var progress = Progress { game: Game(maze_1_hiding) }
   for wins, (wasted, best) in [(4, 4), (1, 1), (2, 1), (0, 0)] {
     win(edit progress, wasted)
-    progress.game.hunt_again(treasures.first_hiding)
+    progress.game.hunt_again(maze_1_hiding)
     expect progress.record == Record { wins: wins + 1, best }
   }
 }
 
 test "each hunt is scored against its own par" {
-  var progress = Progress { game: Game() }
+  var progress = Progress { game: Game(maze_1_hiding) }
   win(edit progress, 2)
 
   // With the ring on Beckon, par is 12, so 15 dives are fewer than her 16 and yet a worse score.
   ring = maze.Passage { from: :beckon, finger: :thumb }
-  progress.game.hunt_again(treasures.Hiding { ..treasures.first_hiding, ring })
+  progress.game.hunt_again(treasures.Hiding { ..maze_1_hiding, ring })
   win(edit progress, 3)
   expect progress.game.dives == 15 and progress.record == Record { wins: 2, best: 2 }
 }

@@ -1,7 +1,11 @@
 import json
 import test_tabs { BrowserTab, css, role, wait }
 import ./atlas { Atlas }
-import ./helpers { go_to_maze, keys_to_beat_par, let_camera_land, maze_rows, maze_shown, open_game, picks, press_keys, save_at, saved_game, start_over, store_save, stored_save, take_fingers, whereabouts }
+import ./first_hunts { maze_1_hiding }
+import ./helpers {
+  go_to_maze, keys_to_beat_par, let_camera_land, maze_rows, maze_shown, open_game, picks,
+  press_keys, save_at, saved_game, start_over, store_save, stored_save, take_fingers, whereabouts,
+}
 import ./maze { Finger, Passage }
 import ./mazes { original }
 import ./treasures { Hiding }
@@ -104,7 +108,7 @@ test "a tab that missed the start of a new hunt doesn't erase it" {
   tab = open_game()
   take_fingers(tab, to_thimble + on_to_puppet + on_to_ring)
   var elsewhere = saved_game(tab)
-  elsewhere.hunt_again(treasures.first_hiding)
+  elsewhere.hunt_again(maze_1_hiding)
   for finger in to_thimble { elsewhere.dive(original, finger) }
   store_save(tab, json.encode(elsewhere), is_heard: false)
 
@@ -126,7 +130,7 @@ test "a shortest way makes par, even if another would have passed a second treas
     ring: Passage { from: :okay, finger: :thumb },
   }
 
-  tab = open_game(save: json.encode(game.Game(hiding: hiding)))
+  tab = open_game(save: json.encode(game.Game(hiding)))
 
   // Okay's thumb and middle finger both lead toward the puppet, and she takes the middle one.
   ways: List<List<Finger>> = [
@@ -146,7 +150,7 @@ test "a shortest way makes par, even if another would have passed a second treas
 test "a hunt can be won by the card alone, wherever the treasures are hidden" {
   set_time_limit(120s)
   hiding = treasures.hide(each(0..3))
-  tab = open_game(save: json.encode(game.Game(hiding: hiding)))
+  tab = open_game(save: json.encode(game.Game(hiding)))
   for _ in 0..30 {
     if errand(tab)[0] == "You found all three!" { break }
     if errand(tab)[0] == "Nothing left down here" { tab.click(css(".errand button")) }
@@ -189,7 +193,7 @@ test "Next maze opens the lowest with an empty notebook, and leaves the won hunt
 
 test "Next maze is absent once every maze has a noted passage" {
   set_time_limit(120s)
-  var won = game.Game()
+  var won = game.Game(maze_1_hiding)
   for finger in to_thimble + on_to_puppet + on_to_ring { won.dive(original, finger) }
   var played = Atlas(won)
   for number in 2..=998 {
@@ -375,7 +379,7 @@ test "a tap picks, and another clears" {
 
 test "a tab that missed a find can't pick that treasure, or undo the find" {
   tab = open_game()
-  var elsewhere = game.Game()
+  var elsewhere = game.Game(maze_1_hiding)
   elsewhere.toggle_pick(:ring)
   for finger in to_thimble { elsewhere.dive(original, finger) }
   store_save(tab, json.encode(Atlas(elsewhere)), is_heard: false)

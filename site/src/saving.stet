@@ -2,9 +2,11 @@
 import storage
 import widgets/toasts
 import ./atlas { Atlas, read_save }
+import ./first_hunts { maze_1_hiding }
 import ./game { Game }
 
-const blank_game = Game()
+// Maze 1 as she first finds it. Earlier versions had no other.
+const blank_game = Game(maze_1_hiding)
 
 // Earlier versions saved here, and their game stands in until the first move is made.
 live earlier_slot = storage.slot("game", blank_game)

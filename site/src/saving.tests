@@ -1,5 +1,6 @@
 import json
 import test_tabs { BrowserTab, TabStorageArea, css, wait }
+import ./first_hunts { first_hunt }
 import ./helpers {
   go_to_maze, keys_to_par, maze_rows, maze_shown, open_game, picks, press_keys, save_in_maze,
   saved_game, start_over, store_save, stored_save, take_fingers, whereabouts,
@@ -112,7 +113,7 @@ test "she's told that a new game has started, until a good one is saved and open
 }
 
 test "she's told that an older game has opened, and dismissing that changes nothing" {
-  var older = Game()
+  var older = Game(maze_1_hiding)
   for finger in [Finger.index, :middle] { older.dive(original, finger) }
   tab = open_game(save: "damaged", earlier_save: json.encode(older))
   expect whereabouts(tab) == "Good Luck Schoolyard · depth 2"
@@ -226,6 +227,6 @@ test "a save in another maze opens there, and Start over there spares an earlier
     == Finger.all.map(it => Text(last.next(:high_five, it).label))
   tab.press("1")
   start_over(tab)
-  expect saved_game(tab) == Game(hiding: game.first_hunt(last))
+  expect saved_game(tab) == Game(first_hunt(last))
   expect tab.stored(:local, "game") == old_save
 }

@@ -1,10 +1,13 @@
 import json
 import test_tabs { BrowserTab, css }
+import ./first_hunts { maze_1_hiding }
 import ./game { Game }
-import ./helpers { let_camera_land, number_spot, open_game, press_keys, saved_game, stage_in_window }
+import ./helpers {
+  let_camera_land, number_spot, open_game, press_keys, saved_game, stage_in_window,
+}
 import ./maze { Passage, Pose }
 import ./mazes { original }
-import ./treasures { Hiding, Treasure, first_hiding }
+import ./treasures { Hiding, Treasure }
 
 with test_tabs
 
@@ -52,8 +55,7 @@ test "a number that makes room for a treasure stays by its finger, and nearer th
 }
 
 test "a click or a scroll on a number that a treasure has moved takes that number's finger" {
-  var game =
-    Game(hiding: Hiding { ..first_hiding, thimble: Passage { from: :peace, finger: :middle } })
+  var game = Game(Hiding { ..maze_1_hiding, thimble: Passage { from: :peace, finger: :middle } })
   for finger in [Finger.index, :middle] { game.dive(original, finger) }
   tab = open_game(save: json.encode(game))
 

@@ -13,13 +13,6 @@ pub data Hiding { thimble: Passage, puppet: Passage, ring: Passage }
 
 pub Hiding is Json
 
-// Maze 1's first hunt is a tour of the three regions, in their order.
-pub const first_hiding = Hiding {
-  thimble: Passage { from: :good_luck, finger: :little },
-  puppet: Passage { from: :shaka, finger: :ring },
-  ring: Passage { from: :waiter, finger: :ring },
-}
-
 pub fn Hiding.place(self, treasure: Treasure) -> Passage {
   match treasure {
     :thimble => @thimble
