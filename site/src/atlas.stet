@@ -1,10 +1,11 @@
 // A player's progress in all the mazes, and which one she's in. This is what the page saves.
 import json { Json }
 import ./first_hunts { first_hunt }
-import ./game { Game }
+import ./game { Game, par }
 import ./maze { Maze, MazeNumber, maze_count }
 import ./mazes { original }
-import ./progress { Progress, Record, over_par, with_win }
+import ./progress { Progress, Record, with_win }
+import ./scores { score }
 
 // `current` is the number of the maze that she's in. One is left out of `mazes` until she makes a
 // move there.
@@ -18,7 +19,11 @@ pub fn Atlas.new(game: Game) -> Atlas {
     and progress.game == game
     and (progress.record?.wins else 0) == if game.is_won() { 1 } else { 0 }
 
-  record = if game.is_won() { some(with_win(none, over_par(original, game))) } else { none }
+  var record: Record? = none
+  if game.is_won() {
+    record = with_win(none, score(game, par(original, game.hiding)))
+  }
+
   var atlas = Atlas { current: 1, mazes: Map() }
   atlas.mazes[1] = Progress { game, record }
   atlas

@@ -4,6 +4,7 @@ import ./atlas { Summary }
 import ./maze { MazeNumber, maze_count, passage_count }
 import ./play
 import ./saving
+import ./scores
 
 var is_open = false
 
@@ -76,10 +77,5 @@ fn parse_number(typed: Str) -> MazeNumber? { MazeNumber.of(try typed.trim().pars
 fn describe(summary: Summary) -> Text {
   start = "Maze {summary.number} · {summary.noted} of {passage_count} passages"
   record = summary.record else return start
-  "{start} · {record.wins.with_noun("hunt", "hunts")} won · best {against_par(record.best)}"
-}
-
-fn against_par(score: Int) -> Text {
-  if score == 0 { return "on par" }
-  "{score.abs()} {if score < 0 { "under" } else { "over" }} par"
+  "{start} · {record.wins.with_noun("hunt", "hunts")} won · best {scores.in_words(record.best)}"
 }

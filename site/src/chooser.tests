@@ -23,8 +23,6 @@ test parse_number {
   "٣"                            => none
 }
 
-expect against_par(3) == "3 over par"
-
 fn follow_the_card(tab: BrowserTab, number: MazeNumber) {
   while not tab.is_visible("You found all three!") {
     match saved_game(tab).request(mazes.numbered(number)) {

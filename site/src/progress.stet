@@ -2,9 +2,10 @@
 import json { Json }
 import ./game { Game, par }
 import ./maze { Finger, Maze }
+import ./scores { score }
 import ./treasures { Treasure }
 
-// `best` is the lowest of each won hunt's dives minus its own par.
+// `best` is the lowest score of any win.
 pub data Record { wins: Size, best: Int } where wins >= 1
 
 // There's no record until the first win.
@@ -17,17 +18,18 @@ pub Progress is Json
 pub fn Progress.dive(edit self, maze: Maze, finger: Finger) -> ignorable Treasure? {
   claim @game.trail == old @game.trail + [finger]
   claim if @game.is_won() and not old @game.is_won() {
-    @record == with_win(old @record, over_par(maze, @game))
+    @record == with_win(old @record, score(@game, par(maze, @game.hiding)))
   } else {
     @record == old @record
   }
 
   prize = @game.dive(maze, finger)
-  if prize is not none and @game.is_won() { @record = with_win(@record, over_par(maze, @game)) }
+  if prize is not none and @game.is_won() {
+    @record = with_win(@record, score(@game, par(maze, @game.hiding)))
+  }
+
   prize
 }
-
-pub fn over_par(maze: Maze, game: Game) -> Int { Int(game.dives) - par(maze, game.hiding) }
 
 pub fn with_win(record: Record?, score: Int) -> Record {
   claim result.wins == (record?.wins else 0) + 1

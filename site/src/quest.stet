@@ -3,6 +3,7 @@ import icons { Icon }
 import ./artwork { Portrait }
 import ./game { Request }
 import ./play
+import ./scores
 import ./treasures { Treasure }
 import ./trinkets
 
@@ -72,7 +73,7 @@ view NothingInReach() {
 view Won() {
   <div>
     <h2>"You found all three!"</h2>
-    <p>{verdict(play.game.dives - @par)}</p>
+    <p>{verdict(scores.score(play.game, @par))}</p>
     <div class="row">
       <button class="primary" on.click={play.hunt_again()}>"Hide them again"</button>
       if play.next_maze is not none {
@@ -82,13 +83,14 @@ view Won() {
   </div>
 }
 
-fn verdict(over_par: Int) -> Text {
-  if over_par < 0 { return "{-over_par} under par. That's sleight of hand." }
-  if over_par == 0 {
-    return "Right on par. You know it like the back of your hand."
+fn verdict(score: Int) -> Text {
+  words = scores.in_words(score)
+  if score < 0 { return "{words}. That's sleight of hand." }
+  if score == 0 {
+    return "Right {words}. You know it like the back of your hand."
   }
 
-  "{over_par} over par. Your notebook will come in handy next time."
+  "{words}. Your notebook will come in handy next time."
 }
 
 expect verdict(-2) == "2 under par. That's sleight of hand."
