@@ -35,6 +35,7 @@ view Page() {
     class="game light"
     on.keydown={keys.press(event)}
     on.pointerdown={double_clicks.press(event)}
+    on.pointerup={double_clicks.lift(event)}
   >
     <artwork.Definitions/>
     <section class="world in-{play.pose.region.name}">

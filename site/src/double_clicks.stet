@@ -1,5 +1,10 @@
 // A click that dives on the stage or closes a dialog uncovers something that she never aimed at. So
 // the second half of a double click there does nothing, whatever it lands on.
+//
+// A click or a tap comes as three events, in this order:
+// 1. pointerdown, at which `press` settles whether it's a second half.
+// 2. pointerup, at which it may become a first half, by `allow_dive` or `lift`.
+// 3. click, on which buttons act. That's the end of it, and `end_click` stops a second half's.
 import browser
 import ./geometry { Point }
 
@@ -8,40 +13,50 @@ import ./geometry { Point }
 const longest_pause = 500.0
 const farthest_apart = 24.0
 
+// `time` is when it happened, which may be well before a busy page hears of it.
 data Click { spot: Point, time: F64 }
 
+fn Click.new(event: PointerEvent) -> Click {
+  Click { spot: Point(event.client_x, event.client_y), time: event.time_stamp }
+}
+
+fn Click.doubles(self, first: Click) -> Bool {
+  @time - first.time <= longest_pause and @spot.distance_to(first.spot) <= farthest_apart
+}
+
 // The last click that dived on the stage, or was in a dialog.
-var first: Click? = none
+var first_half: Click? = none
 
-// Whether the press that's under way is the second half of a double click.
-pub var is_second = false
+// Whether the click that's under way is the second half of a double click.
+var is_second_half = false
 
-// The page hears no press in a dialog, so one that's still open takes a double click as usual.
 pub fn press(event: PointerEvent) {
-  @is_second = @first is some(first)
-    and event.time_stamp - first.time <= longest_pause
-    and first.spot.distance_to(Point(event.client_x, event.client_y)) <= farthest_apart
+  @is_second_half = @first_half is some(first) and Click(event).doubles(first)
 }
 
-pub fn note_dive(event: PointerEvent) {
-  @first = Click { spot: Point(event.client_x, event.client_y), time: event.time_stamp }
+// The stage asks this as the pointer lifts, since it dives then and not on the click.
+pub fn allow_dive(event: PointerEvent) -> Bool {
+  if @is_second_half { return false }
+
+  @first_half = Click(event)
+  true
 }
 
-// These listeners come before any handler, and hear the dialogs too.
-task listen {
-  window.on_pointerup(note_click_in_dialog, capture: true)
-  window.on_click(drop_second_click, capture: true)
+pub fn lift(event: PointerEvent) {
+  if is_in_dialog(browser.event_of(event.handle)?.target_element) { @first_half = Click(event) }
 }
 
-fn note_click_in_dialog(event: browser.PointerEvent) {
-  if event.target?.as<Element>()?.closest("dialog") is none { return }
+// A handler would hear a click only after its button had, so this takes a listener.
+task listen { window.on_click(end_click, capture: true) }
 
-  @first = Click { spot: Point(event.client_x, event.client_y), time: window.performance.now() }
-  @is_second = false
+fn end_click(event: browser.PointerEvent) {
+  // A dialog that's still open takes both halves. A key that presses a button sends a click too,
+  // whose count is 0.
+  if @is_second_half and not is_in_dialog(event.target_element) and event.detail > 0 {
+    event.stop_propagation()
+  }
+
+  @is_second_half = false
 }
 
-fn drop_second_click(event: browser.PointerEvent) {
-  // A key that presses a button sends a click too, whose count is 0.
-  if @is_second and event.detail > 0 { event.stop_propagation() }
-  @is_second = false
-}
+fn is_in_dialog(target: Element?) -> Bool { target?.closest("dialog") is not none }

@@ -61,11 +61,10 @@ pub fn move(event: PointerEvent) {
 pub fn lift(event: PointerEvent) {
   is_tap = @pointers.lift(event)
   camera_rig.release()
-  if not is_tap or double_clicks.is_second { return }
+  if not is_tap { return }
 
   finger = finger_at(on_stage(event.x, event.y, event)) else return
-  double_clicks.note_dive(event)
-  play.dive(finger)
+  if double_clicks.allow_dive(event) { play.dive(finger) }
 }
 
 pub fn cancel(event: PointerEvent) {
