@@ -4,7 +4,7 @@
 .in-tea_party { --wash: #f8d5da }
 .your-trail { --wash: var(--gold) }
 
-.notebook { grid-area: notebook; position: relative; display: flex; flex-direction: column; padding: 0.2rem 1.25rem 0.7rem }
+.notebook { grid-area: notebook; position: relative; display: flex; flex-direction: column; padding-block: 0.2rem 0.7rem }
 .notebook header { display: flex; flex-wrap: wrap; align-items: baseline; gap: 0 0.6rem }
 .notebook header button { align-self: center; border: 1px solid var(--pencil); background: #fffdf7; font-weight: 600 }
 .notebook header button:hover { background: var(--gold) }

@@ -4,34 +4,34 @@
   --paper: #fbf3e1;
   --pencil: #6f6254;
   --gold: #ffd24d;
-  --page-width: clamp(24rem, 37vw, 38rem);
   --font-heading: "Iowan Old Style", "Palatino Linotype", Palatino, Georgia, serif;
+
+  /* The hand's numbers are 13 of the stage's 400 units across. To keep them 12 pixels on a phone,
+     they're enlarged by this much, and the stage is at least this many pixels each way. */
+  --small-stage-numbers: 1.3;
+  --least-stage: 288;
 }
 
-h2 { margin: 0; font: italic 700 1.45rem / 1.2 var(--font-heading) }
+h2 { margin: 0; font: italic 700 var(--heading-size) / 1.2 var(--font-heading) }
 
 .game {
   display: grid;
-  grid-template: "world quest" auto "world notebook" minmax(0, 1fr) / minmax(0, 1fr) var(--page-width);
-  height: 100dvh;
   background: radial-gradient(#d9cbae 1px, transparent 1.3px) 0 0 / 18px 18px var(--paper);
   color: var(--ink);
 }
 
-.toasts { --toasts-inset: 0 calc(var(--page-width) + 6.5rem) auto auto; width: 17rem }
+@media (prefers-reduced-motion: reduce) {
+  .game * { animation: none !important; transition: none !important }
+}
+
+.toasts { width: 17rem }
 .toast { border: 2px solid var(--ink); background: var(--gold); color: var(--ink); font: italic 700 1.1rem var(--font-heading) }
 
 /* Only the latest find is announced, since a second toast would reach down over the hand. */
 .toast[data-kind="success"] ~ .toast[data-kind="success"] { display: none }
 
-/* A warning stays until it's dismissed, so it has a strip of its own above the stage. */
-.game:has(.toast[data-kind="warning"]) .world { padding-top: 4rem }
-.toasts:has([data-kind="warning"]) {
-  --toasts-inset: 0 calc(var(--page-width) + 0.5rem) auto 0.5rem;
-  display: flex;
-  flex-direction: column-reverse;
-  width: auto;
-}
+/* A warning stays until it's dismissed, so it's wide and quiet, and any find is announced below it. */
+.toasts:has([data-kind="warning"]) { display: flex; flex-direction: column-reverse; width: auto }
 .toast[data-kind="warning"] { background: var(--paper); font: 600 0.85rem / 1.2 var(--font-sans) }
 
 /* A tooltip may lie over the hand, so it lets a click through. */

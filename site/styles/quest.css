@@ -2,8 +2,8 @@
 .quest {
   grid-area: quest;
   position: relative;
-  margin: 1.1rem 1.25rem 0.6rem;
-  padding: 0.85rem 1rem 0.5rem;
+  margin-block: 1.1rem 0.6rem;
+  padding-block: 0.85rem 0.5rem;
   border-radius: 3px;
   background: #fffdf7;
   box-shadow: 0 1px 2px #4a371f40, 0 4px 12px #4a371f1f;
@@ -30,7 +30,7 @@
 .score, .distance small { color: var(--pencil) }
 
 .rebus { display: flex; align-items: center; align-self: start }
-.rebus .portrait { width: 4.4rem; height: 4.4rem; margin-inline: -0.35rem }
+.rebus .portrait { margin-inline: -0.35rem }
 .rebus > span { display: grid; justify-items: center; color: var(--finger) }
 
 .shelf { display: flex; gap: 0.4rem }

@@ -7,11 +7,8 @@
 
 .world {
   grid-area: world;
-  position: relative;
   display: grid;
-  grid-template: "header" auto "stage" minmax(0, 1fr) "fingers" auto / minmax(0, 1fr);
   overflow: clip;
-  min-height: 0;
   background: radial-gradient(circle at 50% 42%, #ffffff1f, transparent 60%) var(--sky);
   color: var(--paper);
   transition: --sky 0.9s;
@@ -30,44 +27,27 @@
 @keyframes appear { from { opacity: 0 } }
 @keyframes twinkle { from { scale: 0.6; rotate: -15deg } }
 
-.world > header {
-  grid-area: header;
-  z-index: 1;
-  display: flex;
-  align-items: center;
-  gap: 0.25rem;
-  padding: 0.75rem 1.25rem 0;
-}
+.world > header { grid-area: header; z-index: 1; display: flex; align-items: center; gap: 0.25rem }
 .world > header button { background: none; color: inherit }
 .world > header button:hover { background: #ffffff26 }
 .world > header svg { width: 1.3rem; height: 1.3rem }
-h1 { margin: 0 auto 0 0; font: italic 700 1.6rem / 1.3 var(--font-heading) }
+h1 { margin: 0 auto 0 0; font: italic 700 var(--title-size) / 1.3 var(--font-heading) }
 
-.whereabouts { grid-area: stage; place-self: end; z-index: 1; margin: 0 1.5rem 0.5rem; text-align: end; pointer-events: none }
-.whereabouts strong { display: block; font: italic 700 2rem / 1.15 var(--font-heading) }
-.whereabouts span { font-size: 0.85rem; opacity: 0.85 }
+.whereabouts { place-self: end; z-index: 1; text-align: end; pointer-events: none }
+.whereabouts strong { display: block; font: italic 700 var(--pose-name-size) / 1.15 var(--font-heading) }
+.whereabouts span { font-size: var(--caption-size); opacity: 0.85 }
 
 .first-hint {
-  grid-area: stage;
   place-self: end start;
   z-index: 1;
   width: 8em;
-  margin: 0 1.5rem 0.5rem;
   color: var(--gold);
-  font: italic 700 1.5rem / 1.2 var(--font-heading);
+  font: italic 700 var(--hint-size) / 1.2 var(--font-heading);
   pointer-events: none;
 }
-.first-hint small { display: block; color: var(--paper); font: 0.85rem / 1.9 var(--font-sans) }
+.first-hint small { display: block; color: var(--paper); font: var(--caption-size) / 1.9 var(--font-sans) }
 
-.fingers {
-  grid-area: fingers;
-  z-index: 1;
-  display: grid;
-  grid-template-columns: repeat(6, minmax(0, 6.2rem));
-  justify-content: center;
-  gap: 0.5rem;
-  padding: 0.5rem 1rem 1rem;
-}
+.fingers { grid-area: fingers; z-index: 1; display: grid; justify-content: center }
 
 .tile {
   container-type: inline-size;
@@ -75,14 +55,10 @@ h1 { margin: 0 auto 0 0; font: italic 700 1.6rem / 1.3 var(--font-heading) }
   display: grid;
   justify-items: center;
   align-content: end;
-  gap: 0.1rem;
-  padding: 0.45rem 0 0.35rem;
   border: 2px solid var(--ink);
-  border-radius: 0.8rem;
   background: var(--paper);
   box-shadow: 0 3px 0 var(--ink);
   color: var(--ink);
-  font-size: 0.8rem;
   font-weight: 600;
   white-space: nowrap;
   cursor: pointer;
@@ -92,20 +68,20 @@ h1 { margin: 0 auto 0 0; font: italic 700 1.6rem / 1.3 var(--font-heading) }
 .tile:enabled:active { translate: 0 2px }
 .tile .name, .tile.back span { font-size: min(1em, 17.5cqi) }
 .tile .portrait { max-width: 100cqi }
-.tile .bead { position: absolute; top: 0.3rem; left: 0.3rem }
-.tile .new { position: absolute; top: 0.25rem; right: 0.35rem; color: #b4432f; font: italic 700 0.75rem var(--font-heading) }
+.tile .bead { position: absolute }
+.tile .new { position: absolute; color: #b4432f; font: italic 700 var(--new-mark-size) var(--font-heading) }
 .tile.back { background: color-mix(in srgb, var(--sky), white 14%); color: var(--paper) }
-.tile.back svg { width: 1.7rem; height: 3rem }
+.tile.back svg { width: 1.7rem }
 .tile.back:disabled { opacity: 1; color: #fbf3e155; cursor: default }
 .world button:focus-visible { outline: 3px solid var(--gold); outline-offset: 2px }
 
-/* The trail is one step wide, so a long count of hands doesn't push it over the stage. */
-.trail { --step: 2.75rem; grid-area: stage; place-self: start; z-index: 1; width: var(--step); margin: 0.75rem 1.25rem; outline: none }
-.trail ol, .trail li { display: flex; flex-flow: column; align-items: center; gap: 2px; margin: 0; padding: 0 }
+/* The layout says where the trail goes, and how large each --step is. */
+.trail { z-index: 1; outline: none }
+.trail ol, .trail li { display: flex; align-items: center; margin: 0; padding: 0 }
 .trail button { display: grid; place-items: center; width: var(--step); height: var(--step); padding: 0; border-radius: 50%; background: color-mix(in srgb, var(--sky), white 14%); cursor: pointer }
 .trail button:hover { background: color-mix(in srgb, var(--sky), white 30%) }
 .trail button[aria-current="true"] { background: var(--paper) }
 .trail .portrait { width: 80%; height: 80% }
-.trail .bead { width: 1rem; height: 1rem; font-size: 0.65rem }
-.trail .gap { align-self: safe center; padding: 0.15rem; color: var(--paper); font-size: 0.75rem }
+.trail .bead { font-size: 0.65rem }
+.trail .gap { align-self: safe center; color: var(--paper); font-size: 0.75rem }
 .trail li::before { content: none }
