@@ -3,13 +3,44 @@ import test_tabs { BrowserTab, css }
 import ./first_hunts { maze_1_hiding }
 import ./game { Game }
 import ./helpers {
-  let_camera_land, number_spot, open_game, press_keys, saved_game, stage_in_window,
+  let_camera_land, number_spot, open_game, press_keys, save_at, saved_game, stage_in_window,
+  whereabouts,
 }
 import ./maze { Passage, Pose }
 import ./mazes { original }
+import ./routes
 import ./treasures { Hiding, Treasure }
 
 with test_tabs
+
+test "the stage and the buttons show the hand that grows on each finger" {
+  tab = open_game()
+  expect whereabouts(tab) == "High Five Schoolyard · depth 0" and tab.is_disabled("Zoom out")
+  tab.click("Take the index finger to Peace")
+  let_camera_land()
+
+  expect whereabouts(tab) == "Peace Schoolyard · depth 1"
+  expect tab.texts(css(".fingers .name")) == ["Thumbs Up", "Point", "Good Luck", "Peace", "Point"]
+  for at, name in ["thumbs_up", "point", "good_luck", "peace", "point"] {
+    child = css(".mist ~ .hand[data-finger={Finger.all[at].name}][data-depth='2'] > use")
+    expect tab.attribute(child, "href") == "#pose-{name}"
+    portrait = css(".tile[data-finger={Finger.all[at].name}] use")
+    expect tab.attribute(portrait, "href") == "#pose-{name}"
+  }
+}
+
+test "on the stage, each finger of every pose grows the hand that it leads to" {
+  set_time_limit(120s)
+  pose = each(Pose.all)
+  way_past = routes.route(original, maze.first_pose, Passage { from: pose, finger: :thumb })
+  tab = open_game(save: save_at(way_past[..way_past.size - 1]))
+  for finger in Finger.all {
+    // The current hand is painted after the last mist, and the first hand has none.
+    hand = ".hand[data-finger={finger.name}][data-depth='{way_past.size}']:not(:has(~ .mist))"
+    drawing = tab.attribute(css("{hand} > use[href^='#pose-']"), "href")
+    expect drawing == "#pose-{original.next(pose, finger).name}"
+  }
+}
 
 // Where the browser has put a finger's number, in the stage's units.
 fn number_on_stage(tab: BrowserTab, finger: Finger) -> Point {
